@@ -1,7 +1,7 @@
 // Where every bag is at one moment. Only this file can move a bag.
 import ./mail { Bag, Mail, Place, Side }
 import ./moves { Job, Move, all_jobs, place_after }
-import ./railway { Train }
+import ./railway { Station, Train }
 
 pub type Board {
   pub readonly trains: List<Train>,
@@ -11,7 +11,7 @@ pub type Board {
   // A bag has just one place, by its type, and that place is a real one.
   claim every bag in @bags { is_real_place(bag, @now) }
   // No train ever holds more than it has room for.
-  claim every train: Train { @bags.count(bag => bag.is_aboard(train)) <= train.room }
+  claim every train: Train { load(@bags, train) <= train.room }
 
 // A shelf is the bag's own destination, a train is out on the line, and a net is still ahead.
 pub spec fn is_real_place(bag: Bag, now: Int) -> Bool {
@@ -32,8 +32,10 @@ pub fn Board.score(self, side: Side) -> Int {
   @bags.sum(bag => if bag.owner() == side { bag.points() } else { 0 })
 }
 
+pub fn Board.ids(self) -> List<Int> { List.filled_by(@bags.size, id => Int(id)) }
+
 pub fn Board.bags_of(self, side: Side) -> List<Int> {
-  List.filled_by(@bags.size, id => Int(id)).filter(id => @bags[id].owner() == side)
+  @ids().filter(id => @bags[id].owner() == side)
 }
 
 pub fn Board.jobs_for(self, id: Int) -> List<Job> {
@@ -61,4 +63,101 @@ pub fn Board.apply(edit self, side: Side, move: Move) -> Bool {
   place = place_after(bag, job, @now) else return false
   @bags[id].place = place
   true
+}
+
+// Runs the railway for one tick. Nets catch before hooks are snatched, so a bag that's dropped at a
+// station makes room for one that's hanging there.
+pub fn Board.advance(edit self) {
+  claim @trains == old @trains and @now == old @now + 1 and @bags.size == old @bags.size
+
+  // No bag is lost, swapped or moved by anything but a cart, a net or a passing train.
+  claim every id, was in old @bags {
+    @bags[id].mail == was.mail and follows(was.place, @bags[id].place, @trains, @now)
+  }
+
+  // A train that passes a hook takes the bag, or else it's full and the bag is left hanging.
+  claim every id, was in old @bags {
+    if train_at_hook(@trains, was.place, @now) is some(train) {
+      @bags[id].is_aboard(train) or (@bags[id] == was and load(@bags, train) == train.room)
+    }
+  }
+
+  @land()
+  spec landed_bags = @bags
+  queue = @queue()
+  for done, next in queue {
+    invariant @trains == old @trains and @now == old @now + 1 and @bags.size == landed_bags.size
+    invariant every id, was in landed_bags {
+      @bags[id] == was or @bags[id] == snatched(was, @trains, @now)
+    }
+
+    invariant every id in queue[..done] {
+      if train_at_hook(@trains, @bags[id].place, @now) is some(train) {
+        load(@bags, train) == train.room
+      }
+    }
+
+    @snatch(next)
+  }
+}
+
+// The only ways in which a bag's place can change as the clock reaches `now`.
+pub spec fn follows(before: Place, after: Place, trains: [Train], now: Int) -> Bool {
+  before == after or match (before, after) {
+    (:cart(at, ready), :shelf(shelf, since)) => at == shelf and ready <= now and since == now
+    (:hook(at, heading, net, _), :train(train, kept)) =>
+      trains.has(train) and train.heading == heading and train.passes(at) == now and kept == net
+    (:train(train, net), :cart(at, since) | :shelf(at, since)) =>
+      at == net and train.passes(net) == now and since == now
+    else => false
+  }
+}
+
+pub fn load(bags: [Bag], train: Train) -> Size { bags.count(bag => bag.is_aboard(train)) }
+
+// The train that's passing at `now`, if the place is a hook.
+pub fn train_at_hook(trains: [Train], place: Place, now: Int) -> Train? {
+  :hook(at, heading, _, _) = place else return none
+  trains.first_where(train => train.heading == heading and train.passes(at) == now)
+}
+
+fn Board.land(edit self) {
+  now = @now + 1
+  @bags = @bags.map(bag => Bag { ..bag, place: landed(bag, now) })
+  @now = now
+}
+
+fn landed(bag: Bag, now: Int) -> Place {
+  match bag.place {
+    :cart(at, ready) if ready <= now and at == bag.mail.to => :shelf(at, now)
+    :train(train, net) if train.passes(net) == now => if net == bag.mail.to {
+      :shelf(net, now)
+    } else {
+      :cart(net, now)
+    }
+    else => bag.place
+  }
+}
+
+// Bags that share a hook go in the order that they were hung, and red moves first in each tick.
+fn Board.queue(self) -> List<Int> {
+  claim every id in result { 0 <= id < @bags.size }
+  claim every id in 0..@bags.size { result.has(id) }
+
+  @ids().sorted_by(id => match @bags[id].place {
+    :hook(_, _, _, since) => (since, Int(@bags[id].owner()))
+    else => (0, 0)
+  })
+}
+
+fn Board.snatch(edit self, id: Int) {
+  :hook(_, _, net, _) = @bags[id].place else return
+  train = train_at_hook(@trains, @bags[id].place, @now) else return
+  if load(@bags, train) < train.room { @bags[id].place = :train(train, net) }
+}
+
+spec fn snatched(bag: Bag, trains: [Train], now: Int) -> Bag {
+  :hook(_, _, net, _) = bag.place else return bag
+  train = train_at_hook(trains, bag.place, now) else return bag
+  Bag { ..bag, place: :train(train, net) }
 }
