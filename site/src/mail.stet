@@ -56,7 +56,9 @@ pub fn Bag.is_aboard(self, train: Train) -> Bool {
   @place is :train(carrier, _) and carrier == train
 }
 
-pub fn Bag.is_delivered(self) -> Bool { @place is :shelf(_, since) and since <= @mail.due }
+pub fn Bag.is_delivered(self) -> Bool {
+  @place is :shelf(at, since) and at == @mail.to and since <= @mail.due
+}
 
 pub fn Bag.points(self) -> Int {
   if @is_delivered() { @mail.contents.rate.points } else { 0 }
