@@ -38,6 +38,10 @@ pub fn Board.bags_of(self, side: Side) -> List<Int> {
   @ids().filter(id => @bags[id].owner() == side)
 }
 
+pub fn Board.aboard(self, train: Train) -> List<Int> {
+  @ids().filter(id => @bags[id].is_aboard(train))
+}
+
 pub fn Board.jobs_for(self, id: Int) -> List<Job> {
   all_jobs.filter(job => place_after(@bags[id], job, @now) is not none)
 }

@@ -1,0 +1,43 @@
+// What happens to the bags, as read from the boards before and after a tick.
+import ./board { Board, train_at_hook }
+import ./railway { Heading, Station, Train }
+
+pub type Happening =
+  | hung(Heading)
+  | net_set
+  | carted(to: Station)
+  | snatched(Train)
+  | left_hanging(train: Train, aboard: List<Int>)
+  | carried_past(Train)
+  | netted
+  | shelved
+  | abandoned
+
+pub data Event { time: Int, bag: Int, at: Station, what: Happening }
+
+pub fn Event.is_missed_connection(self) -> Bool {
+  @what is :left_hanging(_, _) | :carried_past(_) | :abandoned
+}
+
+pub fn of_tick(before: Board, after: Board) -> List<Event> {
+  after.ids().filter_map(id => {
+    (at, what) = try happening(before, after, id)
+    some(Event { time: after.now, bag: id, at, what })
+  })
+}
+
+fn happening(before: Board, after: Board, id: Int) -> (Station, Happening)? {
+  bag = after.bags[id]
+  match (before.bags[id].place, bag.place) {
+    (:hook(at, _, _, _), :train(train, _)) => (at, Happening.snatched(train))
+    (:hook(at, _, _, _), _) => {
+      train = try train_at_hook(after.trains, bag.place, after.now)
+      (at, Happening.left_hanging(train, after.aboard(train)))
+    }
+    (:train(_, _), :cart(at, _)) => (at, Happening.netted)
+    (:train(_, _) | :cart(_, _), :shelf(at, _)) => (at, Happening.shelved)
+    (:train(train, _), _) if train.passes(bag.mail.to) == after.now =>
+      (bag.mail.to, Happening.carried_past(train))
+    else => none
+  }
+}
