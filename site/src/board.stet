@@ -1,7 +1,7 @@
 // Where every bag is at one moment. Only this file can move a bag.
 import ./mail { Bag, Mail, Place, Side }
 import ./moves { Job, Move, all_jobs, place_after }
-import ./railway { Station, Train }
+import ./railway { Heading, Station, Train }
 
 pub type Board {
   pub readonly trains: List<Train>,
@@ -40,6 +40,19 @@ pub fn Board.bags_of(self, side: Side) -> List<Int> {
 
 pub fn Board.aboard(self, train: Train) -> List<Int> {
   @ids().filter(id => @bags[id].is_aboard(train))
+}
+
+// The trains that pass a hook after this time, soonest first, each with the time that it passes.
+pub fn Board.departures(self, at: Station, heading: Heading, time: Int) -> List<(Int, Train)> {
+  var found = List<(Int, Train)>()
+  for train in @trains {
+    if train.heading == heading and train.passes(at) is some(passes) and passes > time {
+      found.push((passes, train))
+    }
+  }
+
+  found.sort_by(departure => departure.0)
+  found
 }
 
 pub fn Board.jobs_for(self, id: Int) -> List<Job> {

@@ -32,6 +32,10 @@ fn Forecast.note_ride(edit self, board: Board, id: Int) {
   }
 }
 
+pub fn Forecast.boarding_time(self, id: Int) -> Int? {
+  @rides.first_where(ride => ride.bag == id)?.from
+}
+
 // The other bags that will be on the train at that time.
 pub fn Forecast.others_aboard(self, train: Train, time: Int, id: Int) -> List<Int> {
   @rides

@@ -11,6 +11,10 @@ part proofs/hope
 // turn `begins`, which for a ride is the tick before the train passes.
 pub data Leg { from: Station, to: Station, begins: Int, arrives: Int, train: Train? }
 
+pub fn Leg.departs(self) -> Int {
+  if @train is none { @begins } else { @begins + 1 }
+}
+
 spec fn is_in_timetable(trains: [Train], leg: Leg) -> Bool {
   train = leg.train else return across_from(leg.from) == leg.to and leg.arrives == leg.begins + 1
   trains.has(train)

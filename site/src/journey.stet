@@ -1,0 +1,101 @@
+// A way to deliver a bag, and the turns that it asks of its postmaster.
+import ./forecast { Forecast }
+import ./board { Board }
+import ./hope { Leg }
+import ./mail { Bag }
+import ./moves { Job }
+import ./railway { Station, Train, terminus }
+
+// A job that has to be done on some turn from `earliest` to `latest`.
+pub data Chore { job: Job, at: Station, earliest: Int, latest: Int }
+
+// `full` is the first leg whose train, as things stand, will have no room.
+pub data Journey { legs: List<Leg>, chores: List<Chore>, arrives: Int, full: Leg? }
+
+pub fn Journey.new(
+  board: Board,
+  forecast: Forecast,
+  id: Int,
+  legs: [Leg],
+  arrives: Int,
+) -> Journey {
+  bag = board.bags[id]
+  stays_put = legs.first()?.train is some(first_train) and is_set_for(bag, first_train)
+  var chores = List<Chore>()
+  for index, leg in legs {
+    ready = if index > 0 { legs[index - 1].arrives } else { ready_time(bag, board.now) }
+    if leg.train is some(train) {
+      if index == 0 and stays_put {
+        chores.append(netting(leg, train, bag.net() else panic("it's on a hook or a train"), ready))
+      } else {
+        earliest = max(ready, hook_clear_time(board, forecast, id, leg, train))
+        chores.push(Chore { job: :hang(train.heading), at: leg.from, earliest, latest: leg.begins })
+        chores.append(netting(leg, train, terminus(train.line, train.heading), earliest + 1))
+      }
+    } else {
+      needed = legs.get(index + 1)?.begins else bag.mail.due
+      chores.push(Chore { job: :cart, at: leg.from, earliest: ready, latest: needed - 1 })
+    }
+  }
+
+  // A bag on the wrong hook has to be taken down before it's snatched.
+  if bag.place is :hook(_, _, _, _)
+      and edit chores.first() is some(first)
+      and not stays_put
+      and forecast.boarding_time(id) is some(time) {
+    first.latest = min(first.latest, time - 1)
+  }
+
+  full = legs.first_where(
+    leg => leg.train is some(train)
+      and not bag.is_aboard(train)
+      and not forecast.has_room(train, leg.departs(), id)
+  )
+  Journey { legs, chores, arrives, full }
+}
+
+pub fn ready_time(bag: Bag, now: Int) -> Int {
+  if bag.place is :cart(_, ready) { max(ready, now) } else { now }
+}
+
+// Whether the bag is on the train already, or on a hook that faces it.
+pub fn is_set_for(bag: Bag, train: Train) -> Bool {
+  bag.is_aboard(train) or (bag.place is :hook(_, heading, _, _) and heading == train.heading)
+}
+
+// The net has to be moved before the train reaches either its old place or its new one.
+fn netting(leg: Leg, train: Train, net: Station, earliest: Int) -> List<Chore> {
+  if net == leg.to { return [] }
+  dropped = train.passes(net) else panic("a net is on its train's line")
+  [Chore { job: :net(leg.to), at: leg.to, earliest, latest: min(dropped, leg.arrives) - 1 }]
+}
+
+// A bag that's hung before this time would be snatched by an earlier train than the one it wants.
+fn hook_clear_time(board: Board, forecast: Forecast, id: Int, leg: Leg, wanted: Train) -> Int {
+  var clear = board.now
+  for train in board.trains {
+    passes = train.passes(leg.from) else continue
+    if train.heading == wanted.heading
+        and clear < passes < leg.departs()
+        and forecast.has_room(train, passes, id) {
+      clear = passes
+    }
+  }
+
+  clear
+}
+
+// The last turn on which the journey can be begun.
+pub fn Journey.start_by(self) -> Int { @chores.first()?.latest else @arrives }
+
+pub fn Journey.job_now(self, now: Int) -> Job? {
+  chore = try @chores.first()
+  if chore.earliest <= now { chore.job } else { none }
+}
+
+pub fn Journey.is_as_good_as(self, other: Journey) -> Bool {
+  (@full is none or other.full is not none)
+    and @arrives <= other.arrives
+    and @chores.size <= other.chores.size
+    and (@chores.is_empty() or @start_by() >= other.start_by())
+}

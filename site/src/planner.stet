@@ -1,0 +1,101 @@
+// Finds the journeys that would deliver a bag by its deadline.
+import ./board { Board }
+import ./forecast { Forecast }
+import ./hope { Leg }
+import ./journey { Journey, is_set_for, ready_time }
+import ./railway { Heading, Station, Train, across_from }
+
+// Those with room come first, and then the soonest. One is left out if another is as good in every
+// way.
+pub fn journeys(board: Board, forecast: Forecast, id: Int) -> List<Journey> {
+  var search = Search { id }
+  bag = board.bags[id]
+  match bag.place {
+    :cart(at, _) | :hook(at, _, _, _) =>
+      search.go_on(board, forecast, at, ready_time(bag, board.now))
+    :train(train, _) => search.ride(board, forecast, train, last_passed(train, board.now))
+    :shelf(_, _) => return []
+  }
+
+  search.found.sort_by(
+    journey => (journey.full is not none, journey.arrives, journey.chores.size, -journey.start_by())
+  )
+  var kept = List<Journey>()
+  for journey in take search.found {
+    if not kept.any(other => other.is_as_good_as(journey)) { kept.push(journey) }
+  }
+
+  kept
+}
+
+fn last_passed(train: Train, now: Int) -> Station {
+  train.line.stations(train.heading)
+      .last_where(station => train.passes(station) is some(time) and time <= now)
+    else panic("a train that holds a bag has passed a hook")
+}
+
+// A depth-first search, in which `legs` is the way that it has come.
+type Search { id: Int, legs: List<Leg> = [], found: List<Journey> = [] }
+
+fn Search.go_on(edit self, board: Board, forecast: Forecast, at: Station, time: Int) {
+  if at == board.bags[@id].mail.to {
+    journey = Journey(board, forecast, @id, @legs, time)
+    is_workable = journey.chores.all(chore => chore.earliest <= chore.latest)
+    if is_workable and time <= board.bags[@id].mail.due { @found.push(journey) }
+    return
+  }
+
+  if across_from(at) is some(to) {
+    @follow(board, forecast, Leg { from: at, to, begins: time, arrives: time + 1, train: none })
+  }
+
+  // No train overtakes another, so changing on one line only helps a bag that's already astray.
+  if @legs.last() is some(last) and last.train is not none and last.begins >= board.now { return }
+  for heading in Heading.all {
+    for train in @trains_to_try(board, forecast, at, heading, time) {
+      @ride(board, forecast, train, at)
+    }
+  }
+}
+
+// A bag takes the first train that has room, except that its first ride can be put off by not
+// hanging it yet.
+fn Search.trains_to_try(
+  self,
+  board: Board,
+  forecast: Forecast,
+  at: Station,
+  heading: Heading,
+  time: Int,
+) -> List<Train> {
+  is_first_ride = @legs.all(leg => leg.train is none)
+  var trains = List<Train>()
+  for (passes, train) in board.departures(at, heading, time) {
+    trains.push(train)
+    is_hanging = @legs.is_empty() and is_set_for(board.bags[@id], train)
+    if (is_hanging or not is_first_ride) and forecast.has_room(train, passes, @id) { break }
+  }
+
+  trains
+}
+
+fn Search.ride(edit self, board: Board, forecast: Forecast, train: Train, from: Station) {
+  departs = train.passes(from) else return
+  for to in Station.all {
+    if train.passes(to) is some(arrives) and arrives > departs {
+      @follow(board, forecast, Leg { from, to, begins: departs - 1, arrives, train })
+    }
+  }
+}
+
+fn Search.follow(edit self, board: Board, forecast: Forecast, leg: Leg) {
+  if leg.arrives > board.bags[@id].mail.due or @has_left(leg.to, board.now) { return }
+  @legs.push(leg)
+  @go_on(board, forecast, leg.to, leg.arrives)
+  _ = @legs.pop()
+}
+
+// It's no use coming back to a station, unless the bag had left it before this search began.
+fn Search.has_left(self, station: Station, now: Int) -> Bool {
+  @legs.any(leg => leg.from == station and leg.begins >= now)
+}

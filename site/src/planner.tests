@@ -1,0 +1,108 @@
+import ./clock
+import ./fixtures { mail, train }
+import ./hope
+import ./journey { Chore }
+import ./railway { Line }
+
+fn plan(board: Board) -> List<Journey> { journeys(board, Forecast(board), 0) }
+
+test "a connection is planned turn by turn" {
+  board =
+    Board([train(:main, :east, 2), train(:moor, :east, 6)], [mail(:serum, :crossley, :kestrel)])
+  [journey] = plan(board) else panic("there's just one way")
+  expect journey.arrives == 12
+  expect journey.chores == [
+    Chore { job: :hang(:east), at: :crossley, earliest: 0, latest: 3 },
+    Chore { job: :net(:denholm), at: :denholm, earliest: 1, latest: 4 },
+    Chore { job: :cart, at: :denholm, earliest: 5, latest: 8 },
+    Chore { job: :hang(:east), at: :tarn, earliest: 6, latest: 9 },
+  ]
+}
+
+test "a later train is offered, but its bag can't be hung until the earlier one has gone" {
+  board =
+    Board([train(:main, :east, 2), train(:main, :east, 8)], [mail(:serum, :barrow, :elmstead)])
+  expect plan(board).map(journey => (journey.arrives, journey.chores[0].earliest))
+    == [(6, 0), (12, 3)]
+}
+
+test "a journey on a full train is marked, and comes last" {
+  var board = Board(
+    [train(:main, :east, 2), train(:main, :east, 8)],
+    [mail(:serum, :barrow, :elmstead), mail(:hatbox, :ashby, :elmstead)],
+  )
+  expect board.apply(:red, :work(1, :hang(:east)))
+  expect plan(board).map(journey => (journey.arrives, journey.full is none))
+    == [(12, true), (6, false)]
+}
+
+test "a bag that's going the wrong way is sent back along the same line" {
+  var board =
+    Board([train(:main, :east, 0), train(:main, :west, 5)], [mail(:serum, :denholm, :ashby)])
+  expect board.apply(:blue, :work(0, :hang(:east)))
+  for _ in 0..3 { board.advance() }
+  expect plan(board).map(journey => journey.legs.map(leg => leg.to)) == [[:elmstead, :ashby]]
+}
+
+test "a bag on the wrong hook has to be moved before a train takes it" {
+  var board =
+    Board([train(:main, :east, 0), train(:main, :west, 9)], [mail(:serum, :denholm, :ashby)])
+  expect board.apply(:blue, :work(0, :hang(:east)))
+  expect plan(board).map(journey => journey.start_by()) == [2]
+}
+
+type Start = i32 where -4 <= it <= 20
+type Due = Int where 0 <= it <= 30
+
+// One bag on any timetable, after some aimless turns.
+fn muddle(
+  runs: [(Line, Heading, Start)],
+  from: Station,
+  to: Station,
+  due: Due,
+  turns: [u8],
+) -> Board {
+  trains = runs.map(((line, heading, starts)) => train(line, heading, starts))
+  var board = Board(trains, [mail(:serum, from, to, due: due)])
+  for turn in turns[..min(turns.size, 10)] {
+    if board.jobs_for(0).get(Int(turn) % 6) is some(job) {
+      expect board.apply(:blue, :work(0, job))
+    }
+
+    board.advance()
+  }
+
+  board
+}
+
+test "there's a journey unless the bag is hopeless" (
+  runs: List<(Line, Heading, Start)>,
+  from: Station,
+  to: Station,
+  due: Due,
+  turns: List<u8>,
+) {
+  board = muddle(runs, from, to, due, turns)
+  expect plan(board).is_empty() == hope.open_bags(board, :blue).is_empty()
+}
+
+test "every journey arrives when it says, if its chores are done" (
+  runs: List<(Line, Heading, Start)>,
+  from: Station,
+  to: Station,
+  turns: List<u8>,
+) {
+  if from == to { return }
+  start = muddle(runs, from, to, 30, turns)
+  for journey in plan(start) {
+    var board = copy start
+    for chore in journey.chores {
+      while board.now < chore.earliest { board.advance() }
+      expect board.now <= chore.latest and board.apply(:blue, :work(0, chore.job))
+      board.advance()
+    }
+
+    while board.now < clock.noon { board.advance() }
+    expect board.bags[0].place == :shelf(to, journey.arrives)
+  }
+}
