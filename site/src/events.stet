@@ -1,6 +1,7 @@
 // What happens to the bags, as read from the boards before and after a tick.
 import ./board { Board, train_at_hook }
-import ./railway { Heading, Station, Train }
+import ./moves { Job }
+import ./railway { Heading, Station, Train, across_from }
 
 pub type Happening =
   | hung(Heading)
@@ -17,6 +18,20 @@ pub data Event { time: Int, bag: Int, at: Station, what: Happening }
 
 pub fn Event.is_missed_connection(self) -> Bool {
   @what is :left_hanging(_, _) | :carried_past(_) | :abandoned
+}
+
+pub fn of_job(before: Board, id: Int, job: Job) -> Event {
+  (time, at) = (before.now, before.bags[id].last_seen_at(before.now))
+  match job {
+    :hang(heading) => Event { time, bag: id, at, what: :hung(heading) }
+    :net(station) => Event { time, bag: id, at: station, what: :net_set }
+    :cart => Event {
+      time,
+      bag: id,
+      at,
+      what: :carted(across_from(at) else panic("a cart needs a road")),
+    }
+  }
 }
 
 pub fn of_tick(before: Board, after: Board) -> List<Event> {

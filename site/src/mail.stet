@@ -79,3 +79,11 @@ pub fn Bag.net(self) -> Station? {
     else => none
   }
 }
+
+// The station that the bag is at, is being carted to, or last passed on its train.
+pub fn Bag.last_seen_at(self, now: Int) -> Station {
+  match @place {
+    :cart(at, _) | :hook(at, _, _, _) | :shelf(at, _) => at
+    :train(train, _) => train.last_passed(now) else panic("a train with a bag has passed a hook")
+  }
+}

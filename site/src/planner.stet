@@ -13,7 +13,7 @@ pub fn journeys(board: Board, forecast: Forecast, id: Int) -> List<Journey> {
   match bag.place {
     :cart(at, _) | :hook(at, _, _, _) =>
       search.go_on(board, forecast, at, ready_time(bag, board.now))
-    :train(train, _) => search.ride(board, forecast, train, last_passed(train, board.now))
+    :train(train, _) => search.ride(board, forecast, train, bag.last_seen_at(board.now))
     :shelf(_, _) => return []
   }
 
@@ -26,12 +26,6 @@ pub fn journeys(board: Board, forecast: Forecast, id: Int) -> List<Journey> {
   }
 
   kept
-}
-
-fn last_passed(train: Train, now: Int) -> Station {
-  train.line.stations(train.heading)
-      .last_where(station => train.passes(station) is some(time) and time <= now)
-    else panic("a train that holds a bag has passed a hook")
 }
 
 // A depth-first search, in which `legs` is the way that it has come.

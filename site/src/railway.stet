@@ -84,3 +84,7 @@ pub fn Train.passes(self, station: Station) -> Int? {
 }
 
 pub fn Train.ends(self) -> Int { Int(@starts) + Int(@line.length) }
+
+pub fn Train.last_passed(self, now: Int) -> Station? {
+  @line.stations(@heading).last_where(station => @passes(station) is some(time) and time <= now)
+}

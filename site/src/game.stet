@@ -1,0 +1,84 @@
+// A morning's contest. In each tick red takes a turn, then blue does, and then the trains run.
+import ./board { Board }
+import ./events { Event }
+import ./hope { is_hopeless }
+import ./mail { Side }
+import ./moves { Move }
+
+// `past` has the board at the end of each tick, after both turns and before the trains ran.
+pub type Game {
+  pub readonly board: Board,
+  pub readonly moves: List<Move> = [],
+  pub readonly past: List<Board> = [],
+  pub readonly log: List<Event> = [],
+  pub readonly abandoned: List<Int> = [],
+}
+  // A delivery is only ever called impossible if it is.
+  claim every id in @abandoned {
+    0 <= id < @board.bags.size and is_hopeless(@board.trains, @board.bags[id], @board.now)
+  }
+
+pub fn Game.new(take board: Board) -> Game { Game { board } }
+
+// Plays the moves in order, as far as the first one that isn't allowed.
+pub fn replay(take board: Board, moves: [Move]) -> Game {
+  var game = Game(board)
+  for move in moves {
+    if not game.play(move) { break }
+  }
+
+  game
+}
+
+pub fn Game.mover(self) -> Side {
+  if @moves.size % 2 == 0 { :red } else { :blue }
+}
+
+pub fn Game.is_open(self, id: Int) -> Bool {
+  @board.bags[id].place is not :shelf(_, _) and not @abandoned.has(id)
+}
+
+pub fn Game.is_over(self) -> Bool { not @board.ids().any(id => @is_open(id)) }
+
+pub fn Game.leader(self) -> Side? {
+  lead = @board.score(:red) - @board.score(:blue)
+  if lead > 0 { :red } else if lead < 0 { :blue } else { none }
+}
+
+pub fn Game.board_at(self, time: Int) -> read Board { @past.get(time) else @board }
+
+// Returns false if the move isn't allowed.
+pub fn Game.play(edit self, move: Move) -> Bool {
+  if @is_over() or not @take_turn(move) { return false }
+  if @mover() == :red {
+    @run_trains()
+    @abandon_hopeless()
+  }
+
+  true
+}
+
+fn Game.take_turn(edit self, move: Move) -> Bool {
+  before = copy @board
+  if not @board.apply(@mover(), move) { return false }
+  @moves.push(move)
+  if move is :work(id, job) { @log.push(events.of_job(before, id, job)) }
+  true
+}
+
+fn Game.run_trains(edit self) {
+  before = copy @board
+  @board.advance()
+  @log.append(events.of_tick(before, @board))
+  @past.push(before)
+}
+
+fn Game.abandon_hopeless(edit self) {
+  for id in 0..@board.bags.size {
+    if @is_open(id) and is_hopeless(@board.trains, @board.bags[id], @board.now) {
+      @abandoned.push(id)
+      at = @board.bags[id].last_seen_at(@board.now)
+      @log.push(Event { time: @board.now, bag: id, at, what: :abandoned })
+    }
+  }
+}
