@@ -1,0 +1,84 @@
+import ./clock
+import ./days
+import ./fixtures { mail, train }
+import ./game { Game }
+
+fn play_out(board: Board, red: Rival, blue: Rival) -> Game {
+  var game = Game(board)
+  while not game.is_over() {
+    player = if game.mover() == :red { red } else { blue }
+    expect game.play(player.choose(game.board, game.mover()) else :wait)
+  }
+
+  game
+}
+
+test "a steady rival makes a connection by two trains and a cart" {
+  board = Board(
+    [train(:main, :east, 2), train(:moor, :west, 6)],
+    [mail(:serum, :barrow, :ravenscar), mail(:wages, :crossley, :highfell)],
+  )
+  expect play_out(board, :friend, :quill).board.score(:blue) == 12
+}
+
+test "with one turn for two bags, the dearer one gets it" {
+  board = Board(
+    [train(:main, :east, 1), train(:moor, :east, 1)],
+    [mail(:teapot, :ashby, :elmstead), mail(:serum, :highfell, :kestrel)],
+  )
+  expect Rival.quill.choose(board, :blue) == :work(1, :hang(:east))
+}
+
+test "a rival still hangs a bag whose only train looks full" {
+  var board = Board(
+    [train(:main, :east, 1)],
+    [mail(:hatbox, :ashby, :barrow), mail(:serum, :denholm, :elmstead)],
+  )
+  expect board.apply(:red, :work(0, :hang(:east)))
+  expect each(Rival.pennifold, Rival.quill, Rival.thackeray).choose(board, :blue)
+    == :work(1, :hang(:east))
+}
+
+test "only the ruthless rival sends a parcel the wrong way to spoil an urgent bag" {
+  board = Board(
+    [train(:main, :east, 1)],
+    [mail(:antitoxin, :denholm, :elmstead), mail(:kippers, :barrow, :ashby)],
+  )
+  expect Rival.thackeray.choose(board, :blue) == :work(1, :hang(:east))
+  expect Rival.quill.choose(board, :blue) == :wait
+}
+
+test "each rival outscores the one before, and every game is over by noon" {
+  set_time_limit(120s)
+  (weaker, stronger) = each((Rival.pennifold, Rival.quill), (Rival.quill, Rival.thackeray))
+  var lead = 0
+  for day in 1..=8 {
+    for side in Side.all {
+      (red, blue) = if side == :red { (stronger, weaker) } else { (weaker, stronger) }
+      board = play_out(days.deal(day), red, blue).board
+      expect board.now <= clock.noon
+      lead += board.score(side) - board.score(side.other())
+    }
+  }
+
+  expect lead > 0
+}
+
+test "against any play, a rival moves legally and abandons just what has no journey" (
+  day: days.Day,
+  picks: List<u8>,
+) {
+  set_time_limit(120s)
+  var game = Game(days.deal(day))
+  for pick in picks {
+    if game.is_over() { break }
+    id = Int(pick) % 8
+    job = game.board.jobs_for(id).get(Int(pick) / 8 % 3)
+    expect game.play(job.map(chosen => Move.work(id, chosen)) else :wait)
+    expect game.play(steady_move(game.board, :blue))
+    forecast = Forecast(game.board)
+    for other in game.board.ids() {
+      expect game.is_open(other) != planner.journeys(game.board, forecast, other).is_empty()
+    }
+  }
+}
