@@ -157,7 +157,7 @@ fn landed(bag: Bag, now: Int) -> Place {
 }
 
 // Bags that share a hook go in the order that they were hung, and red moves first in each tick.
-fn Board.queue(self) -> List<Int> {
+pub fn Board.queue(self) -> List<Int> {
   claim every id in result { 0 <= id < @bags.size }
   claim every id in 0..@bags.size { result.has(id) }
 

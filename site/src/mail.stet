@@ -87,3 +87,8 @@ pub fn Bag.last_seen_at(self, now: Int) -> Station {
     :train(train, _) => train.last_passed(now) else panic("a train with a bag has passed a hook")
   }
 }
+
+// Whether it's being carted between two lines. Before it's posted, its cart comes from the village.
+pub fn Bag.is_on_road(self, now: Int) -> Bool {
+  @place is :cart(_, ready) and @mail.posted <= now < ready
+}
