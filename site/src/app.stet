@@ -1,5 +1,7 @@
 // Mail on the Hook, a game in which rival postmasters hang bags for trains that never stop.
+import widgets/tooltips
 import ./clock
+import ./desk { Desk }
 import ./mail { Side }
 import ./map { RailwayMap }
 import ./session
@@ -11,8 +13,9 @@ view Page() {
       <div class="wall">
         <div class="sheet scrolls"><RailwayMap/></div>
       </div>
-      <button on.click={session.play(:wait)}>"Wait"</button>
+      <Desk/>
     </main>
+    <tooltips.Tooltips/>
   </div>
 }
 

@@ -1,15 +1,74 @@
-import test_tabs { css, open_tab, wait }
-import ./days
+import test_tabs { css, wait }
+import ./playing { deliver_antitoxin, follow_advice, open_game, select_bag, time_shown, wait_turns }
 
 with test_tabs
 
 test "waiting moves the clock on, and the trains with it" {
-  tab = open_tab("/")
-  expect tab.texts(css(".clock")) == ["6:00"]
-  tab.click("Wait")
-  tab.click("Wait")
+  tab = open_game()
+  expect time_shown(tab) == "6:00" and tab.count(css(".map .train")) == 4
+  wait_turns(tab, 2)
   wait(3s)
-  expect tab.texts(css(".clock")) == ["6:20"]
-  running = days.deal(1).trains.count(train => train.starts <= 2 <= train.ends())
-  expect running > 0 and tab.count(css(".map .train")) == running
+  expect time_shown(tab) == "6:20" and tab.count(css(".map .train")) == 5
+}
+
+test "the desk gives each bag's next job, and the last turn for it" {
+  tab = open_game()
+  expect tab.texts(css(".bags .errand"))
+    == ["Antitoxin to Tarn by 7:30", "Contracts to Saltby by 9:40", "Fruitcake to Denholm by 8:00"]
+  expect tab.texts(css(".advised")) == ["Cart to Crossley", "Hang eastbound", "Hang westbound"]
+  expect tab.texts(css(".next small")) == ["by 6:20", "by 6:50", "by 6:20"]
+  wait_turns(tab, 2)
+  expect tab.texts(css(".next small"))[..2] == ["last chance", "by 6:50"]
+}
+
+test "following a journey delivers the bag when it said, and scores" {
+  tab = open_game()
+  expect tab.texts(css(".legs li")) == [
+    "6:00–6:10 Marram to Crossley, by cart",
+    "6:40–6:50 Crossley to Denholm, eastbound Holds 2 bags",
+    "6:50–7:00 Denholm to Tarn, by cart",
+  ]
+  deliver_antitoxin(tab)
+  expect tab.texts(css(".score")) == ["You 6", "Mr Pennifold 0"]
+  tab.click("Antitoxin")
+  expect tab.is_visible("Urgent · Delivered at 7:00")
+}
+
+test "a later journey stays chosen, and its job isn't offered too soon" {
+  tab = open_game()
+  select_bag(tab, "contracts")
+  expect tab.texts(css(".journeys button")) == ["Arrive 8:10 5 turns", "Arrive 9:40 5 turns"]
+  tab.click(css(".journeys button:last-child"))
+  wait_turns(tab, 5)
+  expect tab.texts(css("[data-bag=contracts] .next small")) == ["from 7:00"]
+  expect tab.count(css("[data-bag=contracts] .advised")) == 0
+  wait_turns(tab, 1)
+  expect tab.texts(css("[data-bag=contracts] .advised")) == ["Hang eastbound"]
+}
+
+test "the desk warns of a full train, and a rival's bag can't be moved" {
+  tab = open_game()
+  follow_advice(tab, "fruitcake")
+  expect tab.count(css(".jobs button")) == 4
+  tab.click("Mr Pennifold's bags")
+  expect tab.texts(css("[data-bag=serum] .note"))
+    == ["As things stand, the 6:30 at Elmstead is full"]
+  expect tab.has_text(css(".legs"), "Holds 1 bag, with Fruitcake aboard")
+  expect tab.count(css(".advised, .jobs button")) == 0
+}
+
+test "a double click on a job takes one turn" {
+  tab = open_game()
+  tab.double_click(css("[data-bag=antitoxin] .advised"))
+  expect time_shown(tab) == "6:10"
+}
+
+test "a neglected bag is abandoned, and can still be hung to take up room" {
+  tab = open_game()
+  wait_turns(tab, 3)
+  tab.click("Antitoxin")
+  expect tab.is_visible("Abandoned: no remaining train could get it there in time.")
+  tab.click(css(".jobs button", text: "Hang westbound"))
+  tab.click("Antitoxin")
+  expect tab.is_visible("Urgent · On a train, for the net at Saltby")
 }

@@ -42,7 +42,9 @@ pub fn deal(day: Day) -> Board {
   trains = timetable(edit rng)
   for pair in pairs {
     varied = Pair { ..pair, spare: pair.spare + rng.below(4) }
-    for contents in [pair.red, pair.blue] { post.push(address(edit rng, trains, contents, varied)) }
+    for contents in [pair.red, pair.blue] {
+      post.push(address(edit rng, trains, post, contents, varied))
+    }
   }
 
   for (parcel, victim) in nuisances {
@@ -57,7 +59,8 @@ fn timetable(edit rng: Rng) -> List<Train> {
   var trains = List<Train>()
   for line in Line.all {
     for heading in Heading.all {
-      var starts = rng.below(4) - 1
+      // The first trains on the branch lines are already out when the day begins.
+      var starts = rng.below(3) + if line == :main { 1 } else { -2 }
       while starts + line.length <= clock.noon {
         room: u8 = if rng.chance(if line == :main { 0.35 } else { 0.15 }) { 2 } else { 1 }
         trains.push(Train { number: trains.size + 1, line, heading, starts: i32(starts), room })
@@ -70,12 +73,13 @@ fn timetable(edit rng: Rng) -> List<Train> {
 }
 
 // Picks two stations that are as many turns apart as the pair asks, or as near as the trains allow.
-fn address(edit rng: Rng, trains: [Train], contents: Contents, pair: Pair) -> Mail {
+fn address(edit rng: Rng, trains: [Train], dealt: [Mail], contents: Contents, pair: Pair) -> Mail {
   require pair.turns > 0
 
   var ends = Station.all.flat_map(from => Station.all.map(to => (from, to)))
   rng.shuffle(edit ends)
   for (from, to) in ends {
+    if dealt.any(other => other.from == from and other.to == to) { continue }
     mail = Mail { contents, from, to, posted: pair.posted, due: clock.noon - pair.spare }
     journey = quickest(trains, mail) else continue
     if journey.chores.size == pair.turns and journey.start_by() > pair.posted {
@@ -83,7 +87,7 @@ fn address(edit rng: Rng, trains: [Train], contents: Contents, pair: Pair) -> Ma
     }
   }
 
-  address(edit rng, trains, contents, Pair { ..pair, turns: pair.turns - 1 })
+  address(edit rng, trains, dealt, contents, Pair { ..pair, turns: pair.turns - 1 })
 }
 
 // A parcel that can board one of the victim's trains ahead of it, or at worst from the same hook.

@@ -99,3 +99,12 @@ pub fn Journey.is_as_good_as(self, other: Journey) -> Bool {
     and @chores.size <= other.chores.size
     and (@chores.is_empty() or @start_by() >= other.start_by())
 }
+
+// Whether this is what remains of a journey that was planned earlier.
+pub fn Journey.is_rest_of(self, earlier: Journey) -> Bool {
+  done = earlier.legs.size - @legs.size
+  done >= 0 and every index in 0..@legs.size {
+    (leg, planned) = (@legs[index], earlier.legs[done + index])
+    leg.to == planned.to and leg.train == planned.train
+  }
+}

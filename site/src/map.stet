@@ -152,11 +152,12 @@ view Piece(board: Board, id: Int, x: F64, y: F64) {
 
   <g
     class="piece"
+    role="presentation"
     transform="translate({x} {y})"
     data-bag={@bag.mail.contents.name}
+    data-tip="{@bag.mail.contents.label} {words.errand(@bag.mail)}"
     on.click={session.select(id)}
   >
-    <title>"{@bag.mail.contents.label}, {words.errand(@bag.mail)}"</title>
     if session.selected == id { <circle class="halo" r="17"/> }
     <g class="arrival"><Sack contents={@bag.mail.contents}/></g>
   </g>

@@ -15,12 +15,14 @@ pub table Rival | label: Str      | manner: Str {
 }
 
 const ticks_between_teas = 3
+const moves_studied = 5
+const ticks_foreseen = 6
 
 // Returns none for a friend, who chooses for themselves.
 pub fn Rival.choose(self, board: Board, side: Side) -> Move? {
   match self {
     :pennifold if board.now % ticks_between_teas == 1 => Move.wait
-    :pennifold | :quill => steady_move(board, side)
+    :pennifold | :quill => steady_move(board, open_bags(board, side))
     :thackeray => sharp_move(board, side)
     :friend => none
   }
@@ -28,8 +30,8 @@ pub fn Rival.choose(self, board: Board, side: Side) -> Move? {
 
 // Follows the agenda. A turn that's free goes to any bag that isn't hopeless, even if its train
 // looks full, since room may yet be made.
-fn steady_move(board: Board, side: Side) -> Move {
-  (forecast, ids) = (Forecast(board), open_bags(board, side))
+fn steady_move(board: Board, ids: [Int]) -> Move {
+  forecast = Forecast(board)
   booked = Agenda(board, forecast, ids)
   move = booked.move_at(board.now)
   if move is not :wait { return move }
@@ -45,29 +47,45 @@ fn first_steps(board: Board, forecast: Forecast, ids: [Int]) -> List<Move> {
   })
 }
 
-// Tries each useful move, and each hook for each bag, and keeps what leaves it furthest ahead. Even
-// an abandoned bag is worth hanging if it takes up a rival's room.
-pub fn sharp_move(board: Board, side: Side) -> Move {
-  (mine, theirs) = (open_bags(board, side), open_bags(board, side.other()))
+// Takes a glance at each useful move, and at each hook for each bag, and then plays the best few
+// out. Even an abandoned bag is worth hanging if it takes up a rival's room.
+fn sharp_move(board: Board, side: Side) -> Move {
+  duel = Duel { side, mine: open_bags(board, side), theirs: open_bags(board, side.other()) }
   hangs = board.bags_of(side).flat_map(id => {
     board.jobs_for(id).filter(job => job is :hang(_)).map(job => Move.work(id, job))
   })
 
-  var best = steady_move(board, side)
-  var best_lead = lead_after(board, side, best, mine, theirs)
-  for move in Set.of(first_steps(board, Forecast(board), mine) + hangs) {
-    lead = lead_after(board, side, move, mine, theirs)
-    if lead > best_lead { (best, best_lead) = (move, lead) }
-  }
-
-  best
+  // The sorts are stable, so a tie goes to the plainer move.
+  useful = [steady_move(board, duel.mine)] + first_steps(board, Forecast(board), duel.mine)
+  var moves = Set.of(useful + [Move.wait] + hangs).keys()
+  moves = best_first(moves, move => duel.lead_after(board, move, 0))
+  moves.truncate(moves_studied)
+  best_first(moves, move => duel.lead_after(board, move, ticks_foreseen))[0]
 }
 
-fn lead_after(board: Board, side: Side, move: Move, mine: [Int], theirs: [Int]) -> Int {
-  var after = copy board
-  if not after.apply(side, move) { panic("only legal moves are tried") }
-  after.advance()
-  forecast = Forecast(after)
-  own = after.score(side) + Agenda(after, forecast, mine).points
-  own - after.score(side.other()) - Agenda(after, forecast, theirs).points
+// Each move is weighed just once, since that's slow.
+fn best_first(moves: [Move], lead: fn(Move) -> Int) -> List<Move> {
+  moves.map(move => (-lead(move), move)).sorted_by(pair => pair.0).map(pair => pair.1)
+}
+
+type Duel { side: Side, mine: List<Int>, theirs: List<Int> }
+
+// The lead in points won and booked, if both sides play steadily for some ticks after the move.
+fn Duel.lead_after(self, start: Board, move: Move, ticks: Int) -> Int {
+  var board = copy start
+  take_turn(edit board, @side, move)
+  for _ in 0..ticks {
+    take_turn(edit board, @side.other(), steady_move(board, @theirs))
+    take_turn(edit board, @side, steady_move(board, @mine))
+  }
+
+  if @side == :red { take_turn(edit board, :blue, :wait) }
+  forecast = Forecast(board)
+  booked = Agenda(board, forecast, @mine).points - Agenda(board, forecast, @theirs).points
+  board.score(@side) - board.score(@side.other()) + booked
+}
+
+fn take_turn(edit board: Board, side: Side, move: Move) {
+  if not board.apply(side, move) { panic("only legal moves are tried") }
+  if side == :blue { board.advance() }
 }

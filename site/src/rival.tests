@@ -75,7 +75,7 @@ test "against any play, a rival moves legally and abandons just what has no jour
     id = Int(pick) % 8
     job = game.board.jobs_for(id).get(Int(pick) / 8 % 3)
     expect game.play(job.map(chosen => Move.work(id, chosen)) else :wait)
-    expect game.play(steady_move(game.board, :blue))
+    expect game.play(Rival.quill.choose(game.board, :blue) else :wait)
     forecast = Forecast(game.board)
     for other in game.board.ids() {
       expect game.is_open(other) != planner.journeys(game.board, forecast, other).is_empty()

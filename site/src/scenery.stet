@@ -56,7 +56,7 @@ pub view Scenery() {
         </g>
       }
     }
-    <text class="line-name on-moor" x="250" y="108">"Moor line"</text>
+    <text class="line-name on-moor" x="250" y="112">"Moor line"</text>
     <text class="line-name on-main" x="604" y="182">"Main line"</text>
     <text class="line-name on-coast" x="52" y="322">"Coast line"</text>
   </g>

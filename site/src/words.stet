@@ -1,5 +1,60 @@
 // How the page puts things.
+import ./board { Board }
 import ./clock
-import ./mail { Mail }
+import ./events { Event }
+import ./hope { Leg }
+import ./journey { Journey }
+import ./mail { Bag, Mail }
+import ./moves { Job }
+import ./railway { Station, across_from }
 
 pub fn errand(mail: Mail) -> Text { "to {mail.to.label} by {clock.label(mail.due)}" }
+
+pub fn points(count: Int) -> Text { count.with_noun("point", "points") }
+
+pub fn turns(count: Int) -> Text { count.with_noun("turn", "turns") }
+
+pub fn bag_names(board: Board, ids: [Int]) -> Text {
+  ids.map(id => board.bags[id].mail.contents.label).join(" and ")
+}
+
+// `at` is the station where the job is done.
+pub fn order(job: Job, at: Station) -> Text {
+  match job {
+    :hang(heading) => "Hang {heading.label}"
+    :net(station) => "Net at {station.label}"
+    :cart => "Cart to {(across_from(at) else panic("a cart needs a road")).label}"
+  }
+}
+
+pub fn whereabouts(bag: Bag, now: Int) -> Text {
+  match bag.place {
+    :cart(at, ready) if ready > now => "Gets to {at.label} at {clock.label(ready)}"
+    :cart(at, _) => "On a cart at {at.label}"
+    :hook(at, heading, _, _) => "On the {heading.label} hook at {at.label}"
+    :train(_, net) => "On a train, for the net at {net.label}"
+    :shelf(_, since) if bag.is_delivered() => "Delivered at {clock.label(since)}"
+    :shelf(_, since) => "Came too late, at {clock.label(since)}"
+  }
+}
+
+// When a journey's first job has to be done. `last_chance` is the latest start of any journey.
+pub fn timing(journey: Journey, now: Int, last_chance: Int) -> Text {
+  chore = journey.chores.first() else return "due in at {clock.label(journey.arrives)}"
+  if chore.earliest > now { return "from {clock.label(chore.earliest)}" }
+  if chore.latest > now { return "by {clock.label(chore.latest)}" }
+  if last_chance == now { "last chance" } else { "now, or go later" }
+}
+
+pub fn ride(leg: Leg) -> Text {
+  way = if leg.train is some(train) { train.heading.label } else { "by cart" }
+  "{leg.from.label} to {leg.to.label}, {way}"
+}
+
+pub fn crowding(board: Board, misses: [Event]) -> Text {
+  "Crowds out {bag_names(board, Set.of(misses.map(event => event.bag)).keys())}"
+}
+
+pub fn full_train(time: Int, at: Station) -> Text {
+  "As things stand, the {clock.label(time)} at {at.label} is full"
+}

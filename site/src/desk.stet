@@ -1,0 +1,108 @@
+// The postmaster's desk, which lists the bags and offers the next job for each.
+import widgets/tabs
+import ./journey { Journey }
+import ./mail { Side }
+import ./plans
+import ./sack { SackIcon }
+import ./session
+import ./waybill { JobButton, Waybill, crowding_note }
+import ./words
+
+pub view Desk() {
+  live board = session.game.board
+  live mover = session.game.mover()
+  live side = session.selected.map(id => @board.bags[id].owner()) else @mover
+  live ids = @board.bags_of(@side).sorted_by(id => @board.bags[id].mail.posted)
+  live to_come = @ids.filter(id => @board.bags[id].mail.posted > @board.now)
+  live in_hand = @ids.filter(id => session.game.is_open(id) and not @to_come.has(id))
+
+  <section class="desk sheet" aria-label="Desk" tabindex="-1">
+    <header class="of-{@mover.name}">
+      <h2>"{session.whose(@mover)} turn"</h2>
+      <button on.click={session.play(:wait)}>"Wait"</button>
+    </header>
+    <tabs.Tabs
+      id="sides"
+      aria-label="Whose bags"
+      items={Side.all}
+      selected={@side}
+      on.select={session.look_at(value)}
+    >
+      view label(owner) { "{session.whose(owner)} bags" }
+    </tabs.Tabs>
+    <tabs.Panel id="sides" class="of-{@side.name}">
+      <ul class="bags">
+        for id in @in_hand { <BagRow id={id}/> }
+        if @in_hand.is_empty() { <li class="quiet">"There's no mail in hand."</li> }
+      </ul>
+      <div class="trays">
+        <Tray label="To come" ids={@to_come}/>
+        <Tray label="Finished" ids={@ids.filter(id => not session.game.is_open(id))}/>
+      </div>
+      if session.selected is some(id) { <Waybill id={id}/> }
+    </tabs.Panel>
+  </section>
+}
+
+view BagRow(id: Int) {
+  live bag = session.game.board.bags[id]
+  live contents = @bag.mail.contents
+
+  <li class.chosen={session.selected == id} data-bag={@contents.name}>
+    <button class="plain about" aria-pressed={session.selected == id} on.click={session.select(id)}>
+      <SackIcon contents={@contents}/>
+      <span>
+        <span class="errand"><b>{@contents.label}</b>" {words.errand(@bag.mail)}"</span>
+        <small>
+          "{words.points(@contents.rate.points)} · {words.whereabouts(@bag, session.game.board.now)}"
+        </small>
+      </span>
+    </button>
+    if plans.plan_for(id) is some(journey) { <NextStep id={id} journey={journey}/> }
+  </li>
+}
+
+view NextStep(id: Int, journey: Journey) {
+  live now = session.game.board.now
+  live is_mine = session.game.board.bags[id].owner() == session.game.mover()
+  live next_job = if @is_mine { journey.job_now(@now) } else { none }
+
+  <div class="next">
+    if @next_job is some(job) {
+      <JobButton id={id} job={job} class="advised"/>
+    } else if journey.chores.first() is some(chore) {
+      <span>{words.order(chore.job, chore.at)}</span>
+    } else {
+      <span>"All set"</span>
+    }
+    <small class.pressing={journey.start_by() == @now}>
+      {words.timing(journey, @now, plans.last_chance(id))}
+    </small>
+  </div>
+  if plans.outlook.left_hanging.first_where(event => event.bag == id) is some(miss) {
+    <p class="note">{words.full_train(miss.time, miss.at)}</p>
+  } else if journey.full is some(leg) {
+    <p class="note">{words.full_train(leg.departs(), leg.from)}</p>
+  }
+  if @next_job is some(job) and crowding_note(id, job) is some(note) { <p class="note">{note}</p> }
+}
+
+view Tray(label: Str, ids: [Int]) {
+  if ids.is_empty() { return }
+  <div class="tray" role="group" aria-label={label}>
+    <span>{label}</span>
+    for id in ids {
+      bag = session.game.board.bags[id]
+      <button
+        class="plain"
+        class.lost={session.game.abandoned.has(id)}
+        aria-label={bag.mail.contents.label}
+        aria-pressed={session.selected == id}
+        data-tip="{bag.mail.contents.label} {words.errand(bag.mail)}"
+        on.click={session.select(id)}
+      >
+        <SackIcon contents={bag.mail.contents}/>
+      </button>
+    }
+  </div>
+}

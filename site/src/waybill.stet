@@ -1,0 +1,92 @@
+// The selected bag's journeys, and every job that could be done with it.
+import ./clock
+import ./forecast { crowded_out_by }
+import ./hope { Leg }
+import ./journey { Journey }
+import ./moves { Job }
+import ./plans
+import ./sack { SackIcon }
+import ./session
+import ./words
+
+pub view Waybill(id: Int) {
+  live board = session.game.board
+  live bag = @board.bags[id]
+  live contents = @bag.mail.contents
+  live jobs = if @bag.owner() == session.game.mover() { @board.jobs_for(id) } else { [] }
+
+  <article class="waybill">
+    <header>
+      <SackIcon contents={@contents}/>
+      <div>
+        <h3>"{@contents.label} {words.errand(@bag.mail)}"</h3>
+        <p>"{@contents.rate.label} · {words.whereabouts(@bag, @board.now)}"</p>
+      </div>
+      <span class="stamp">{words.points(@contents.rate.points)}</span>
+    </header>
+    if plans.plan_for(id) is some(plan) {
+      <Journeys id={id} plan={plan}/>
+    } else if session.game.abandoned.has(id) {
+      <p class="verdict">"Abandoned: no remaining train could get it there in time."</p>
+    } else if session.game.is_open(id) {
+      <p class="verdict">"It can't get there in time from here."</p>
+    }
+    if not @jobs.is_empty() {
+      <h4>"Every move for this bag"</h4>
+      <div class="jobs">
+        for job in @jobs key words.order(job, @bag.last_seen_at(@board.now)) {
+          <div>
+            <JobButton id={id} job={job}/>
+            if crowding_note(id, job) is some(note) { <small>{note}</small> }
+          </div>
+        }
+      </div>
+    }
+  </article>
+}
+
+view Journeys(id: Int, plan: Journey) {
+  <div class="journeys" role="group" aria-label="Journeys">
+    for index, journey in plans.options[id] key index {
+      <button class="plain" aria-pressed={journey == plan} on.click={plans.choose(id, journey)}>
+        <b>"Arrive {clock.label(journey.arrives)} "</b>
+        <small>
+          {words.turns(journey.chores.size)}
+          if journey.full is not none { ", but full" }
+        </small>
+      </button>
+    }
+  </div>
+  <ol class="legs">
+    for index, leg in plan.legs key index { <Ride id={id} leg={leg}/> }
+  </ol>
+}
+
+view Ride(id: Int, leg: Leg) {
+  <li class="on-{leg.from.line.name}" class.by-road={leg.train is none}>
+    <span class="times">"{clock.label(leg.departs())}–{clock.label(leg.arrives)} "</span>
+    <span class="way">
+      {words.ride(leg)}
+      if leg.train is some(train) {
+        others = plans.outlook.others_aboard(train, max(leg.departs(), session.game.board.now), id)
+        <small>
+          " Holds {Int(train.room).with_noun("bag", "bags")}"
+          if not others.is_empty() {
+            ", with {words.bag_names(session.game.board, others)} aboard"
+          }
+        </small>
+      }
+    </span>
+  </li>
+}
+
+pub fn crowding_note(id: Int, job: Job) -> Text? {
+  misses = crowded_out_by(session.game.board, session.game.mover(), :work(id, job))
+  if misses.is_empty() { none } else { words.crowding(session.game.board, misses) }
+}
+
+pub view JobButton(id: Int, job: Job, ...button) {
+  live at = session.game.board.bags[id].last_seen_at(session.game.board.now)
+
+  <button class="small" on.click={session.work(id, job, event)} ...>{words.order(job, @at)}</button>
+}
