@@ -2,35 +2,50 @@
 import ./board { Board }
 import ./clock
 import ./forecast { Forecast }
-import ./journey { Chore }
+import ./journey { Chore, Journey }
 import ./moves { Move }
 import ./planner
 
 data Entry { bag: Int, chore: Chore }
 
-// `points` is what the booked journeys would earn.
+// `points` is what the booked journeys would earn, as things stand.
 pub type Agenda { bags: List<Int> = [], entries: List<Entry> = [], pub readonly points: Int = 0 }
 
-// Books the dearest bags first, each on the journey with the fewest turns that still fits.
+// Books the most promising bags first, each on the journey with the fewest turns that still fits.
 pub fn Agenda.new(board: Board, forecast: Forecast, ids: [Int]) -> Agenda {
-  var agenda = Agenda {}
-  for id in dearest_first(board, ids) {
-    roomy = planner.journeys(board, forecast, id).filter(journey => journey.full is none)
-    for journey in roomy.sorted_by(other => other.chores.size) {
-      entries = agenda.entries + journey.chores.map(chore => Entry { bag: id, chore })
-      if schedule(entries) is none { continue }
-      agenda.bags.push(id)
-      agenda.entries = entries
-      agenda.points += board.bags[id].mail.contents.rate.points
-      break
-    }
-  }
+  var prospects = ids.map(id => Prospect(board, forecast, id))
+  prospects.sort_by(prospect => (-prospect.promise(), board.bags[prospect.bag].mail.due))
 
+  var agenda = Agenda {}
+  for prospect in prospects { agenda.book(prospect) }
   agenda
 }
 
-pub fn dearest_first(board: Board, ids: [Int]) -> List<Int> {
-  ids.sorted_by(id => (-board.bags[id].mail.contents.rate.points, board.bags[id].mail.due))
+// A bag's journeys that have room. If there are none, it has those that look full.
+data Prospect { bag: Int, points: Int, has_room: Bool, journeys: List<Journey> }
+
+fn Prospect.new(board: Board, forecast: Forecast, id: Int) -> Prospect {
+  var journeys = planner.journeys(board, forecast, id)
+  has_room = journeys.any(journey => journey.full is none)
+  if has_room { journeys.retain(journey => journey.full is none) }
+  journeys.sort_by(journey => journey.chores.size)
+  Prospect { bag: id, points: board.bags[id].mail.contents.rate.points, has_room, journeys }
+}
+
+// A full train may yet be emptied, so it's taken as one chance in three.
+fn Prospect.promise(self) -> Int {
+  if @has_room { @points * 3 } else { @points }
+}
+
+fn Agenda.book(edit self, prospect: Prospect) {
+  for journey in prospect.journeys {
+    entries = @entries + journey.chores.map(chore => Entry { bag: prospect.bag, chore })
+    if schedule(entries) is none { continue }
+    @bags.push(prospect.bag)
+    @entries = entries
+    if prospect.has_room { @points += prospect.points }
+    return
+  }
 }
 
 pub fn Agenda.has(self, id: Int) -> Bool { @bags.has(id) }

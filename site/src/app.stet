@@ -5,6 +5,7 @@ import ./desk { Desk }
 import ./mail { Side }
 import ./map { RailwayMap }
 import ./session
+import ./telegraph { Telegraph }
 
 view Page() {
   <div class="office light">
@@ -12,6 +13,7 @@ view Page() {
     <main>
       <div class="wall">
         <div class="sheet scrolls"><RailwayMap/></div>
+        <Telegraph/>
       </div>
       <Desk/>
     </main>

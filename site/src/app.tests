@@ -70,5 +70,20 @@ test "a neglected bag is abandoned, and can still be hung to take up room" {
   expect tab.is_visible("Abandoned: no remaining train could get it there in time.")
   tab.click(css(".jobs button", text: "Hang westbound"))
   tab.click("Antitoxin")
-  expect tab.is_visible("Urgent · On a train, for the net at Saltby")
+  expect tab.is_visible("Urgent · On a train as far as Saltby")
+}
+
+test "the telegraph reports a full train, and the rival gives up only once it has gone" {
+  tab = open_game()
+  follow_advice(tab, "fruitcake")
+  expect tab.texts(css(".telegraph span"))
+    == ["Fruitcake hung westbound at Elmstead", "Serum carted from Lantern to Elmstead"]
+  wait_turns(tab, 1)
+  expect not tab.has_text(css(".telegraph"), "Serum abandoned")
+  wait_turns(tab, 1)
+  expect tab.is_visible("Serum left hanging at Elmstead by a train full of Fruitcake")
+  expect tab.has_text(
+    css(".telegraph"),
+    "Serum abandoned at Elmstead: no remaining train could arrive by 7:40",
+  )
 }

@@ -16,9 +16,9 @@ pub fn Point.moved(self, x: F64, y: F64) -> Point { Point { x: @x + x, y: @y + y
 
 table site(station: Station) -> (F64, F64) {
   :highfell  => (125.0, 80.0)
-  :ravenscar => (375.0, 92.0)
-  :tarn      => (620.0, 72.0)
-  :kestrel   => (875.0, 84.0)
+  :ravenscar => (375.0, 94.0)
+  :tarn      => (620.0, 80.0)
+  :kestrel   => (875.0, 90.0)
   :ashby     => (105.0, 204.0)
   :barrow    => (295.0, 214.0)
   :crossley  => (500.0, 202.0)
@@ -63,6 +63,13 @@ pub fn track(line: Line) -> Text {
   path_through(
     List.filled_by((Int(line.length) + 2) * 10 + 1, step => on_track(line, F64(step) / 10.0 - 1.0))
   )
+}
+
+// The way between two stations on a line, down the middle of its tracks.
+pub fn stretch(from: Station, to: Station) -> Text {
+  path_through(List.filled_by(41, step => {
+    on_track(from.line, mix(F64(from.post), F64(to.post), F64(step) / 40.0)).moved(0.0, 2.5)
+  }))
 }
 
 // Each line has two tracks, and the eastbound one is further from the viewer.

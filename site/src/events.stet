@@ -20,6 +20,11 @@ pub fn Event.is_missed_connection(self) -> Bool {
   @what is :left_hanging(_, _) | :carried_past(_) | :abandoned
 }
 
+// A job is reported along with the tick that follows it.
+pub fn Event.reported_at(self) -> Int {
+  if @what is :hung(_) | :net_set | :carted(_) { @time + 1 } else { @time }
+}
+
 pub fn of_job(before: Board, id: Int, job: Job) -> Event {
   (time, at) = (before.now, before.bags[id].last_seen_at(before.now))
   match job {

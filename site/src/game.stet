@@ -47,6 +47,10 @@ pub fn Game.leader(self) -> Side? {
 
 pub fn Game.board_at(self, time: Int) -> read Board { @past.get(time) else @board }
 
+pub fn Game.news_at(self, time: Int) -> List<Event> {
+  @log.filter(event => event.reported_at() == time)
+}
+
 // Returns false if the move isn't allowed.
 pub fn Game.play(edit self, move: Move) -> Bool {
   if @is_over() or not @take_turn(move) { return false }

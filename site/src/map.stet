@@ -1,9 +1,10 @@
 // The railway, with every train and every bag in its place.
 import ./atlas { Point, facing }
 import ./board { Board }
+import ./markers { Route, Targets }
 import ./railway { Heading, Station, Train, across_from, terminus }
 import ./sack { Sack }
-import ./scenery { Scenery }
+import ./scenery { Scenery, Ways }
 import ./session
 import ./words
 
@@ -21,6 +22,8 @@ pub view RailwayMap() {
     aria-label="Map of the railway"
   >
     <Scenery/>
+    if session.selected is some(id) { <Route id={id}/> }
+    <Ways/>
     for station in Station.all { <Halt board={@board} station={station}/> }
     for train in @board.trains {
       if atlas.train_placement(train, session.shown_time) is some(placement) {
@@ -37,6 +40,7 @@ pub view RailwayMap() {
         <Cart board={@board} ids={[Int(id)]} at={atlas.on_road(from, to, share).moved(0.0, -12.0)}/>
       }
     }
+    if @tick == session.game.board.now and session.selected is some(id) { <Targets id={id}/> }
   </svg>
 }
 

@@ -1,5 +1,5 @@
 // The postmasters that you can play against, and how they choose their moves.
-import ./agenda { Agenda, dearest_first }
+import ./agenda { Agenda }
 import ./board { Board }
 import ./forecast { Forecast }
 import ./hope { open_bags }
@@ -28,14 +28,13 @@ pub fn Rival.choose(self, board: Board, side: Side) -> Move? {
   }
 }
 
-// Follows the agenda. A turn that's free goes to any bag that isn't hopeless, even if its train
-// looks full, since room may yet be made.
+// Follows the agenda, and gives a free turn to any bag that didn't fit into it.
 fn steady_move(board: Board, ids: [Int]) -> Move {
   forecast = Forecast(board)
   booked = Agenda(board, forecast, ids)
   move = booked.move_at(board.now)
   if move is not :wait { return move }
-  unbooked = dearest_first(board, ids.filter(id => not booked.has(id)))
+  unbooked = ids.filter(id => not booked.has(id))
   first_steps(board, forecast, unbooked).first() else :wait
 }
 

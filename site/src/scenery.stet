@@ -42,6 +42,11 @@ pub view Scenery() {
     }
     <path class="landmark" d="M296 404h26l-5 6h-16ZM308 402v-18l12 18ZM305 402v-13l-8 13Z"/>
     <path class="landmark" d="M950 392l4-32h8l4 32ZM953 360v-7l5-5 5 5v7ZM953 371h10M951 382h14"/>
+  </g>
+}
+
+pub view Ways() {
+  <g aria-hidden="true">
     for station in Line.main.stations(:east) {
       if across_from(station) is some(other) {
         <path class="road" d={atlas.road(station, other)}/>

@@ -31,8 +31,8 @@ pub fn whereabouts(bag: Bag, now: Int) -> Text {
   match bag.place {
     :cart(at, ready) if ready > now => "Gets to {at.label} at {clock.label(ready)}"
     :cart(at, _) => "On a cart at {at.label}"
-    :hook(at, heading, _, _) => "On the {heading.label} hook at {at.label}"
-    :train(_, net) => "On a train, for the net at {net.label}"
+    :hook(at, heading, _, _) => "Hung {heading.label} at {at.label}"
+    :train(_, net) => "On a train as far as {net.label}"
     :shelf(_, since) if bag.is_delivered() => "Delivered at {clock.label(since)}"
     :shelf(_, since) => "Came too late, at {clock.label(since)}"
   }
@@ -43,7 +43,7 @@ pub fn timing(journey: Journey, now: Int, last_chance: Int) -> Text {
   chore = journey.chores.first() else return "due in at {clock.label(journey.arrives)}"
   if chore.earliest > now { return "from {clock.label(chore.earliest)}" }
   if chore.latest > now { return "by {clock.label(chore.latest)}" }
-  if last_chance == now { "last chance" } else { "now, or go later" }
+  if last_chance == now { "last chance" } else { "this turn" }
 }
 
 pub fn ride(leg: Leg) -> Text {
@@ -57,4 +57,22 @@ pub fn crowding(board: Board, misses: [Event]) -> Text {
 
 pub fn full_train(time: Int, at: Station) -> Text {
   "As things stand, the {clock.label(time)} at {at.label} is full"
+}
+
+// This follows the bag's name, or the time.
+pub fn report(board: Board, event: Event) -> Text {
+  (bag, at) = (board.bags[event.bag], event.at.label)
+  match event.what {
+    :hung(heading) => "hung {heading.label} at {at}"
+    :net_set => "to be netted at {at}"
+    :carted(to) => "carted from {at} to {to.label}"
+    :snatched(_) => "snatched at {at}"
+    :left_hanging(_, aboard) => "left hanging at {at} by a train full of {bag_names(board, aboard)}"
+    :carried_past(_) => "carried past {at} for want of a net"
+    :netted => "netted at {at}"
+    :shelved if bag.is_delivered() => "delivered to {at} for {points(bag.points())}"
+    :shelved => "shelved at {at}, too late"
+    :abandoned =>
+      "abandoned at {at}: no remaining train could arrive by {clock.label(bag.mail.due)}"
+  }
 }

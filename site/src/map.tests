@@ -1,0 +1,38 @@
+import test_tabs { BrowserTab, css, wait }
+import ./playing { follow_advice, open_game, time_shown, wait_turns }
+
+with test_tabs
+
+fn letters(tab: BrowserTab, place: Str) -> Text {
+  wait(3s)
+  tab.texts(css(".map {place} text")).sorted().join("")
+}
+
+test "the map shows a bag on its cart, its hook, its train and its shelf, and only ever once" {
+  tab = open_game()
+  expect letters(tab, "[data-station=marram] .cart") == "A"
+  follow_advice(tab, "antitoxin")
+  expect letters(tab, "[data-station=crossley] .cart") == "A"
+  follow_advice(tab, "antitoxin")
+  follow_advice(tab, "antitoxin")
+  expect letters(tab, "[data-station=crossley] [data-heading=east]") == "A"
+  expect letters(tab, "[data-station=denholm] .net") == "A"
+  wait_turns(tab, 1)
+  expect letters(tab, "[data-train='11']") == "A"
+    and tab.count(css(".map [data-train='11'] .berth")) == 1
+  expect letters(tab, ".piece") == "ACFKLS"
+  wait_turns(tab, 1)
+  follow_advice(tab, "antitoxin")
+  expect letters(tab, "[data-station=tarn] .shelf") == "A"
+  expect letters(tab, ".piece") == "ACDFKLNS"
+}
+
+test "a bag can be selected and hung on the map" {
+  tab = open_game()
+  expect tab.count(css(".route")) == 3 and tab.texts(css(".target.best")) == ["cart"]
+  tab.click(css(".map [data-bag=fruitcake]"))
+  expect tab.texts(css(".target")) == ["hang", "cart"]
+  tab.click(css(".target.best"))
+  expect time_shown(tab) == "6:10"
+  expect letters(tab, "[data-station=elmstead] [data-heading=west]") == "F"
+}

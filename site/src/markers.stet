@@ -1,0 +1,57 @@
+// What the map shows of the selected bag: its route, its destination and the jobs that it allows.
+import ./atlas { Point }
+import ./hope { Leg }
+import ./moves { Job }
+import ./plans
+import ./railway { Station, across_from }
+import ./session
+import ./words
+
+pub view Route(id: Int) {
+  live mail = session.game.board.bags[id].mail
+
+  if plans.plan_for(id) is some(plan) {
+    for index, leg in plan.legs key index { <path class="route" d={course(leg)}/> }
+  }
+  <circle class="goal" transform="translate({atlas.spot(@mail.to).text()})" cy="-4" r="44"/>
+}
+
+fn course(leg: Leg) -> Text {
+  if leg.train is none { atlas.road(leg.from, leg.to) } else { atlas.stretch(leg.from, leg.to) }
+}
+
+// These are a shortcut for the pointer. The desk has a button for each of the same jobs.
+pub view Targets(id: Int) {
+  live board = session.game.board
+  live at = @board.bags[id].last_seen_at(@board.now)
+  live advice = plans.plan_for(id)?.job_now(@board.now)
+
+  if @board.bags[id].owner() != session.game.mover() { return }
+  for job in @board.jobs_for(id) key words.order(job, @at) {
+    <g
+      class="target of-{session.game.mover().name}"
+      class.best={@advice == job}
+      role="presentation"
+      transform="translate({position(job, @at).text()})"
+      data-tip={words.order(job, @at)}
+      on.click={session.work(id, job, event)}
+    >
+      <rect x="-19" y="-11" width="38" height="22" rx="11"/>
+      <text y="4">{verb(job)}</text>
+    </g>
+  }
+}
+
+table verb(job: Job) -> Str {
+  :hang(_) => "hang"
+  :net(_)  => "net"
+  :cart    => "cart"
+}
+
+fn position(job: Job, at: Station) -> Point {
+  match job {
+    :hang(heading) => atlas.spot(at).moved(atlas.facing(heading) * 25.0, -66.0)
+    :net(station) => atlas.spot(station).moved(0.0, -23.0)
+    :cart => atlas.on_road(at, across_from(at) else panic("a cart needs a road"), 0.5)
+  }
+}
