@@ -2,6 +2,8 @@
 import widgets/tooltips
 import ./clock
 import ./desk { Desk }
+import ./diagram { Diagram, Legend }
+import ./grid { Scale }
 import ./mail { Side }
 import ./map { RailwayMap }
 import ./session
@@ -14,6 +16,10 @@ view Page() {
       <div class="wall">
         <div class="sheet scrolls"><RailwayMap/></div>
         <Telegraph/>
+        <div class="sheet scrolls">
+          <Diagram scale={Scale { row: 19.0 }} ids={session.game.board.ids()}/>
+          <Legend/>
+        </div>
       </div>
       <Desk/>
     </main>

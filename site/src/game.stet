@@ -47,6 +47,8 @@ pub fn Game.leader(self) -> Side? {
 
 pub fn Game.board_at(self, time: Int) -> read Board { @past.get(time) else @board }
 
+pub fn Game.story_of(self, id: Int) -> List<Event> { @log.filter(event => event.bag == id) }
+
 pub fn Game.news_at(self, time: Int) -> List<Event> {
   @log.filter(event => event.reported_at() == time)
 }

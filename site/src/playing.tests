@@ -31,3 +31,25 @@ pub fn deliver_antitoxin(tab: BrowserTab) {
   while time_shown(tab) != "6:50" { tab.click("Wait") }
   follow_advice(tab, "antitoxin")
 }
+
+// Reads the points of a shape in the diagram off its two axes, as a person would.
+pub fn read_off(tab: BrowserTab, shape: Str, attribute: Str) -> List<Text> {
+  drawn = tab.attribute(css(".diagram {shape}"), attribute) else ""
+  numbers =
+    drawn.replace("(", " ").replace(")", " ").words().list().filter_map(word => word.to_float())
+  (six, seven) =
+    (label_position(tab, ".time.hour", 1, "x"), label_position(tab, ".time.hour", 2, "x"))
+  names = tab.texts(css(".diagram .station"))
+  rows = List.filled_by(names.size, row => label_position(tab, ".station", row + 1, "y"))
+  List.filled_by(numbers.size / 2, point => {
+    minutes = ((numbers[point * 2] - six) / (seven - six) * 60.0).round().to_int_clamped(0, 999)
+    row = rows.find_where(y => (y - numbers[point * 2 + 1]).abs() < 0.5)
+      else panic("it's between rows")
+    "{names[row]} {6 + minutes / 60}:{(minutes % 60).zero_pad(2)}"
+  })
+}
+
+fn label_position(tab: BrowserTab, kind: Str, number: Int, axis: Str) -> F64 {
+  tab.attribute(css(".diagram :nth-child({number} of {kind})"), axis)?.to_float()
+    else panic("no such label")
+}

@@ -1,0 +1,32 @@
+import test_tabs { css }
+import ./playing { deliver_antitoxin, follow_advice, open_game, read_off, wait_turns }
+
+with test_tabs
+
+test "a train is drawn through its passing times" {
+  tab = open_game()
+  expect read_off(tab, ".run:first-child", "d")
+    == ["Highfell 6:00", "Ravenscar 6:20", "Tarn 6:40", "Kestrel 7:00"]
+}
+
+test "the diagram draws a bag's plan and deadline, and then the way that it really went" {
+  tab = open_game()
+  way: List<Text> = ["Marram 6:00", "Crossley 6:10", "Crossley 6:40", "Denholm 6:50", "Tarn 7:00"]
+  expect read_off(tab, ".planned", "d") == way
+  expect read_off(tab, ".deadline", "transform") == ["Tarn 7:30"]
+  deliver_antitoxin(tab)
+  expect read_off(tab, "[data-bag=antitoxin] .travelled", "d") == way
+  expect tab.count(css(".diagram [data-bag=antitoxin] .miss")) == 0
+}
+
+test "it marks where a bag was crowded out, and where one overshot" {
+  tab = open_game()
+  follow_advice(tab, "fruitcake")
+  wait_turns(tab, 4)
+  expect read_off(tab, "[data-bag=serum] .miss:has(.crowded)", "transform") == ["Elmstead 6:30"]
+  expect read_off(tab, "[data-bag=fruitcake] .miss", "transform") == ["Denholm 6:40"]
+  expect read_off(tab, "[data-bag=fruitcake] .travelled", "d")
+    == ["Elmstead 6:00", "Elmstead 6:30", "Denholm 6:40", "Crossley 6:50"]
+  expect read_off(tab, ".planned", "d")
+    == ["Crossley 6:50", "Barrow 7:00", "Barrow 7:20", "Denholm 7:40"]
+}
