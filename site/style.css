@@ -29,3 +29,6 @@
 /* On a phone the drawings keep a size that can be read, and scroll sideways. */
 .scrolls { overflow-x: auto; }
 .scrolls > svg { min-width: 44rem; }
+
+.sheet-top { display: flex; flex-wrap: wrap; align-items: center; justify-content: space-between; gap: 0.3rem 1rem; padding: 0.1rem 0.75rem; }
+.sheet [role="tabpanel"] { margin: 0; padding: 0; }

@@ -2,12 +2,11 @@
 import widgets/tooltips
 import ./clock
 import ./desk { Desk }
-import ./diagram { Diagram, Legend }
-import ./grid { Scale }
 import ./mail { Side }
 import ./map { RailwayMap }
 import ./session
 import ./telegraph { Telegraph }
+import ./timetable { Timetable }
 
 view Page() {
   <div class="office light">
@@ -16,10 +15,7 @@ view Page() {
       <div class="wall">
         <div class="sheet scrolls"><RailwayMap/></div>
         <Telegraph/>
-        <div class="sheet scrolls">
-          <Diagram scale={Scale { row: 19.0 }} ids={session.game.board.ids()}/>
-          <Legend/>
-        </div>
+        <Timetable/>
       </div>
       <Desk/>
     </main>

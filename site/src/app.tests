@@ -87,3 +87,14 @@ test "the telegraph reports a full train, and the rival gives up only once it ha
     "Serum abandoned at Elmstead: no remaining train could arrive by 7:40",
   )
 }
+
+test "the printed timetable gives each passing time, and strikes out those that have gone" {
+  tab = open_game()
+  wait_turns(tab, 3)
+  tab.click("Timetable")
+  barrow = "tbody tr:nth-child(6)"
+  expect tab.texts(css("{barrow} > *"))
+    == ["Barrow", "6:30 7:20 8:10 9:10 9:50 10:40 11:30", "7:00 7:50 8:30 9:20 10:10 11:00 11:50"]
+  expect tab.texts(css("{barrow} .gone")) == ["6:30"]
+  expect tab.texts(css("{barrow} .roomy")) == ["6:30", "7:20", "11:30", "7:50", "9:20", "11:50"]
+}

@@ -2,7 +2,6 @@
 header { display: flex; align-items: center; gap: 0.4rem; padding: 0.6rem 0.75rem 0.1rem; }
 h2 { margin: 0 auto 0 0; color: var(--side); font-size: 1.35rem; }
 .desk :global([role="tablist"]) { padding-inline: 0.75rem; }
-.desk :global([role="tabpanel"]) { margin: 0; padding: 0; }
 
 .bags { margin: 0; padding: 0; list-style: none; }
 .bags li {
