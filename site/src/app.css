@@ -45,3 +45,7 @@ main {
   main { grid-template-columns: minmax(0, 1fr); padding: 0.5rem; }
   .wall { display: contents; }
 }
+
+nav { display: flex; justify-content: flex-end; gap: 0.4rem; }
+nav button { border: 1px solid #ffffff55; background: none; color: inherit; }
+nav button:hover { background: #ffffff22; }

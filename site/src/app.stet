@@ -2,6 +2,7 @@
 import widgets/tooltips
 import ./clock
 import ./desk { Desk }
+import ./dialogs { NewGame, Rules }
 import ./mail { Side }
 import ./map { RailwayMap }
 import ./session
@@ -24,6 +25,9 @@ view Page() {
 }
 
 view Masthead() {
+  var shows_rules = false
+  var shows_new_game = false
+
   <header class="masthead">
     <hgroup>
       <h1>"Mail on the Hook"</h1>
@@ -34,7 +38,13 @@ view Masthead() {
       <p class="clock">{clock.label(session.game.board.now)}</p>
       <Score side={:blue}/>
     </div>
+    <nav>
+      <button class="small" on.click={@shows_rules = true}>"Rules"</button>
+      <button class="small" on.click={@shows_new_game = true}>"New game"</button>
+    </nav>
   </header>
+  if @shows_rules { <Rules on.close={@shows_rules = false}/> }
+  if @shows_new_game { <NewGame on.close={@shows_new_game = false}/> }
 }
 
 view Score(side: Side) {

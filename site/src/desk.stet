@@ -19,6 +19,9 @@ pub view Desk() {
   <section class="desk sheet" aria-label="Desk" tabindex="-1">
     <header class="of-{@mover.name}">
       <h2>"{session.whose(@mover)} turn"</h2>
+      <button class="ghost" disabled={session.game.moves.is_empty()} on.click={session.take_back()}>
+        "Take back"
+      </button>
       <button on.click={session.play(:wait)}>"Wait"</button>
     </header>
     <tabs.Tabs

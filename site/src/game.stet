@@ -38,6 +38,10 @@ pub fn Game.is_open(self, id: Int) -> Bool {
   @board.bags[id].place is not :shelf(_, _) and not @abandoned.has(id)
 }
 
+pub fn Game.oldest_open(self, side: Side) -> Int? {
+  @board.bags_of(side).filter(id => @is_open(id)).min_by(id => @board.bags[id].mail.posted)
+}
+
 pub fn Game.is_over(self) -> Bool { not @board.ids().any(id => @is_open(id)) }
 
 pub fn Game.leader(self) -> Side? {

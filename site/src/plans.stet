@@ -4,9 +4,6 @@ import ./journey { Journey }
 import ./planner
 import ./session
 
-// A choice is kept as a journey and not as a position, since the list changes with every turn.
-var choices = Map<Int, Journey>()
-
 pub live outlook = Forecast(session.game.board)
 
 pub live options =
@@ -15,11 +12,9 @@ pub live options =
 // It's the chosen journey for as long as that has room, and otherwise the best one.
 pub fn plan_for(id: Int) -> Journey? {
   best = try @options[id].first()
-  choice = @choices.get(id) else return best
+  choice = session.choices.get(id) else return best
   kept = @options[id].first_where(journey => journey.is_rest_of(choice)) else return best
   if kept.full is none or choice.full is not none { kept } else { best }
 }
-
-pub fn choose(id: Int, take journey: Journey) { @choices[id] = journey }
 
 pub fn last_chance(id: Int) -> Int { @options[id].map(journey => journey.start_by()).max() else 0 }

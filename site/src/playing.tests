@@ -53,3 +53,10 @@ fn label_position(tab: BrowserTab, kind: Str, number: Int, axis: Str) -> F64 {
   tab.attribute(css(".diagram :nth-child({number} of {kind})"), axis)?.to_float()
     else panic("no such label")
 }
+
+pub fn start_game(tab: BrowserTab, opponent: Str, day: Int) {
+  tab.click("New game")
+  tab.click(opponent)
+  tab.type("Day", "{day}")
+  tab.click("Start")
+}

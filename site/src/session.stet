@@ -1,19 +1,56 @@
 // The game that's being played, and what the player is looking at.
+import json { Json }
+import storage
 import ./days { Day }
-import ./game { Game }
+import ./game { Game, replay }
+import ./journey { Journey }
 import ./mail { Side }
 import ./moves { Job, Move }
 import ./rival { Rival }
 
 const ticks_a_second = 1.1
 
-pub var day: Day = 1
-pub var opponent = Rival.pennifold
-pub var game = Game(days.deal(1))
-pub var selected: Int? = 0
+// Only the moves are saved, and they're played again by the rules, so no save can break one.
+data Saved { day: Day = 1, opponent: Rival = :pennifold, moves: List<Move> = [] }
+Saved is Json
+
+live saved = storage.slot("game", Saved {}, on.outside_change: load())
+
+pub live day = @saved.value.day
+pub live opponent = @saved.value.opponent
+pub var game = resume(@saved.value)
+pub var selected: Int? = @game.oldest_open(@game.mover())
+
+// The journey that the player picked for each bag, as it was then.
+pub var choices = Map<Int, Journey>()
 
 // The time on the map, which runs smoothly up to the game's.
-pub var shown_time = 0.0
+pub var shown_time = F64(@game.board.now)
+
+fn resume(record: Saved) -> Game {
+  var resumed = replay(days.deal(record.day), record.moves)
+  answer(edit resumed, record.opponent)
+  resumed
+}
+
+fn load() {
+  @game = resume(@saved.value)
+  @selected = @game.oldest_open(@game.mover())
+  @choices = Map()
+  @shown_time = F64(@game.board.now)
+}
+
+pub fn start(new_day: Day, against: Rival) {
+  @saved.set(Saved { day: new_day, opponent: against })
+  load()
+}
+
+pub fn take_back() {
+  kept = @game.moves.size - if @opponent == :friend { 1 } else { 2 }
+  if kept < 0 { return }
+  @saved.set(Saved { ..@saved.value, moves: @game.moves[..kept] })
+  load()
+}
 
 pub fn name(side: Side) -> Text {
   match (side, @opponent) {
@@ -30,11 +67,11 @@ pub fn whose(side: Side) -> Text {
 
 pub fn select(id: Int?) { @selected = id }
 
-// Selects the side's oldest bag that's still open.
 pub fn look_at(side: Side) {
-  board = @game.board
-  @selected = board.bags_of(side).min_by(id => (not @game.is_open(id), board.bags[id].mail.posted))
+  @selected = @game.oldest_open(side) else @game.board.bags_of(side).first()
 }
+
+pub fn choose(id: Int, take journey: Journey) { @choices[id] = journey }
 
 // A job's button gives way to the next job's, so the second half of a double click is ignored.
 pub fn work(id: Int, job: Job, click: PointerEvent) {
@@ -43,14 +80,18 @@ pub fn work(id: Int, job: Job, click: PointerEvent) {
   play(:work(id, job))
 }
 
-// The rival answers at once, so the game is never left waiting on it.
 pub fn play(move: Move) {
   if not @game.play(move) { return }
-  if @opponent.choose(@game.board, :blue) is some(answer) and not @game.play(answer) {
-    panic("a rival only chooses legal moves")
-  }
-
+  answer(edit @game, @opponent)
+  @saved.set(Saved { ..@saved.value, moves: @game.moves })
   turn_to_mover()
+}
+
+// The rival answers at once, so a game is never left waiting on it.
+fn answer(edit contest: Game, against: Rival) {
+  if contest.mover() == :red { return }
+  move = against.choose(contest.board, :blue) else return
+  if not contest.play(move) { panic("a rival only chooses legal moves") }
 }
 
 // The desk goes back to the mover's own bags, and stays on the selected one if that's still open.
@@ -60,7 +101,7 @@ fn turn_to_mover() {
     return
   }
 
-  look_at(mover)
+  @selected = @game.oldest_open(mover)
 }
 
 task run_trains {

@@ -1,0 +1,83 @@
+import test_tabs { css }
+import ./playing { follow_advice, open_game, select_bag, start_game, time_shown, wait_turns }
+
+with test_tabs
+
+test "a game survives a reload, and is the same in a second tab" {
+  tab = open_game()
+  follow_advice(tab, "antitoxin")
+  tab.reload()
+  expect time_shown(tab) == "6:10" and tab.is_visible("Urgent · On a cart at Crossley")
+  other = open_game()
+  wait_turns(other, 1)
+  expect time_shown(tab) == "6:20"
+}
+
+test "a save that can't be read gives a new game" {
+  tab = open_game()
+  wait_turns(tab, 1)
+  tab.store(:local, "game", each("nonsense", `{"day":0}`))
+  tab.reload()
+  expect time_shown(tab) == "6:00"
+}
+
+test "taking a turn back undoes the rival's answer too" {
+  tab = open_game()
+  expect tab.is_disabled("Take back")
+  before = tab.screen()
+  follow_advice(tab, "antitoxin")
+  tab.click("Take back")
+  expect tab.screen() == before
+  tab.reload()
+  expect tab.screen() == before
+}
+
+test "two friends take turns, and take them back one at a time" {
+  tab = open_game()
+  start_game(tab, "A friend", 1)
+  wait_turns(tab, 1)
+  expect tab.is_visible("Blue's turn") and time_shown(tab) == "6:00"
+  follow_advice(tab, "serum")
+  wait_turns(tab, 1)
+  follow_advice(tab, "serum")
+  expect tab.is_visible("Red's turn") and time_shown(tab) == "6:20"
+  tab.click("Take back")
+  tab.click("Take back")
+  expect tab.is_visible("Red's turn") and time_shown(tab) == "6:10"
+}
+
+test "a new game needs a real day, and canceling it changes nothing" {
+  tab = open_game()
+  wait_turns(tab, 1)
+  tab.click("New game")
+  expect tab.is_visible("This ends the game that you're playing.")
+  tab.click("Miss Quill")
+  tab.type("Day", each("", "0", "366", "soon"))
+  expect tab.is_disabled("Start")
+  tab.click("Cancel")
+  expect time_shown(tab) == "6:10" and tab.texts(css(".score")) == ["You 0", "Mr Pennifold 0"]
+  start_game(tab, "Mrs Thackeray", 365)
+  expect time_shown(tab) == "6:00" and tab.texts(css(".score")) == ["You 0", "Mrs Thackeray 0"]
+  expect tab.is_visible("Moor, Vale & Coast Railway · Day 365")
+}
+
+test "with no room to save, a game can still be started, played and taken back" {
+  tab = open_game()
+  tab.set_storage_full(true)
+  start_game(tab, "Miss Quill", 2)
+  wait_turns(tab, 2)
+  tab.click("Take back")
+  expect time_shown(tab) == "6:10" and tab.texts(css(".score")) == ["You 0", "Miss Quill 0"]
+}
+
+test "a move that would crowd out a friend's bag says so" {
+  tab = open_game()
+  start_game(tab, "A friend", 1)
+  wait_turns(tab, 1)
+
+  // The first eastbound train on the coast holds one bag, and passes Marram before Gullwick.
+  select_bag(tab, "love_letters")
+  tab.click(css(".jobs button", text: "Hang eastbound"))
+  expect tab.texts(css(".jobs > div"))
+    == ["Hang westbound", "Hang eastbound Crowds out Love letters", "Cart to Crossley"]
+}
