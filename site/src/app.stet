@@ -1,6 +1,7 @@
 // Mail on the Hook, a game in which rival postmasters hang bags for trains that never stop.
 import widgets/tooltips
 import ./clock
+import ./closing { Closing, Result }
 import ./desk { Desk }
 import ./dialogs { NewGame, Rules }
 import ./mail { Side }
@@ -14,11 +15,15 @@ view Page() {
     <Masthead/>
     <main>
       <div class="wall">
-        <div class="sheet scrolls"><RailwayMap/></div>
-        <Telegraph/>
-        <Timetable/>
+        if session.game.is_over() {
+          <Closing/>
+        } else {
+          <div class="sheet scrolls"><RailwayMap/></div>
+          <Telegraph/>
+          <Timetable/>
+        }
       </div>
-      <Desk/>
+      if session.game.is_over() { <Result/> } else { <Desk/> }
     </main>
     <tooltips.Tooltips/>
   </div>

@@ -90,7 +90,7 @@ view NextStep(id: Int, journey: Journey) {
   if @next_job is some(job) and crowding_note(id, job) is some(note) { <p class="note">{note}</p> }
 }
 
-view Tray(label: Str, ids: [Int]) {
+pub view Tray(label: Str, ids: [Int]) {
   if ids.is_empty() { return }
   <div class="tray" role="group" aria-label={label}>
     <span>{label}</span>

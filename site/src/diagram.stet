@@ -9,6 +9,8 @@ import ./session
 import ./traces
 import ./words
 
+live courses = session.game.board.ids().map(id => traces.travelled(session.game, id))
+
 pub view Diagram(scale: Scale, ids: [Int]) {
   // The selected bag is drawn last, so that it's on top.
   live layers = ids.sorted_by(id => session.selected == id)
@@ -35,8 +37,11 @@ fn nudge(side: Side) -> F64 {
 view Trace(scale: Scale, id: Int) {
   live bag = session.game.board.bags[id]
   live contents = @bag.mail.contents
-  live calls = traces.travelled(session.game, id)
+  live calls = @courses[id]
   live is_selected = session.selected == id
+
+  // Bags that end at the same point stand in a row.
+  live overlaps = @courses[..id].count(other => other.last() == @calls.last())
 
   <g
     class="trace of-{@contents.owner.name}"
@@ -58,7 +63,7 @@ view Trace(scale: Scale, id: Int) {
       <g
         class="token"
         class.lost={session.game.abandoned.has(id)}
-        transform="translate({scale.point(end.at, end.time).text()})"
+        transform="translate({scale.point(end.at, end.time).moved(F64(@overlaps) * 15.0, 0.0).text()})"
         data-tip="{@contents.label} {words.errand(@bag.mail)}"
       >
         <Sack contents={@contents}/>

@@ -3,7 +3,7 @@ import ./board { Board }
 import ./events { Event }
 import ./hope { is_hopeless }
 import ./mail { Side }
-import ./moves { Move }
+import ./moves { Job, Move }
 
 // `past` has the board at the end of each tick, after both turns and before the trains ran.
 pub type Game {
@@ -44,6 +44,11 @@ pub fn Game.oldest_open(self, side: Side) -> Int? {
 
 pub fn Game.is_over(self) -> Bool { not @board.ids().any(id => @is_open(id)) }
 
+// What the side whose turn it is may do with the bag.
+pub fn Game.jobs_for(self, id: Int) -> List<Job> {
+  if @is_over() or @board.bags[id].owner() != @mover() { [] } else { @board.jobs_for(id) }
+}
+
 pub fn Game.leader(self) -> Side? {
   lead = @board.score(:red) - @board.score(:blue)
   if lead > 0 { :red } else if lead < 0 { :blue } else { none }
@@ -52,6 +57,17 @@ pub fn Game.leader(self) -> Side? {
 pub fn Game.board_at(self, time: Int) -> read Board { @past.get(time) else @board }
 
 pub fn Game.story_of(self, id: Int) -> List<Event> { @log.filter(event => event.bag == id) }
+
+// The bags that were aboard the trains that left this one hanging.
+pub fn Game.crowders_of(self, id: Int) -> List<Int> {
+  var crowders = Set<Int>()
+  for event in @story_of(id) {
+    :left_hanging(_, aboard) = event.what else continue
+    for other in aboard { crowders.add(other) }
+  }
+
+  crowders.keys()
+}
 
 pub fn Game.news_at(self, time: Int) -> List<Event> {
   @log.filter(event => event.reported_at() == time)

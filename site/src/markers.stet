@@ -26,8 +26,7 @@ pub view Targets(id: Int) {
   live at = @board.bags[id].last_seen_at(@board.now)
   live advice = plans.plan_for(id)?.job_now(@board.now)
 
-  if @board.bags[id].owner() != session.game.mover() { return }
-  for job in @board.jobs_for(id) key words.order(job, @at) {
+  for job in session.game.jobs_for(id) key words.order(job, @at) {
     <g
       class="target of-{session.game.mover().name}"
       class.best={@advice == job}

@@ -24,7 +24,10 @@ pub var selected: Int? = @game.oldest_open(@game.mover())
 // The journey that the player picked for each bag, as it was then.
 pub var choices = Map<Int, Journey>()
 
-// The time on the map, which runs smoothly up to the game's.
+// The map runs smoothly up to the game's time, or to an earlier one if a finished day is wound
+// back.
+var wound_to: Int? = none
+pub live wanted_time = @wound_to else @game.board.now
 pub var shown_time = F64(@game.board.now)
 
 fn resume(record: Saved) -> Game {
@@ -34,6 +37,8 @@ fn resume(record: Saved) -> Game {
 }
 
 fn load() {
+  watch.stop()
+  @wound_to = none
   @game = resume(@saved.value)
   @selected = @game.oldest_open(@game.mover())
   @choices = Map()
@@ -52,17 +57,18 @@ pub fn take_back() {
   load()
 }
 
+pub fn is_you(side: Side) -> Bool { side == :red and @opponent != :friend }
+
 pub fn name(side: Side) -> Text {
-  match (side, @opponent) {
-    (:red, :friend) => "Red"
-    (:blue, :friend) => "Blue"
-    (:red, _) => "You"
-    (:blue, _) => @opponent.label
+  if @opponent == :friend {
+    return if side == :red { "Red" } else { "Blue" }
   }
+
+  if side == :red { "You" } else { @opponent.label }
 }
 
 pub fn whose(side: Side) -> Text {
-  if side == :red and @opponent != :friend { "Your" } else { "{name(side)}'s" }
+  if is_you(side) { "Your" } else { "{name(side)}'s" }
 }
 
 pub fn select(id: Int?) { @selected = id }
@@ -104,14 +110,30 @@ fn turn_to_mover() {
   @selected = @game.oldest_open(mover)
 }
 
+pub fn wind_to(time: Int) {
+  watch.stop()
+  @wound_to = time
+  @shown_time = F64(time)
+}
+
+pub action watch() {
+  skip if running
+
+  if @wanted_time == @game.board.now { (@wound_to, @shown_time) = (0, 0.0) }
+  while @wanted_time < @game.board.now {
+    @wound_to = @wanted_time + 1
+    await sleep(800ms)
+  }
+}
+
 task run_trains {
-  run while @shown_time != F64(@game.board.now)
+  run while @shown_time != F64(@wanted_time)
 
   is_still = Window.matches_media("(prefers-reduced-motion: reduce)")
   var last_frame = await Window.next_frame()
   loop {
     frame = await Window.next_frame()
-    goal = F64(@game.board.now)
+    goal = F64(@wanted_time)
 
     // The map hurries when it has fallen several ticks behind.
     speed = ticks_a_second * max(1.0, goal - @shown_time)

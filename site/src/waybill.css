@@ -24,3 +24,7 @@ header p, small { display: block; color: var(--faint-ink); font-size: 0.75rem; }
 .times { padding-block: 0.2rem; font-weight: bold; font-variant-numeric: tabular-nums; }
 .way { padding: 0.2rem 0.6rem; border-inline-start: 4px solid var(--line); }
 .by-road .way { border-inline-start: 4px dotted #b3975c; }
+
+.story { margin: 0; padding: 0; list-style: none; }
+.story li { display: grid; grid-template-columns: 3rem 1fr; margin: 0 0 0.2rem; }
+.story .missed { color: #8a4b00; }

@@ -13,9 +13,9 @@ pub view Waybill(id: Int) {
   live board = session.game.board
   live bag = @board.bags[id]
   live contents = @bag.mail.contents
-  live jobs = if @bag.owner() == session.game.mover() { @board.jobs_for(id) } else { [] }
+  live jobs = session.game.jobs_for(id)
 
-  <article class="waybill">
+  <article class="waybill of-{@contents.owner.name}">
     <header>
       <SackIcon contents={@contents}/>
       <div>
@@ -42,7 +42,19 @@ pub view Waybill(id: Int) {
         }
       </div>
     }
+    if not session.game.is_open(id) { <Story id={id}/> }
   </article>
+}
+
+view Story(id: Int) {
+  <ol class="story">
+    for index, event in session.game.story_of(id) key index {
+      <li class.missed={event.is_missed_connection()}>
+        <b>"{clock.label(event.time)} "</b>
+        <span>{words.report(session.game.board, event)}</span>
+      </li>
+    }
+  </ol>
 }
 
 view Journeys(id: Int, plan: Journey) {

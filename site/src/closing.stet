@@ -1,0 +1,117 @@
+// The end of the day: who won, and a diagram of every delivery and missed connection.
+import widgets/tabs
+import ./clock
+import ./days
+import ./desk { Tray }
+import ./diagram { Diagram, Legend }
+import ./grid { Scale }
+import ./ledger { Ledger }
+import ./mail { Side }
+import ./map { RailwayMap }
+import ./session
+import ./waybill { Waybill }
+
+const filters: List<Side?> = [none, Side.red, Side.blue]
+
+pub view Closing() {
+  var filter: Side? = none
+  live board = session.game.board
+  live ids = if @filter is some(side) { @board.bags_of(side) } else { @board.ids() }
+
+  // The selected bag is traced even if it's the other side's.
+  live traced = @board.ids().filter(id => @ids.has(id) or session.selected == id)
+
+  fn show(side: Side?) {
+    @filter = side
+    session.select(none)
+  }
+
+  <section class="sheet" aria-label="The closing diagram">
+    <header class="sheet-top">
+      <tabs.Tabs
+        id="filter"
+        aria-label="Whose bags"
+        items={filters}
+        selected={@filter}
+        on.select={show(value)}
+      >
+        view label(choice) {
+          if choice is some(side) { "{session.whose(side)} bags" } else { "Every bag" }
+        }
+      </tabs.Tabs>
+      <Legend/>
+    </header>
+    <tabs.Panel id="filter" class="scrolls">
+      <Diagram scale={Scale { row: 38.0 }} ids={@traced}/>
+    </tabs.Panel>
+  </section>
+  <Replay/>
+  <section class="sheet ledger"><Ledger ids={@ids}/></section>
+}
+
+view Replay() {
+  <section class="sheet">
+    <header class="sheet-top replay">
+      <button on.click={if session.watch.running { session.watch.stop() } else { session.watch() }}>
+        if session.watch.running { "Pause" } else { "Watch again" }
+      </button>
+      <input
+        type="range"
+        aria-label="Time"
+        aria-valuetext={clock.label(session.wanted_time)}
+        min="0"
+        max={session.game.board.now}
+        value={session.wanted_time}
+        on.input={session.wind_to(value)}
+      />
+      <b>{clock.label(session.wanted_time)}</b>
+    </header>
+    <div class="scrolls"><RailwayMap/></div>
+  </section>
+}
+
+pub view Result() {
+  <section class="sheet result" aria-label="Result">
+    <header>
+      <p>"The last post"</p>
+      <h2 tabindex="-1" autofocus>{verdict()}</h2>
+    </header>
+    for side in Side.all { <Tally side={side}/> }
+    <footer>
+      <button
+        class="primary"
+        on.click={session.start(session.day % days.last_day + 1, session.opponent)}
+      >
+        "Next day"
+      </button>
+      <button on.click={session.start(session.day, session.opponent)}>"Play this day again"</button>
+    </footer>
+    if session.selected is some(id) {
+      <Waybill id={id}/>
+    } else {
+      <p class="hint">"Pick any bag to read its story."</p>
+    }
+  </section>
+}
+
+fn verdict() -> Text {
+  board = session.game.board
+  winner = session.game.leader() else return "A draw, {board.score(:red)} all"
+  verb = if session.is_you(winner) { "win" } else { "wins" }
+  "{session.name(winner)} {verb}, {board.score(winner)} to {board.score(winner.other())}"
+}
+
+view Tally(side: Side) {
+  live ids = session.game.board.bags_of(side)
+  live delivered = @ids.count(id => session.game.board.bags[id].is_delivered())
+  live crowded = @ids.count(id => not session.game.crowders_of(id).is_empty())
+
+  <div class="tally of-{side.name}">
+    <p>
+      <b>{session.name(side)}</b>
+      " delivered {@delivered} of {@ids.size}."
+      if @crowded > 0 { " Full trains left {@crowded} hanging." }
+    </p>
+    <Tray label="Bags" ids={@ids}/>
+  </div>
+}

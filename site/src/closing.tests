@@ -1,0 +1,85 @@
+import test_tabs { BrowserTab, css, wait }
+import ./playing { deliver_antitoxin, follow_advice, open_game, read_off, start_game, time_shown }
+
+with test_tabs
+
+fn wait_out(tab: BrowserTab) {
+  while tab.is_visible("Wait") { tab.click("Wait") }
+}
+
+// Red's fruitcake takes the serum's place on the 6:30, and is delivered. Nothing else is moved.
+fn play_short_day() -> BrowserTab {
+  tab = open_game()
+  start_game(tab, "A friend", 1)
+  for bag in ["fruitcake", "serum", "fruitcake", "serum"] { follow_advice(tab, bag) }
+  wait_out(tab)
+  tab
+}
+
+test "the result, the ledger and the diagram account for every bag" {
+  set_time_limit(120s)
+  tab = play_short_day()
+  expect tab.is_visible("Red wins, 1 to 0")
+  expect tab.texts(css(".tally p"))
+    == ["Red delivered 1 of 8.", "Blue delivered 0 of 8. Full trains left 1 hanging."]
+  expect tab.texts(css("tbody tr:nth-child(6) > :not(:first-child)"))
+    == ["Red", "Elmstead to Denholm", "8:00", "Delivered at 6:40", "", "1"]
+  expect tab.texts(css("tbody tr:nth-child(9) > :not(:first-child)"))
+    == ["Blue", "Lantern to Ravenscar", "7:40", "Abandoned at 6:30", "Fruitcake", "0"]
+  expect tab.count(css("tbody tr")) == 16 and tab.count(css(".diagram .travelled")) == 16
+  expect tab.count(css(".diagram .lost")) == 15 and tab.count(css(".diagram .miss")) == 16
+  expect read_off(tab, "[data-bag=fruitcake] .travelled", "d")
+    == ["Elmstead 6:00", "Elmstead 6:30", "Denholm 6:40"]
+  expect read_off(tab, "[data-bag=antitoxin] .miss", "transform") == ["Marram 6:30"]
+
+  tab.click(css(".tray [aria-label=Serum]"))
+  expect tab.texts(css(".story li")) == [
+    "6:00 carted from Lantern to Elmstead",
+    "6:10 hung westbound at Elmstead",
+    "6:30 left hanging at Elmstead by a train full of Fruitcake",
+    "6:30 abandoned at Elmstead: no remaining train could arrive by 7:40",
+    "7:20 snatched at Elmstead",
+    "8:00 netted at Ashby",
+  ]
+  tab.click(css(".tray [aria-label=Antitoxin]"))
+  expect tab.count(css(".jobs button, .target")) == 0
+  tab.click("Blue's bags")
+  expect tab.count(css("tbody tr")) == 8 and tab.count(css(".trace.of-blue")) == 8
+  expect tab.count(css(".trace.of-red")) == 0
+}
+
+test "the day can be wound back and watched, and a new one stops the replay" {
+  set_time_limit(120s)
+  tab = play_short_day()
+  tab.type("Time", "3")
+  expect tab.texts(css("[data-train='18'] text")) == ["F"]
+  tab.click("Watch again")
+  wait(3s)
+  expect tab.texts(css("[data-station=denholm] .shelf text")) == ["F"]
+  tab.click("Next day")
+  wait(5s)
+  expect time_shown(tab) == "6:00" and tab.is_visible("Moor, Vale & Coast Railway · Day 2")
+  expect tab.count(css(".target")) > 0
+}
+
+test "a rival wins against one delivery, and the day can be played again" {
+  set_time_limit(120s)
+  tab = open_game()
+  deliver_antitoxin(tab)
+  wait_out(tab)
+  theirs = tab.texts(css(".score.of-blue b")).join("")
+  tab.reload()
+  expect tab.is_visible("Mr Pennifold wins, {theirs} to 6")
+  tab.click("Play this day again")
+  expect time_shown(tab) == "6:00" and tab.is_visible("Moor, Vale & Coast Railway · Day 1")
+}
+
+test "two idle friends draw, and the year's last day is followed by its first" {
+  set_time_limit(120s)
+  tab = open_game()
+  start_game(tab, "A friend", 365)
+  wait_out(tab)
+  expect tab.is_visible("A draw, 0 all")
+  tab.click("Next day")
+  expect tab.is_visible("Moor, Vale & Coast Railway · Day 1")
+}
