@@ -17,6 +17,8 @@
 
 .office { min-height: 100dvh; background: #ece2c9; color: var(--ink); }
 
+h2, h3 { font-family: var(--font-heading); }
+
 /* Whatever belongs to a side or a line takes its color from these. */
 .of-red { --side: #c2342a; }
 .of-blue { --side: #2359ad; }
@@ -24,7 +26,7 @@
 .on-main { --line: #566428; }
 .on-coast { --line: #1f6f6d; }
 
-.sheet { background: var(--paper); border: 1px solid #cbbd9a; border-radius: 8px; box-shadow: 0 1px 3px #4b3a1422; }
+.sheet { overflow: clip; background: var(--paper); border: 1px solid #cbbd9a; border-radius: 8px; box-shadow: 0 1px 3px #4b3a1422; }
 
 /* On a phone the drawings keep a size that can be read, and scroll sideways. */
 .scrolls { overflow-x: auto; }

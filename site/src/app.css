@@ -39,9 +39,10 @@ main {
 .wall { display: grid; grid-template-columns: minmax(0, 1fr); gap: 0.75rem; }
 
 @media (max-width: 62rem) {
-  .masthead { grid-template-columns: 1fr auto; padding-inline: 0.75rem; }
+  .masthead { grid-template-columns: 1fr auto; column-gap: 0.5rem; padding-inline: 0.75rem; }
   .scoreboard { grid-area: 2 / 1 / 3 / 3; }
   h1 { font-size: 1.35rem; }
+  hgroup p { font-size: 0.72rem; }
   main { grid-template-columns: minmax(0, 1fr); padding: 0.5rem; }
   .wall { display: contents; }
 }

@@ -18,7 +18,7 @@ view Page() {
         if session.game.is_over() {
           <Closing/>
         } else {
-          <div class="sheet scrolls"><RailwayMap/></div>
+          <div class="sheet"><RailwayMap/></div>
           <Telegraph/>
           <Timetable/>
         }

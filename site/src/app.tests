@@ -98,3 +98,19 @@ test "the printed timetable gives each passing time, and strikes out those that 
   expect tab.texts(css("{barrow} .gone")) == ["6:30"]
   expect tab.texts(css("{barrow} .roomy")) == ["6:30", "7:20", "11:30", "7:50", "9:20", "11:50"]
 }
+
+test "the page fits a phone, and its map scrolls to the selected bag" {
+  set_time_limit(120s)
+  tab = open_game()
+  tab.resize(390, 800)
+  select_bag(tab, "fruitcake")
+  wait(1s)
+  expect not tab.overflows_horizontally(css("html"))
+  box = tab.bounding_box(css(".map [data-bag=fruitcake]"))
+  expect 0.0 < box.x and box.x + box.width < 390.0
+}
+
+test "clicking about at random breaks nothing" {
+  set_time_limit(120s)
+  open_game().run_random_steps(80)
+}

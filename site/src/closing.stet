@@ -66,7 +66,7 @@ view Replay() {
       />
       <b>{clock.label(session.wanted_time)}</b>
     </header>
-    <div class="scrolls"><RailwayMap/></div>
+    <RailwayMap/>
   </section>
 }
 

@@ -1,4 +1,4 @@
-.desk { overflow: hidden; outline: none; }
+.desk { outline: none; }
 header { display: flex; align-items: center; gap: 0.4rem; padding: 0.6rem 0.75rem 0.1rem; }
 h2 { margin: 0 auto 0 0; color: var(--side); font-size: 1.35rem; }
 .desk :global([role="tablist"]) { padding-inline: 0.75rem; }

@@ -1,7 +1,8 @@
 .diagram { display: block; width: 100%; user-select: none; }
 .now { stroke: #b98a14; stroke-width: 2.5; stroke-linecap: round; }
 .trace { cursor: pointer; transition: opacity 0.2s; }
-.trace.faded:not(:hover) { opacity: 0.5; }
+.trace.faded:not(:hover) { opacity: 0.7; }
+.trace.faded.finished:not(:hover) { opacity: 0.25; }
 .travelled, .planned, .glow { fill: none; stroke: var(--side); stroke-width: 2.4; stroke-linecap: round; stroke-linejoin: round; }
 .chosen .travelled, .trace:hover .travelled { stroke-width: 3.8; }
 .planned { stroke-dasharray: 4 5; }

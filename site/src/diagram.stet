@@ -46,6 +46,7 @@ view Trace(scale: Scale, id: Int) {
   <g
     class="trace of-{@contents.owner.name}"
     class.chosen={@is_selected}
+    class.finished={not session.game.is_open(id)}
     class.faded={session.selected is not none and not @is_selected}
     role="presentation"
     transform="translate(0 {nudge(@contents.owner)})"

@@ -2,6 +2,7 @@
 import ./atlas { Point, facing }
 import ./board { Board }
 import ./markers { Route, Targets }
+import ./pan { Pan }
 import ./railway { Heading, Station, Train, across_from, terminus }
 import ./sack { Sack }
 import ./scenery { Scenery, Ways }
@@ -11,6 +12,13 @@ import ./words
 const sack_width = 21.0
 
 pub view RailwayMap() {
+  live board = session.game.board
+  live center = session.selected.map(id => @board.bags[id].last_seen_at(@board.now)) else :crossley
+
+  <Pan id="map" focus={atlas.spot(@center).x / F64(atlas.width)}><Drawing/></Pan>
+}
+
+view Drawing() {
   // While the trains are running, the bags are where they were when the trains set off.
   live tick = session.shown_time.floor().to_int_clamped(0, session.game.board.now)
   live board = session.game.board_at(@tick)

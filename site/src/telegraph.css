@@ -3,3 +3,8 @@ p { margin: 0; }
 p :global(svg) { margin-inline-end: 0.25rem; font-size: 0.7rem; }
 .quiet { color: var(--faint-ink); font-style: italic; }
 .missed { color: #8a4b00; font-weight: bold; }
+
+/* The desk is below this on a phone, and its buttons shouldn't move between turns. */
+@media (max-width: 62rem) {
+  .telegraph { align-content: safe center; height: 5rem; overflow-y: auto; font-size: 0.8rem; }
+}

@@ -5,6 +5,7 @@ import widgets/tabs
 import ./clock
 import ./diagram { Diagram, Legend }
 import ./grid { Scale }
+import ./pan { Pan }
 import ./railway { Heading, Station }
 import ./session
 
@@ -33,13 +34,21 @@ pub view Timetable() {
         <small>"A train in bold holds two bags. The others hold one."</small>
       }
     </header>
-    <tabs.Panel id="layout" class="scrolls">
+    <tabs.Panel id="layout">
       match @layout {
-        :graph => <Diagram scale={Scale { row: 18.0 }} ids={session.game.board.ids()}/>
+        :graph => <Graph/>
         :printed => <PassingTimes/>
       }
     </tabs.Panel>
   </section>
+}
+
+view Graph() {
+  live board = session.game.board
+
+  <Pan id="graph" focus={grid.x_of(F64(@board.now)) / F64(grid.width)}>
+    <Diagram scale={Scale { row: 18.0 }} ids={@board.ids()}/>
+  </Pan>
 }
 
 data Row { station: Station }

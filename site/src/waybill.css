@@ -1,7 +1,7 @@
 .waybill { display: grid; gap: 0.55rem; padding: 0.75rem; border-top: 2px dashed #cbbd9a; background: #fffdf7; }
 header { display: flex; align-items: center; gap: 0.5rem; }
 h3, h4, p { margin: 0; }
-h3 { font-size: 1.1rem; }
+h3 { font-size: 1.15rem; }
 h4 { font: bold 0.75rem var(--font-sans); color: var(--faint-ink); }
 header p, small { display: block; color: var(--faint-ink); font-size: 0.75rem; }
 .stamp {
@@ -20,7 +20,7 @@ header p, small { display: block; color: var(--faint-ink); font-size: 0.75rem; }
 .jobs small { max-width: 8.5rem; color: #8a4b00; font-weight: bold; }
 
 .legs { margin: 0; padding: 0; list-style: none; }
-.legs li { display: grid; grid-template-columns: 5.6rem 1fr; margin: 0 0 3px; }
+.legs li { display: grid; grid-template-columns: 6rem 1fr; margin: 0 0 3px; }
 .times { padding-block: 0.2rem; font-weight: bold; font-variant-numeric: tabular-nums; }
 .way { padding: 0.2rem 0.6rem; border-inline-start: 4px solid var(--line); }
 .by-road .way { border-inline-start: 4px dotted #b3975c; }
