@@ -17,6 +17,7 @@
 
 .office { min-height: 100dvh; background: #ece2c9; color: var(--ink); }
 
+dialog { background: var(--paper); }
 h2, h3 { font-family: var(--font-heading); }
 
 /* Whatever belongs to a side or a line takes its color from these. */
@@ -26,11 +27,24 @@ h2, h3 { font-family: var(--font-heading); }
 .on-main { --line: #566428; }
 .on-coast { --line: #1f6f6d; }
 
-.sheet { overflow: clip; background: var(--paper); border: 1px solid #cbbd9a; border-radius: 8px; box-shadow: 0 1px 3px #4b3a1422; }
+.sheet {
+  overflow: clip;
+  background: var(--paper);
+  border: 1px solid #cbbd9a;
+  border-radius: 8px;
+  box-shadow: 0 1px 3px #4b3a1422;
+}
 
 /* On a phone the drawings keep a size that can be read, and scroll sideways. */
 .scrolls { overflow-x: auto; }
 .scrolls > svg { min-width: 44rem; }
 
-.sheet-top { display: flex; flex-wrap: wrap; align-items: center; justify-content: space-between; gap: 0.3rem 1rem; padding: 0.1rem 0.75rem; }
+.sheet-top {
+  display: flex;
+  flex-wrap: wrap;
+  align-items: center;
+  justify-content: space-between;
+  gap: 0.3rem 1rem;
+  padding: 0.1rem 0.75rem;
+}
 .sheet [role="tabpanel"] { margin: 0; padding: 0; }

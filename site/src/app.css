@@ -12,7 +12,12 @@
 h1 { margin: 0; font-size: 1.65rem; line-height: 1.1; color: inherit; }
 hgroup p { font: italic 0.85rem var(--font-heading); color: #d9cfae; }
 
-.scoreboard { display: grid; grid-template-columns: 1fr auto 1fr; align-items: center; gap: 0.9rem; }
+.scoreboard {
+  display: grid;
+  grid-template-columns: 1fr auto 1fr;
+  align-items: center;
+  gap: 0.9rem;
+}
 .clock {
   min-width: 5.5rem;
   padding: 0.15rem 0.6rem;
@@ -23,9 +28,23 @@ hgroup p { font: italic 0.85rem var(--font-heading); color: #d9cfae; }
   font: bold 1.5rem var(--font-heading);
   text-align: center;
 }
-.score { display: flex; align-items: center; justify-content: flex-end; gap: 0.6rem; line-height: 1.1; }
+.score {
+  display: flex;
+  align-items: center;
+  justify-content: flex-end;
+  gap: 0.6rem;
+  line-height: 1.1;
+}
 .score.of-blue { flex-direction: row-reverse; }
-.score b { flex: none; width: 2.4rem; padding: 0.35rem 0; border-radius: 6px; background: var(--side); font-size: 1.25rem; text-align: center; }
+.score b {
+  flex: none;
+  width: 2.4rem;
+  padding: 0.35rem 0;
+  border-radius: 6px;
+  background: var(--side);
+  font-size: 1.25rem;
+  text-align: center;
+}
 
 main {
   display: grid;

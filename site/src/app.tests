@@ -1,5 +1,7 @@
 import test_tabs { css, wait }
-import ./playing { deliver_antitoxin, follow_advice, open_game, select_bag, time_shown, wait_turns }
+import ./playing {
+  deliver_antitoxin, follow_advice, open_game, select_bag, start_game, time_shown, wait_turns,
+}
 
 with test_tabs
 
@@ -67,7 +69,8 @@ test "a neglected bag is abandoned, and can still be hung to take up room" {
   tab = open_game()
   wait_turns(tab, 3)
   tab.click("Antitoxin")
-  expect tab.is_visible("Abandoned: no remaining train could get it there in time.")
+  expect tab.texts(css(".story li"))
+    == ["6:30 abandoned at Marram: no remaining train could arrive by 7:30"]
   tab.click(css(".jobs button", text: "Hang westbound"))
   tab.click("Antitoxin")
   expect tab.is_visible("Urgent · On a train as far as Saltby")
@@ -113,4 +116,12 @@ test "the page fits a phone, and its map scrolls to the selected bag" {
 test "clicking about at random breaks nothing" {
   set_time_limit(120s)
   open_game().run_random_steps(80)
+}
+
+test "the ruthless rival answers each turn" {
+  set_time_limit(120s)
+  tab = open_game()
+  start_game(tab, "Mrs Thackeray", 1)
+  wait_turns(tab, 6)
+  expect time_shown(tab) == "7:00"
 }

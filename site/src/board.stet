@@ -38,6 +38,12 @@ pub fn Board.bags_of(self, side: Side) -> List<Int> {
   @ids().filter(id => @bags[id].owner() == side)
 }
 
+// The bags on a hook, in the order that they'll be snatched.
+pub fn Board.hanging(self, station: Station, heading: Heading) -> List<Int> {
+  @queue()
+    .filter(id => @bags[id].place is :hook(at, way, _, _) and at == station and way == heading)
+}
+
 pub fn Board.aboard(self, train: Train) -> List<Int> {
   @ids().filter(id => @bags[id].is_aboard(train))
 }
@@ -157,7 +163,7 @@ fn landed(bag: Bag, now: Int) -> Place {
 }
 
 // Bags that share a hook go in the order that they were hung, and red moves first in each tick.
-pub fn Board.queue(self) -> List<Int> {
+fn Board.queue(self) -> List<Int> {
   claim every id in result { 0 <= id < @bags.size }
   claim every id in 0..@bags.size { result.has(id) }
 

@@ -9,7 +9,12 @@ p { margin: 0; }
 h2 { margin: 0; font-size: 1.8rem; outline: none; }
 .tally { display: grid; gap: 0.3rem; padding: 0.6rem 0.75rem; border-top: 1px solid var(--rule); }
 .tally b { color: var(--side); }
-footer { display: grid; grid-template-columns: 1fr 1fr; gap: 0.5rem; padding: 0.3rem 0.75rem 0.9rem; }
+footer {
+  display: grid;
+  grid-template-columns: 1fr 1fr;
+  gap: 0.5rem;
+  padding: 0.3rem 0.75rem 0.9rem;
+}
 .hint { padding: 0 0.75rem 1rem; text-align: center; }
 
 .replay { flex-wrap: nowrap; padding-block: 0.5rem; }

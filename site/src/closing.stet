@@ -1,4 +1,5 @@
 // The end of the day: who won, and a diagram of every delivery and missed connection.
+import extra/zoomable { Zoomable }
 import widgets/tabs
 import ./clock
 import ./days
@@ -41,8 +42,10 @@ pub view Closing() {
       </tabs.Tabs>
       <Legend/>
     </header>
-    <tabs.Panel id="filter" class="scrolls">
-      <Diagram scale={Scale { row: 38.0 }} ids={@traced}/>
+    <tabs.Panel id="filter">
+      <Zoomable label="The day's journeys">
+        <Diagram scale={Scale { row: 38.0 }} ids={@traced}/>
+      </Zoomable>
     </tabs.Panel>
   </section>
   <Replay/>
@@ -89,7 +92,7 @@ pub view Result() {
     if session.selected is some(id) {
       <Waybill id={id}/>
     } else {
-      <p class="hint">"Pick any bag to read its story."</p>
+      <p class="hint">"Pick a bag to read its story, and again to put it down."</p>
     }
   </section>
 }

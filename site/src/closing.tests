@@ -43,6 +43,8 @@ test "the result, the ledger and the diagram account for every bag" {
   ]
   tab.click(css(".tray [aria-label=Antitoxin]"))
   expect tab.count(css(".jobs button, .target")) == 0
+  tab.click(css(".tray [aria-label=Antitoxin]"))
+  expect tab.count(css(".trace.faded")) == 0
   tab.click("Blue's bags")
   expect tab.count(css("tbody tr")) == 8 and tab.count(css(".trace.of-blue")) == 8
   expect tab.count(css(".trace.of-red")) == 0
@@ -82,4 +84,13 @@ test "two idle friends draw, and the year's last day is followed by its first" {
   expect tab.is_visible("A draw, 0 all")
   tab.click("Next day")
   expect tab.is_visible("Moor, Vale & Coast Railway · Day 1")
+}
+
+test "the closing page fits a phone, and a bag can be picked on its diagram" {
+  set_time_limit(120s)
+  tab = play_short_day()
+  tab.resize(390, 800)
+  expect not tab.overflows_horizontally(css("html"))
+  tab.click(css("[data-bag=fruitcake] .token"))
+  expect tab.is_visible("Parcel · Delivered at 6:40") and tab.count(css(".trace.faded")) == 15
 }

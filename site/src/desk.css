@@ -15,14 +15,27 @@ h2 { margin: 0 auto 0 0; color: var(--side); font-size: 1.35rem; }
   border-bottom: 1px solid var(--rule);
 }
 .bags .chosen { background: var(--highlight); }
-.about { display: flex; justify-content: flex-start; align-items: center; gap: 0.45rem; text-align: start; white-space: normal; }
+.about {
+  display: flex;
+  justify-content: flex-start;
+  align-items: center;
+  gap: 0.45rem;
+  text-align: start;
+  white-space: normal;
+}
 small { display: block; color: var(--faint-ink); font-size: 0.75rem; }
 .quiet, .next, .tray { color: var(--faint-ink); }
 .next { display: grid; min-width: 7.6rem; font-size: 0.8rem; text-align: center; }
 .advised { background: var(--side); border-color: var(--side); color: white; }
 .advised:hover { filter: brightness(1.12); }
 .pressing { color: var(--side); font-weight: bold; }
-.note { grid-column: 1 / -1; margin: 0 0 0 1.95rem; color: #8a4b00; font-size: 0.78rem; font-weight: bold; }
+.note {
+  grid-column: 1 / -1;
+  margin: 0 0 0 1.95rem;
+  color: #8a4b00;
+  font-size: 0.78rem;
+  font-weight: bold;
+}
 
 .trays { display: flex; flex-wrap: wrap; justify-content: space-between; padding: 0.35rem 0.75rem; }
 .tray { display: flex; align-items: center; }

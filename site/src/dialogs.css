@@ -4,5 +4,5 @@ h3 { font-size: 1.15rem; }
 fieldset small { display: block; color: var(--faint-ink); }
 .rates { display: flex; flex-wrap: wrap; gap: 0.3rem 1.4rem; }
 dl { display: grid; grid-template-columns: auto 1fr; gap: 0.45rem 0.9rem; }
-dt { margin: 0; color: var(--ink); font-weight: bold; }
+dt { margin: 0; font-size: inherit; color: var(--ink); font-weight: bold; }
 dd { margin: 0; }

@@ -52,7 +52,7 @@ pub view Ledger(ids: [Int]) {
   live entries = ids.map(id => entry_for(session.game, id))
   live table = data_table.table(@entries, entry => entry.bag, @columns)
 
-  <data_table.Table table={@table} label="Ledger" cards={false}>
+  <data_table.Table table={@table} label="Ledger">
     view cell(entry, field) {
       match field {
         "bag" => <button

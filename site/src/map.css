@@ -4,7 +4,13 @@
 .nameboard { fill: var(--line); stroke: var(--paper); stroke-width: 1.5; }
 .name { font: bold 12.5px var(--font-sans); fill: white; text-anchor: middle; }
 .iron { fill: none; stroke: #756a5c; stroke-width: 1.8; stroke-linecap: round; }
-.plank { fill: none; stroke: #7b5630; stroke-width: 3; stroke-linecap: round; stroke-linejoin: round; }
+.plank {
+  fill: none;
+  stroke: #7b5630;
+  stroke-width: 3;
+  stroke-linecap: round;
+  stroke-linejoin: round;
+}
 .cartwheel { fill: var(--paper); stroke: #7b5630; stroke-width: 2; }
 .net path { fill: none; stroke: var(--side); stroke-width: 1.2; stroke-linejoin: round; }
 .net text { font: bold 12px var(--font-sans); fill: var(--side); text-anchor: middle; }

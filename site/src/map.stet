@@ -4,12 +4,10 @@ import ./board { Board }
 import ./markers { Route, Targets }
 import ./pan { Pan }
 import ./railway { Heading, Station, Train, across_from, terminus }
-import ./sack { Sack }
+import ./sack { Sack, sack_width }
 import ./scenery { Scenery, Ways }
 import ./session
 import ./words
-
-const sack_width = 21.0
 
 pub view RailwayMap() {
   live board = session.game.board
@@ -81,8 +79,7 @@ view Halt(board: Board, station: Station) {
 }
 
 view Hook(board: Board, station: Station, heading: Heading) {
-  live ids = board.queue()
-    .filter(id => board.bags[id].place is :hook(at, way, _, _) and at == station and way == heading)
+  live ids = board.hanging(station, heading)
 
   <g class="hook" data-heading={heading.name}>
     <path

@@ -4,6 +4,7 @@ import ./hope { Leg }
 import ./moves { Job }
 import ./plans
 import ./railway { Station, across_from }
+import ./sack { sack_width }
 import ./session
 import ./words
 
@@ -49,8 +50,16 @@ table verb(job: Job) -> Str {
 
 fn position(job: Job, at: Station) -> Point {
   match job {
-    :hang(heading) => atlas.spot(at).moved(atlas.facing(heading) * 25.0, -66.0)
+    :hang(heading) => {
+      // This is where the bag would go, behind those that are already hanging.
+      ahead = session.game.board.hanging(at, heading).size
+      atlas.spot(at).moved(atlas.facing(heading) * (54.0 + F64(ahead) * sack_width), -42.0)
+    }
     :net(station) => atlas.spot(station).moved(0.0, -23.0)
-    :cart => atlas.on_road(at, across_from(at) else panic("a cart needs a road"), 0.5)
+    :cart => {
+      // This is near the road's northern end, which is clear of the hooks.
+      other = across_from(at) else panic("a cart needs a road")
+      atlas.on_road(at, other, if atlas.spot(at).y < atlas.spot(other).y { 0.4 } else { 0.6 })
+    }
   }
 }

@@ -106,3 +106,17 @@ test "every journey arrives when it says, if its chores are done" (
     expect board.bags[0].place == :shelf(to, journey.arrives)
   }
 }
+
+test "a turn can be let go unless it's the last chance for every journey" (
+  runs: List<(Line, Heading, Start)>,
+  from: Station,
+  to: Station,
+  due: Due,
+  turns: List<u8>,
+) {
+  var board = muddle(runs, from, to, due, turns)
+  if from == to or plan(board).is_empty() { return }
+  is_last_chance = plan(board).all(journey => journey.start_by() == board.now)
+  board.advance()
+  expect hope.is_hopeless(board.trains, board.bags[0], board.now) == is_last_chance
+}

@@ -1,7 +1,9 @@
 // The picture of a mailbag.
 import ./mail { Contents }
 
-// It's drawn round the origin, and is about 20 wide and 26 high.
+pub const sack_width = 21.0
+
+// It's drawn round the origin.
 pub view Sack(contents: Contents) {
   <g class="sack of-{contents.owner.name} rate-{contents.rate.name}">
     <path d="M-5 -14L-3 -9C-9 -6 -10.5 3 -9.5 8Q-9 11 -5 11H5Q9 11 9.5 8C10.5 3 9 -6 3 -9L5 -14Q0 -12 -5 -14Z"/>

@@ -9,6 +9,12 @@
 .landmark { fill: #fffaf0; stroke: #6d7f80; stroke-linejoin: round; }
 .road { fill: none; stroke: #d5bf91; stroke-width: 9; }
 .ruts { fill: none; stroke: #fffaf0; stroke-width: 1.6; stroke-dasharray: 4 4; }
-.sleepers { fill: none; stroke: var(--line); stroke-width: 5.5; stroke-dasharray: 1.6 6; opacity: 0.6; }
+.sleepers {
+  fill: none;
+  stroke: var(--line);
+  stroke-width: 5.5;
+  stroke-dasharray: 1.6 6;
+  opacity: 0.6;
+}
 .rails { fill: none; stroke: var(--line); stroke-width: 2; }
 .line-name { font: italic 14px var(--font-heading); fill: var(--line); text-anchor: middle; }

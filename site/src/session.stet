@@ -71,7 +71,10 @@ pub fn whose(side: Side) -> Text {
   if is_you(side) { "Your" } else { "{name(side)}'s" }
 }
 
-pub fn select(id: Int?) { @selected = id }
+// Once the day is over, picking a bag again lets it go, so that the whole diagram shows.
+pub fn select(id: Int?) {
+  @selected = if @game.is_over() and @selected == id { none } else { id }
+}
 
 pub fn look_at(side: Side) {
   @selected = @game.oldest_open(side) else @game.board.bags_of(side).first()

@@ -1,4 +1,11 @@
-.telegraph { display: flex; flex-wrap: wrap; align-content: center; gap: 0 1.1rem; min-height: 3.4rem; padding: 0.2rem 0.75rem; }
+.telegraph {
+  display: flex;
+  flex-wrap: wrap;
+  align-content: center;
+  gap: 0 1.1rem;
+  min-height: 3.4rem;
+  padding: 0.2rem 0.75rem;
+}
 p { margin: 0; }
 p :global(svg) { margin-inline-end: 0.25rem; font-size: 0.7rem; }
 .quiet { color: var(--faint-ink); font-style: italic; }

@@ -37,7 +37,7 @@ pub view Timetable() {
     <tabs.Panel id="layout">
       match @layout {
         :graph => <Graph/>
-        :printed => <PassingTimes/>
+        :printed => <div class="printed"><PassingTimes/></div>
       }
     </tabs.Panel>
   </section>

@@ -1,4 +1,10 @@
-.waybill { display: grid; gap: 0.55rem; padding: 0.75rem; border-top: 2px dashed #cbbd9a; background: #fffdf7; }
+.waybill {
+  display: grid;
+  gap: 0.55rem;
+  padding: 0.75rem;
+  border-top: 2px dashed #cbbd9a;
+  background: #fffdf7;
+}
 header { display: flex; align-items: center; gap: 0.5rem; }
 h3, h4, p { margin: 0; }
 h3 { font-size: 1.15rem; }
@@ -13,6 +19,8 @@ header p, small { display: block; color: var(--faint-ink); font-size: 0.75rem; }
   white-space: nowrap;
   rotate: 4deg;
 }
+
+.stamp.void { opacity: 0.55; text-decoration: line-through; }
 
 .journeys, .jobs { display: flex; flex-wrap: wrap; gap: 0.35rem; }
 .journeys button { padding: 0.25rem 0.6rem; border: 1px solid var(--rule); border-radius: 6px; }

@@ -22,14 +22,14 @@ pub view Waybill(id: Int) {
         <h3>"{@contents.label} {words.errand(@bag.mail)}"</h3>
         <p>"{@contents.rate.label} · {words.whereabouts(@bag, @board.now)}"</p>
       </div>
-      <span class="stamp">{words.points(@contents.rate.points)}</span>
+      <span class="stamp" class.void={session.game.abandoned.has(id)}>
+        {words.points(@contents.rate.points)}
+      </span>
     </header>
     if plans.plan_for(id) is some(plan) {
       <Journeys id={id} plan={plan}/>
-    } else if session.game.abandoned.has(id) {
-      <p class="verdict">"Abandoned: no remaining train could get it there in time."</p>
     } else if session.game.is_open(id) {
-      <p class="verdict">"It can't get there in time from here."</p>
+      <p>"It can't get there in time from here."</p>
     }
     if not @jobs.is_empty() {
       <h4>"Every move for this bag"</h4>
