@@ -89,22 +89,22 @@ pub fn open_bags(board: Board, side: Side) -> List<Int> {
 }
 
 // For each station, the last time at which a bag could be there and still be delivered.
-pub type LastCalls { times: Map<Station, Int> = Map() }
+type LastCalls { times: Map<Station, Int> = Map() }
 
-pub fn LastCalls.at(self, station: Station) -> Int? { @times.get(station) }
+fn LastCalls.at(self, station: Station) -> Int? { @times.get(station) }
 
 fn LastCalls.allows(self, station: Station, time: Int) -> Bool {
   @at(station) is some(last) and time <= last
 }
 
-pub fn LastCalls.has_missed_all(self, bag: Bag, now: Int) -> Bool {
+fn LastCalls.has_missed_all(self, bag: Bag, now: Int) -> Bool {
   not Station.all.any(
     station => soonest_at(bag, station, now) is some(time) and @allows(station, time)
   )
 }
 
 // Works backward from the deadline until no train or road has been overlooked.
-pub fn last_calls(trains: [Train], mail: Mail) -> LastCalls {
+fn last_calls(trains: [Train], mail: Mail) -> LastCalls {
   claim result.is_complete(trains, mail)
 
   var calls = LastCalls {}

@@ -13,7 +13,10 @@ pub live options =
 pub fn plan_for(id: Int) -> Journey? {
   best = try @options[id].first()
   choice = session.choices.get(id) else return best
-  kept = @options[id].first_where(journey => journey.is_rest_of(choice)) else return best
+
+  // A short journey may end as the chosen one does, so take the longest that matches.
+  rests = @options[id].filter(journey => journey.is_rest_of(choice))
+  kept = rests.max_by(journey => journey.legs.size) else return best
   if kept.full is none or choice.full is not none { kept } else { best }
 }
 
