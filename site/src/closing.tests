@@ -62,6 +62,9 @@ test "the day can be wound back and watched, and a new one stops the replay" {
   wait(5s)
   expect time_shown(tab) == "6:00" and tab.is_visible("Moor, Vale & Coast Railway · Day 2")
   expect tab.count(css(".target")) > 0
+  six_o_clock = tab.attribute(css(".diagram .time", text: "6:00"), "x") else panic("it has an x")
+  expect tab.attribute(css(".diagram .now"), "d") is some(line)
+    and line.starts_with("M{six_o_clock} ")
 }
 
 test "a rival wins against one delivery, and the day can be played again" {
