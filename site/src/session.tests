@@ -81,3 +81,17 @@ test "a move that would crowd out a friend's bag says so" {
   expect tab.texts(css(".jobs > div"))
     == ["Hang westbound", "Hang eastbound Crowds out Love letters", "Cart to Crossley"]
 }
+
+// A whole game of day 200, as the first version of the page saved it.
+const old_save: [u8] = embed "golden/save.json"
+
+test "an old save plays out as it did when it was made" {
+  tab = open_game()
+  tab.store(:local, "game", old_save.utf8_lossy())
+  tab.reload()
+  expect tab.is_visible("Mrs Thackeray wins, 15 to 12") and time_shown(tab) == "11:00"
+  expect tab.texts(css(".tally p")) == [
+    "You delivered 6 of 8. Full trains left 2 hanging.",
+    "Mrs Thackeray delivered 6 of 8. Full trains left 1 hanging.",
+  ]
+}
