@@ -23,6 +23,29 @@ test "the desk gives each bag's next job, and the last turn for it" {
   expect tab.texts(css(".next small"))[..2] == ["last chance", "by 6:50"]
 }
 
+test "it isn't the last chance for a bag on the wrong hook, if a later train can bring it back" {
+  tab = open_game()
+  start_game(tab, "A friend", 51)
+  wait_turns(tab, 5)
+  select_bag(tab, "kippers")
+  tab.click(css(".jobs button", text: "Hang westbound"))
+  wait_turns(tab, 1)
+  select_bag(tab, "kippers")
+  expect time_shown(tab) == "6:30"
+  expect tab.texts(css("[data-bag=kippers] .next small")) == ["this turn"]
+
+  // The 6:40 takes it from Ravenscar to Highfell, where the 7:30 leaves for Kestrel.
+  expect tab.texts(css(".journeys button")) == ["Arrive 7:40 1 turn", "Arrive 8:30 1 turn"]
+  wait_turns(tab, 8)
+  expect tab.texts(css("[data-bag=kippers] .next small")) == ["by 7:20"]
+  wait_turns(tab, 2)
+  expect tab.texts(css("[data-bag=kippers] .next small")) == ["last chance"]
+  follow_advice(tab, "kippers")
+  wait_turns(tab, 13)
+  tab.click("Kippers")
+  expect tab.is_visible("Parcel · Delivered at 8:30")
+}
+
 test "following a journey delivers the bag when it said, and scores" {
   tab = open_game()
   expect tab.texts(css(".legs li")) == [

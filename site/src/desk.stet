@@ -1,5 +1,6 @@
 // The postmaster's desk, which lists the bags and offers the next job for each.
 import widgets/tabs
+import ./hope { is_last_chance }
 import ./journey { Journey }
 import ./mail { Side }
 import ./plans
@@ -79,7 +80,7 @@ view NextStep(id: Int, journey: Journey) {
       <span>"All set"</span>
     }
     <small class.pressing={journey.start_by() == @now}>
-      {words.timing(journey, @now, plans.last_chance(id))}
+      {words.timing(journey, @now, is_last_chance(session.game.board, id))}
     </small>
   </div>
   if plans.outlook.left_hanging.first_where(event => event.bag == id) is some(miss) {

@@ -88,6 +88,13 @@ pub fn open_bags(board: Board, side: Side) -> List<Int> {
   })
 }
 
+// Whether the bag will be hopeless once the trains have run, if nobody does a job before then.
+pub fn is_last_chance(board: Board, id: Int) -> Bool {
+  var next = copy board
+  next.advance()
+  is_hopeless(next.trains, next.bags[id], next.now)
+}
+
 // For each station, the last time at which a bag could be there and still be delivered.
 type LastCalls { times: Map<Station, Int> = Map() }
 

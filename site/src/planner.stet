@@ -44,7 +44,7 @@ fn Search.go_on(edit self, board: Board, forecast: Forecast, at: Station, time: 
   }
 
   // No train overtakes another, so changing on one line only helps a bag that's already astray.
-  if @legs.last() is some(last) and last.train is not none and last.begins >= board.now { return }
+  if @chosen_legs(board).last()?.train is not none { return }
   for heading in Heading.all {
     for train in @trains_to_try(board, forecast, at, heading, time) {
       @ride(board, forecast, train, at)
@@ -83,13 +83,23 @@ fn Search.ride(edit self, board: Board, forecast: Forecast, train: Train, from: 
 }
 
 fn Search.follow(edit self, board: Board, forecast: Forecast, leg: Leg) {
-  if leg.arrives > board.bags[@id].mail.due or @has_left(leg.to, board.now) { return }
+  if leg.arrives > board.bags[@id].mail.due or @has_left(board, leg.to) { return }
   @legs.push(leg)
   @go_on(board, forecast, leg.to, leg.arrives)
   _ = @legs.pop()
 }
 
-// It's no use coming back to a station, unless the bag had left it before this search began.
-fn Search.has_left(self, station: Station, now: Int) -> Bool {
-  @legs.any(leg => leg.from == station and leg.begins >= now)
+// It's no use coming back to a station that the bag needn't have left.
+fn Search.has_left(self, board: Board, station: Station) -> Bool {
+  @chosen_legs(board).any(leg => leg.from == station)
+}
+
+// Leaves out a first ride that may take the bag astray, since it's aboard already or is on the hook
+// with the train about to pass.
+fn Search.chosen_legs(self, board: Board) -> [Leg] {
+  is_under_way = @legs.first() is some(leg)
+    and leg.begins <= board.now
+    and leg.train is some(train)
+    and is_set_for(board.bags[@id], train)
+  if is_under_way { @legs[1..] } else { @legs[..] }
 }

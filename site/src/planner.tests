@@ -1,4 +1,6 @@
+import ./careless
 import ./clock
+import ./days { Day }
 import ./fixtures { mail, train }
 import ./hope
 import ./journey { Chore }
@@ -49,6 +51,16 @@ test "a bag on the wrong hook has to be moved before a train takes it" {
     Board([train(:main, :east, 0), train(:main, :west, 9)], [mail(:serum, :denholm, :ashby)])
   expect board.apply(:blue, :work(0, :hang(:east)))
   expect plan(board).map(journey => journey.start_by()) == [2]
+}
+
+test "as the train comes, a bag on the wrong hook can also be left to ride away and be sent back" {
+  var board = Board(
+    [train(:main, :east, 0), train(:main, :west, 3), train(:main, :west, 9)],
+    [mail(:serum, :denholm, :ashby)],
+  )
+  expect board.apply(:blue, :work(0, :hang(:east)))
+  for _ in 0..2 { board.advance() }
+  expect plan(board).map(journey => (journey.start_by(), journey.arrives)) == [(2, 7), (8, 13)]
 }
 
 type Start = i32 where -4 <= it <= 20
@@ -119,4 +131,28 @@ test "a turn can be let go unless it's the last chance for every journey" (
   is_last_chance = plan(board).all(journey => journey.start_by() == board.now)
   board.advance()
   expect hope.is_hopeless(board.trains, board.bags[0], board.now) == is_last_chance
+}
+
+test "among sixteen bags, it's a bag's last chance just when waiting has it abandoned" (
+  day: Day,
+  seed: u32,
+) {
+  set_time_limit(120s)
+  for game in careless.positions(day, seed) {
+    (board, forecast) = (game.board, Forecast(game.board))
+    var later = copy game
+    while later.board.now == board.now { expect later.play(:wait) }
+    for id in hope.open_bags(board, game.mover()) {
+      is_lost = later.abandoned.has(id)
+      expect hope.is_last_chance(board, id) == is_lost
+
+      // A journey on a full train may be lost however long its first job could wait.
+      can_wait = journeys(board, forecast, id).filter(journey => journey.start_by() > board.now)
+      if is_lost {
+        expect can_wait.all(journey => journey.full is not none)
+      } else {
+        expect not can_wait.is_empty()
+      }
+    }
+  }
 }

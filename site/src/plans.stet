@@ -19,5 +19,3 @@ pub fn plan_for(id: Int) -> Journey? {
   kept = rests.max_by(journey => journey.legs.size) else return best
   if kept.full is none or choice.full is not none { kept } else { best }
 }
-
-pub fn last_chance(id: Int) -> Int { @options[id].map(journey => journey.start_by()).max() else 0 }

@@ -38,12 +38,12 @@ pub fn whereabouts(bag: Bag, now: Int) -> Text {
   }
 }
 
-// When a journey's first job has to be done. `last_chance` is the latest start of any journey.
-pub fn timing(journey: Journey, now: Int, last_chance: Int) -> Text {
+// When a journey's first job has to be done.
+pub fn timing(journey: Journey, now: Int, is_last_chance: Bool) -> Text {
   chore = journey.chores.first() else return "due in at {clock.label(journey.arrives)}"
   if chore.earliest > now { return "from {clock.label(chore.earliest)}" }
   if chore.latest > now { return "by {clock.label(chore.latest)}" }
-  if last_chance == now { "last chance" } else { "this turn" }
+  if is_last_chance { "last chance" } else { "this turn" }
 }
 
 pub fn ride(leg: Leg) -> Text {
