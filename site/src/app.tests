@@ -59,6 +59,23 @@ test "following a journey delivers the bag when it said, and scores" {
   expect tab.is_visible("Urgent · Delivered at 7:00")
 }
 
+test "a journey can be left to the desk's last turns, and it says when a late cart would get in" {
+  tab = open_game()
+  for (waits, limit) in [
+    (2, "by 6:20"),
+    (0, "last chance"),
+    (0, "last chance"),
+    (3, "by 7:20, in by 7:30"),
+  ] {
+    expect tab.texts(css("[data-bag=antitoxin] .next small")) == [limit]
+    wait_turns(tab, waits)
+    follow_advice(tab, "antitoxin")
+  }
+
+  tab.click("Antitoxin")
+  expect tab.is_visible("Urgent · Delivered at 7:30")
+}
+
 test "a later journey stays chosen, and its job isn't offered too soon" {
   tab = open_game()
   select_bag(tab, "contracts")

@@ -88,6 +88,11 @@ fn hook_clear_time(board: Board, forecast: Forecast, id: Int, leg: Leg, wanted: 
 // The last turn on which the journey can be begun.
 pub fn Journey.start_by(self) -> Int { @chores.first()?.latest else @arrives }
 
+// A cart has no timetable, so a journey that ends on one arrives later if that job is put off.
+pub fn Journey.latest_arrival(self) -> Int {
+  if @chores.last() is some(chore) and chore.job is :cart { chore.latest + 1 } else { @arrives }
+}
+
 pub fn Journey.job_now(self, now: Int) -> Job? {
   chore = try @chores.first()
   if chore.earliest <= now { chore.job } else { none }

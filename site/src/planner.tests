@@ -1,5 +1,4 @@
 import ./careless
-import ./clock
 import ./days { Day }
 import ./fixtures { mail, train }
 import ./hope
@@ -98,6 +97,40 @@ test "there's a journey unless the bag is hopeless" (
   expect plan(board).is_empty() == hope.open_bags(board, :blue).is_empty()
 }
 
+// Which of the turns that a chore allows is taken for it. To alternate ends on an earliest one.
+type Pace = earliest | latest | alternating
+
+// Does the journey's chores, with nobody else moving, and stops the clock at `until`.
+fn carry_out(start: Board, id: Int, journey: Journey, pace: Pace, until: Int) -> Board {
+  var board = copy start
+  for index, chore in journey.chores {
+    is_put_off =
+      pace == :latest or (pace == :alternating and (journey.chores.size - index) % 2 == 0)
+    turn = if is_put_off { chore.latest } else { chore.earliest }
+    while board.now < min(turn, until) { board.advance() }
+    if board.now == until { break }
+    expect board.now <= chore.latest and board.apply(board.bags[id].owner(), :work(id, chore.job))
+    board.advance()
+  }
+
+  while board.now < until { board.advance() }
+  board
+}
+
+fn expect_journeys_to_hold(board: Board, forecast: Forecast, id: Int, pace: Pace) {
+  label = board.bags[id].mail
+  for journey in journeys(board, forecast, id) {
+    if journey.full is some(leg) {
+      place = carry_out(board, id, journey, pace, leg.departs()).bags[id].place
+      expect place is :hook(at, heading, _, _) and at == leg.from and leg.train?.heading == heading
+    } else {
+      arrives = if pace == :latest { journey.latest_arrival() } else { journey.arrives }
+      expect carry_out(board, id, journey, pace, label.due).bags[id].place
+        == :shelf(label.to, arrives)
+    }
+  }
+}
+
 test "every journey arrives when it says, if its chores are done" (
   runs: List<(Line, Heading, Start)>,
   from: Station,
@@ -105,17 +138,21 @@ test "every journey arrives when it says, if its chores are done" (
   turns: List<u8>,
 ) {
   if from == to { return }
-  start = muddle(runs, from, to, 30, turns)
-  for journey in plan(start) {
-    var board = copy start
-    for chore in journey.chores {
-      while board.now < chore.earliest { board.advance() }
-      expect board.now <= chore.latest and board.apply(:blue, :work(0, chore.job))
-      board.advance()
-    }
+  board = muddle(runs, from, to, 30, turns)
+  for pace in Pace.all { expect_journeys_to_hold(board, Forecast(board), 0, pace) }
+}
 
-    while board.now < clock.noon { board.advance() }
-    expect board.bags[0].place == :shelf(to, journey.arrives)
+test "among sixteen bags, a journey with room arrives when it says, and a full one is left hanging" (
+  day: Day,
+  seed: u32,
+  pace: Pace,
+) {
+  set_time_limit(120s)
+  for game in careless.positions(day, seed) {
+    forecast = Forecast(game.board)
+    for id in game.board.bags_of(game.mover()) {
+      expect_journeys_to_hold(game.board, forecast, id, pace)
+    }
   }
 }
 

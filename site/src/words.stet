@@ -42,8 +42,13 @@ pub fn whereabouts(bag: Bag, now: Int) -> Text {
 pub fn timing(journey: Journey, now: Int, is_last_chance: Bool) -> Text {
   chore = journey.chores.first() else return "due in at {clock.label(journey.arrives)}"
   if chore.earliest > now { return "from {clock.label(chore.earliest)}" }
-  if chore.latest > now { return "by {clock.label(chore.latest)}" }
-  if is_last_chance { "last chance" } else { "this turn" }
+  if chore.latest <= now {
+    return if is_last_chance { "last chance" } else { "this turn" }
+  }
+
+  limit = "by {clock.label(chore.latest)}"
+  delays_arrival = journey.chores.size == 1 and journey.latest_arrival() > journey.arrives
+  if delays_arrival { "{limit}, in by {clock.label(journey.latest_arrival())}" } else { limit }
 }
 
 pub fn ride(leg: Leg) -> Text {
