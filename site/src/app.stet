@@ -1,7 +1,9 @@
 // Mail on the Hook, a game in which rival postmasters hang bags for trains that never stop.
 import widgets/tooltips
+import ./board { Board }
 import ./clock
 import ./closing { Closing, Result }
+import ./days
 import ./desk { Desk }
 import ./dialogs { NewGame, Rules }
 import ./mail { Side }
@@ -9,6 +11,9 @@ import ./map { RailwayMap }
 import ./session
 import ./telegraph { Telegraph }
 import ./timetable { Timetable }
+
+// The page only plays on a day's deal, whose trains are spaced apart.
+claim never uses Board.new except [days.deal]
 
 view Page() {
   <div class="office light">

@@ -1,7 +1,7 @@
 // Where every bag is at one moment. Only this file can move a bag.
 import ./mail { Bag, Mail, Place, Side }
 import ./moves { Job, Move, all_jobs, place_after }
-import ./railway { Heading, Station, Train }
+import ./railway { Heading, Station, Train, are_spaced }
 
 pub type Board {
   pub readonly trains: List<Train>,
@@ -24,8 +24,22 @@ pub spec fn is_real_place(bag: Bag, now: Int) -> Bool {
 }
 
 pub fn Board.new(take trains: List<Train>, post: [Mail]) -> Board {
+  claim result.trains == trains and result.now == 0 and result.bags.size == post.size
+
+  // Each piece of mail starts as one bag, on a cart at the station that it's sent from.
+  claim every id, mail in post {
+    result.bags[id] == Bag { mail, place: :cart(mail.from, mail.posted) }
+  }
+
   bags = post.map(mail => Bag { mail, place: :cart(mail.from, mail.posted) })
   Board { trains, bags, now: 0 }
+}
+
+// Whether two boards have the same trains and the same mail, wherever its bags are.
+pub spec fn Board.has_deal_of(self, other: Board) -> Bool {
+  @trains == other.trains
+    and @bags.size == other.bags.size
+    and every id, bag in @bags { bag.mail == other.bags[id].mail }
 }
 
 pub fn Board.score(self, side: Side) -> Int {
@@ -102,6 +116,18 @@ pub fn Board.advance(edit self) {
   claim every id, was in old @bags {
     if train_at_hook(@trains, was.place, @now) is some(train) {
       @bags[id].is_aboard(train) or (@bags[id] == was and load(@bags, train) == train.room)
+    }
+  }
+
+  // That was about the first train to pass. If they're spaced apart, it goes for all of them.
+  claim every id, was in old @bags {
+    every train in @trains {
+      if are_spaced(@trains)
+          and was.place is :hook(at, heading, _, _)
+          and train.heading == heading
+          and train.passes(at) == @now {
+        @bags[id].is_aboard(train) or (@bags[id] == was and load(@bags, train) == train.room)
+      }
     }
   }
 

@@ -6,7 +6,7 @@ import ./forecast { Forecast }
 import ./journey { Journey }
 import ./mail { Contents, Mail }
 import ./planner
-import ./railway { Heading, Line, Station, Train }
+import ./railway { Heading, Line, Station, Train, are_spaced }
 
 pub const last_day = 365
 
@@ -38,6 +38,8 @@ const parcel_notice = 4
 const parcel_spare = 8
 
 pub fn deal(day: Day) -> Board {
+  claim are_spaced(result.trains)
+
   var rng = random.new(day), post = List<Mail>()
   trains = timetable(edit rng)
   for pair in pairs {
@@ -56,12 +58,27 @@ pub fn deal(day: Day) -> Board {
 }
 
 fn timetable(edit rng: Rng) -> List<Train> {
+  claim are_spaced(result)
+
   var trains = List<Train>()
-  for line in Line.all {
-    for heading in Heading.all {
+  for lines_done, line in Line.all {
+    invariant are_spaced(trains) and every train in trains { Int(train.line) < lines_done }
+
+    for headings_done, heading in Heading.all {
+      invariant are_spaced(trains)
+      invariant every train in trains {
+        (Int(train.line), Int(train.heading)) < (lines_done, headings_done)
+      }
+
       // The first trains on the branch lines are already out when the day begins.
       var starts = rng.below(3) + if line == :main { 1 } else { -2 }
       while starts + line.length <= clock.noon {
+        invariant are_spaced(trains)
+        invariant every train in trains {
+          (Int(train.line), Int(train.heading), Int(train.starts))
+            < (lines_done, headings_done, starts)
+        }
+
         room: u8 = if rng.chance(if line == :main { 0.35 } else { 0.15 }) { 2 } else { 1 }
         trains.push(Train { number: trains.size + 1, line, heading, starts: i32(starts), room })
         starts += rng.below(3) + if line == :main { 4 } else { 5 }

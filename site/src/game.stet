@@ -18,12 +18,21 @@ pub type Game {
     0 <= id < @board.bags.size and is_hopeless(@board.trains, @board.bags[id], @board.now)
   }
 
-pub fn Game.new(take board: Board) -> Game { Game { board } }
+pub fn Game.new(take board: Board) -> Game {
+  claim result.board == board
+
+  Game { board }
+}
 
 // Plays the moves in order, as far as the first one that isn't allowed.
 pub fn replay(take board: Board, moves: [Move]) -> Game {
+  claim result.board.has_deal_of(board)
+
+  spec dealt = board
   var game = Game(board)
   for move in moves {
+    invariant game.board.has_deal_of(dealt)
+
     if not game.play(move) { break }
   }
 
@@ -75,6 +84,8 @@ pub fn Game.news_at(self, time: Int) -> List<Event> {
 
 // Returns false if the move isn't allowed.
 pub fn Game.play(edit self, move: Move) -> Bool {
+  claim @board.has_deal_of(old @board)
+
   if @is_over() or not @take_turn(move) { return false }
   if @mover() == :red {
     @run_trains()

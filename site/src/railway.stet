@@ -83,6 +83,18 @@ pub fn Train.passes(self, station: Station) -> Int? {
   if station.line == @line { Int(@starts) + station.along(@heading) } else { none }
 }
 
+// Whether no two trains ever pass one hook in the same tick.
+pub spec fn are_spaced(trains: [Train]) -> Bool {
+  every one in trains {
+    every other in trains {
+      one == other
+        or one.line != other.line
+        or one.heading != other.heading
+        or one.starts != other.starts
+    }
+  }
+}
+
 pub fn Train.ends(self) -> Int { Int(@starts) + Int(@line.length) }
 
 pub fn Train.last_passed(self, now: Int) -> Station? {
