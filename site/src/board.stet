@@ -112,6 +112,16 @@ pub fn Board.advance(edit self) {
     @bags[id].mail == was.mail and follows(was.place, @bags[id].place, @trains, @now)
   }
 
+  // A bag is shelved in the very tick that its cart or its net brings it to its destination.
+  claim every id, was in old @bags {
+    if comes_home(was, @now) { @bags[id].place == :shelf(was.mail.to, @now) }
+  }
+
+  // So none is left standing there on a cart, where it would score nothing.
+  claim every bag in @bags {
+    if bag.place is :cart(at, ready) and ready <= @now { at != bag.mail.to }
+  }
+
   // A train that passes a hook takes the bag, or else it's full and the bag is left hanging.
   claim every id, was in old @bags {
     if train_at_hook(@trains, was.place, @now) is some(train) {
@@ -147,6 +157,14 @@ pub fn Board.advance(edit self) {
     }
 
     @snatch(next)
+  }
+}
+
+pub spec fn comes_home(bag: Bag, now: Int) -> Bool {
+  match bag.place {
+    :cart(at, ready) => at == bag.mail.to and ready <= now
+    :train(train, net) => net == bag.mail.to and train.passes(net) == now
+    else => false
   }
 }
 

@@ -55,6 +55,14 @@ test "a bag is snatched, netted, carted and shelved" {
   expect (board.score(:red), board.score(:blue)) == (3, 0)
 }
 
+test "a net at a bag's destination tips it straight on to the shelf, so it scores at its deadline" {
+  var board = Board([local], [mail(:contracts, :barrow, :denholm, due: 5)])
+  work(edit board, 0, :hang(:east))
+  work(edit board, 0, :net(:denholm))
+  run_until(edit board, 5)
+  expect board.bags[0].place == :shelf(:denholm, 5) and board.score(:red) == 3
+}
+
 test "with no net set, a bag is carried past its destination to the end of the line" {
   var board = Board([local], [mail(:contracts, :barrow, :crossley)])
   work(edit board, 0, :hang(:east))

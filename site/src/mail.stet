@@ -61,6 +61,10 @@ pub fn Bag.is_delivered(self) -> Bool {
 }
 
 pub fn Bag.points(self) -> Int {
+  // A bag scores just when it was shelved at its destination, no later than it was due.
+  claim (result > 0) == (@place is :shelf(at, since) and at == @mail.to and since <= @mail.due)
+  claim result == 0 or result == @mail.contents.rate.points
+
   if @is_delivered() { @mail.contents.rate.points } else { 0 }
 }
 
