@@ -1,6 +1,6 @@
 // Where every bag is at one moment. Only this file can move a bag.
 import ./mail { Bag, Mail, Place, Side }
-import ./moves { Job, Move, all_jobs, place_after }
+import ./moves { Job, Move, all_jobs, can_do, place_after }
 import ./railway { Heading, Station, Train, are_spaced }
 
 pub type Board {
@@ -76,11 +76,19 @@ pub fn Board.departures(self, at: Station, heading: Heading, time: Int) -> List<
 }
 
 pub fn Board.jobs_for(self, id: Int) -> List<Job> {
+  claim every job: Job { result.has(job) == can_do(@bags[id], job, @now) }
+
   all_jobs.filter(job => place_after(@bags[id], job, @now) is not none)
+}
+
+pub spec fn Board.allows(self, side: Side, move: Move) -> Bool {
+  :work(id, job) = move else return true
+  0 <= id < @bags.size and @bags[id].owner() == side and can_do(@bags[id], job, @now)
 }
 
 // Returns false, and changes nothing, if the move isn't allowed.
 pub fn Board.apply(edit self, side: Side, move: Move) -> Bool {
+  claim result == old @allows(side, move)
   claim @trains == old @trains and @now == old @now and @bags.size == old @bags.size
 
   // Only the bag that was named is touched, and only by its owner.
@@ -141,6 +149,13 @@ pub fn Board.advance(edit self) {
     }
   }
 
+  // No bag jumps the queue on its hook.
+  claim every id, was in old @bags {
+    every other, behind in old @bags {
+      if is_ahead(was, behind) and @bags[other] != behind { @bags[id].place is :train(_, _) }
+    }
+  }
+
   @land()
   spec landed_bags = @bags
   queue = @queue()
@@ -166,6 +181,15 @@ pub spec fn comes_home(bag: Bag, now: Int) -> Bool {
     :train(train, net) => net == bag.mail.to and train.passes(net) == now
     else => false
   }
+}
+
+// Whether two bags share a hook, and this one was hung first. Red moves first in each tick.
+pub spec fn is_ahead(bag: Bag, other: Bag) -> Bool {
+  :hook(at, heading, _, since) = bag.place else return false
+  :hook(other_at, other_heading, _, other_since) = other.place else return false
+  is_sooner =
+    since < other_since or (since == other_since and bag.owner() == :red and other.owner() == :blue)
+  at == other_at and heading == other_heading and is_sooner
 }
 
 // The only ways in which a bag's place can change as the clock reaches `now`.
