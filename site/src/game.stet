@@ -84,7 +84,16 @@ pub fn Game.news_at(self, time: Int) -> List<Event> {
 
 // Returns false if the move isn't allowed.
 pub fn Game.play(edit self, move: Move) -> Bool {
+  claim result == (not old @is_over() and old @board.allows(old @mover(), move))
+  claim if result { @moves == old @moves + [move] } else { identical(self, old self) }
   claim @board.has_deal_of(old @board)
+
+  // The trains run after blue's turn, and then no bag is left open that's hopeless or overdue.
+  spec ends_tick = old @mover() == :blue
+  claim @board.now == old @board.now + if result and ends_tick { 1 } else { 0 }
+  claim if result and ends_tick {
+    every id in 0..@board.bags.size { @is_judged(id) }
+  }
 
   if @is_over() or not @take_turn(move) { return false }
   if @mover() == :red {
@@ -93,6 +102,12 @@ pub fn Game.play(edit self, move: Move) -> Bool {
   }
 
   true
+}
+
+pub spec fn Game.is_judged(self, id: Int) -> Bool {
+  bag = @board.bags[id]
+  not @is_open(id)
+    or (not is_hopeless(@board.trains, bag, @board.now) and @board.now <= bag.mail.due)
 }
 
 fn Game.take_turn(edit self, move: Move) -> Bool {
@@ -111,7 +126,12 @@ fn Game.run_trains(edit self) {
 }
 
 fn Game.abandon_hopeless(edit self) {
+  claim @board == old @board and @moves == old @moves
+  claim every id in 0..@board.bags.size { @is_judged(id) }
+
   for id in 0..@board.bags.size {
+    invariant every done in 0..id { @is_judged(done) }
+
     if @is_open(id) and is_hopeless(@board.trains, @board.bags[id], @board.now) {
       @abandoned.push(id)
       at = @board.bags[id].last_seen_at(@board.now)

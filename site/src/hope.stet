@@ -33,6 +33,13 @@ spec fn delivers(trains: [Train], mail: Mail, at: Station, time: Int, legs: [Leg
     and delivers(trains, mail, leg.to, leg.arrives, legs[1..])
 }
 
+// Legs that are kept in a spec record can be any number long.
+spec data Way { legs: List<Leg> }
+
+spec fn has_way(trains: [Train], mail: Mail, at: Station, time: Int) -> Bool {
+  any way: Way { delivers(trains, mail, at, time, way.legs) }
+}
+
 // When the bag could be at the station without taking another train or cart.
 pub fn soonest_at(bag: Bag, station: Station, now: Int) -> Int? {
   match bag.place {
@@ -53,6 +60,13 @@ pub fn is_hopeless(trains: [Train], bag: Bag, now: Int) -> Bool {
       }
     }
   }
+
+  // Every other bag does have such a sequence, and so it isn't overdue.
+  claim result or any station: Station {
+    soonest_at(bag, station, now) is some(time) and has_way(trains, bag.mail, station, time)
+  }
+
+  claim result or bag.place is :shelf(_, _) or now <= bag.mail.due
 
   last_calls(trains, bag.mail).has_missed_all(bag, now)
 }
@@ -113,11 +127,22 @@ fn LastCalls.has_missed_all(self, bag: Bag, now: Int) -> Bool {
 // Works backward from the deadline until no train or road has been overlooked.
 fn last_calls(trains: [Train], mail: Mail) -> LastCalls {
   claim result.is_complete(trains, mail)
+  claim result.is_sound(trains, mail)
 
   var calls = LastCalls {}
   calls.allow(mail.to, mail.due)
-  while not calls.is_complete(trains, mail) { calls.add_one_leg(trains) }
+  proof is_a_way(trains, mail, mail.to, mail.due, Way { legs: [] })
+  while not calls.is_complete(trains, mail) {
+    invariant calls.is_sound(trains, mail)
+
+    calls.add_one_leg(trains, proof_only(mail))
+  }
+
   calls
+}
+
+spec fn LastCalls.is_sound(self, trains: [Train], mail: Mail) -> Bool {
+  every station, last in @times { last <= mail.due and has_way(trains, mail, station, last) }
 }
 
 fn LastCalls.is_complete(self, trains: [Train], mail: Mail) -> Bool {
@@ -143,15 +168,36 @@ fn LastCalls.covers(self, train: Train) -> Bool {
   })
 }
 
-fn LastCalls.add_one_leg(edit self, trains: [Train]) {
+fn LastCalls.add_one_leg(edit self, trains: [Train], mail: ProofOnly<Mail>) {
+  proved require @is_sound(trains, mail)
+  claim @is_sound(trains, mail)
+
   for to in Station.all {
+    invariant @is_sound(trains, mail)
+
     last = @at(to) else continue
-    if across_from(to) is some(from) { @allow(from, last - 1) }
+    if across_from(to) is some(from) {
+      @allow(from, last - 1)
+      proof leads_on(
+        trains,
+        mail,
+        Leg { from, to, begins: last - 1, arrives: last, train: none },
+        last,
+      )
+    }
+
     for train in trains {
+      invariant @is_sound(trains, mail)
+
       arrives = train.passes(to) else continue
       if arrives > last { continue }
       for from in Station.all {
-        if train.passes(from) is some(departs) and departs < arrives { @allow(from, departs - 1) }
+        invariant @is_sound(trains, mail)
+
+        if train.passes(from) is some(departs) and departs < arrives {
+          proof leads_on(trains, mail, Leg { from, to, begins: departs - 1, arrives, train }, last)
+          @allow(from, departs - 1)
+        }
       }
     }
   }
