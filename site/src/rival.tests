@@ -1,3 +1,5 @@
+import random
+import ./careless
 import ./clock
 import ./days
 import ./fixtures { mail, train }
@@ -80,5 +82,34 @@ test "against any play, a rival moves legally and abandons just what has no jour
     for other in game.board.ids() {
       expect game.is_open(other) != planner.journeys(game.board, forecast, other).is_empty()
     }
+  }
+}
+
+const computers: List<Rival> = Rival.all.filter(rival => rival != :friend)
+
+test "every rival answers careless play legally, to the end of a day that's over by noon" {
+  set_time_limit(120s)
+  rival = each(computers)
+  for day in 1..=days.last_day by 28 {
+    var rng = random.new(day), game = Game(days.deal(day))
+    while not game.is_over() {
+      expect game.play(careless.move_for(edit rng, game))
+      expect rival.choose(game.board, :blue) is some(move) and game.play(move)
+    }
+
+    expect game.board.now <= clock.noon
+  }
+}
+
+test "every rival finds a legal move, even where its own bags have been sent astray" (
+  day: days.Day,
+  seed: u32,
+  turn: u8,
+) {
+  set_time_limit(120s)
+  games = careless.positions(day, seed)
+  for rival in computers {
+    var game = copy games[Int(turn) % games.size]
+    expect rival.choose(game.board, game.mover()) is some(move) and game.play(move)
   }
 }
