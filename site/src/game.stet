@@ -17,6 +17,9 @@ pub type Game {
   claim every id in @abandoned {
     0 <= id < @board.bags.size and is_hopeless(@board.trains, @board.bags[id], @board.now)
   }
+  // Red's turn never ends the game, so blue can always answer.
+  claim @moves.size % 2 == 0
+    or any id, bag in @board.bags { bag.place is not :shelf(_, _) and not @abandoned.has(id) }
 
 pub fn Game.new(take board: Board) -> Game {
   claim result.board == board
@@ -111,6 +114,8 @@ pub spec fn Game.is_judged(self, id: Int) -> Bool {
 }
 
 fn Game.take_turn(edit self, move: Move) -> Bool {
+  proved require not @is_over()
+
   before = copy @board
   if not @board.apply(@mover(), move) { return false }
   @moves.push(move)
@@ -119,6 +124,8 @@ fn Game.take_turn(edit self, move: Move) -> Bool {
 }
 
 fn Game.run_trains(edit self) {
+  proved require @mover() == :red
+
   before = copy @board
   @board.advance()
   @log.append(events.of_tick(before, @board))
@@ -126,6 +133,7 @@ fn Game.run_trains(edit self) {
 }
 
 fn Game.abandon_hopeless(edit self) {
+  proved require @mover() == :red
   claim @board == old @board and @moves == old @moves
   claim every id in 0..@board.bags.size { @is_judged(id) }
 

@@ -3,11 +3,32 @@ import ./forecast { Forecast }
 import ./board { Board }
 import ./hope { Leg }
 import ./mail { Bag }
-import ./moves { Job }
-import ./railway { Station, Train, terminus }
+import ./moves { Job, can_do }
+import ./railway { Station, Train, across_from, terminus }
 
 // A job that has to be done on some turn from `earliest` to `latest`.
 pub data Chore { job: Job, at: Station, earliest: Int, latest: Int }
+
+// A chore that's offered now has to be one that the rules allow now.
+pub spec fn Chore.is_fit_for(self, bag: Bag, now: Int) -> Bool {
+  @earliest > now or can_do(bag, @job, now)
+}
+
+// Whether the legs set out from where the bag is, and none of them is over yet.
+pub spec fn sets_out(legs: [Leg], bag: Bag, now: Int) -> Bool {
+  every index, leg in legs { leg.arrives > now and (index > 0 or can_take(bag, leg)) }
+}
+
+pub spec fn can_take(bag: Bag, leg: Leg) -> Bool {
+  train = leg.train else return stands_at(bag, leg.from) and across_from(leg.from) == leg.to
+  (bag.is_aboard(train) or stands_at(bag, leg.from))
+    and leg.to.is_beyond(leg.from, train.heading)
+    and train.passes(leg.to) == leg.arrives
+}
+
+pub spec fn stands_at(bag: Bag, station: Station) -> Bool {
+  bag.place is :cart(at, _) | :hook(at, _, _, _) and at == station
+}
 
 // `full` is the first leg whose train, as things stand, will have no room.
 pub data Journey { legs: List<Leg>, chores: List<Chore>, arrives: Int, full: Leg? }
@@ -19,10 +40,15 @@ pub fn Journey.new(
   legs: [Leg],
   arrives: Int,
 ) -> Journey {
+  proved require 0 <= id < board.bags.size and sets_out(legs, board.bags[id], board.now)
+  claim result.is_fit_for(board.bags[id], board.now)
+
   bag = board.bags[id]
   stays_put = legs.first()?.train is some(first_train) and is_set_for(bag, first_train)
   var chores = List<Chore>()
   for index, leg in legs {
+    invariant every chore in chores { chore.is_fit_for(bag, board.now) }
+
     ready = if index > 0 { legs[index - 1].arrives } else { ready_time(bag, board.now) }
     if leg.train is some(train) {
       if index == 0 and stays_put {
@@ -52,6 +78,10 @@ pub fn Journey.new(
       and not forecast.has_room(train, leg.departs(), id)
   )
   Journey { legs, chores, arrives, full }
+}
+
+pub spec fn Journey.is_fit_for(self, bag: Bag, now: Int) -> Bool {
+  every chore in @chores { chore.is_fit_for(bag, now) }
 }
 
 pub fn ready_time(bag: Bag, now: Int) -> Int {

@@ -2,12 +2,15 @@
 import ./board { Board }
 import ./forecast { Forecast }
 import ./hope { Leg }
-import ./journey { Journey, is_set_for, ready_time }
+import ./journey { Journey, is_set_for, ready_time, can_take, sets_out, stands_at }
 import ./railway { Heading, Station, Train, across_from }
 
 // Those with room come first, and then the soonest. One is left out if another is as good in every
 // way.
 pub fn journeys(board: Board, forecast: Forecast, id: Int) -> List<Journey> {
+  claim 0 <= id < board.bags.size
+  claim every journey in result { journey.is_fit_for(board.bags[id], board.now) }
+
   var search = Search { id }
   bag = board.bags[id]
   match bag.place {
@@ -22,6 +25,8 @@ pub fn journeys(board: Board, forecast: Forecast, id: Int) -> List<Journey> {
   )
   var kept = List<Journey>()
   for journey in take search.found {
+    invariant every other in kept { other.is_fit_for(bag, board.now) }
+
     if not kept.any(other => other.is_as_good_as(journey)) { kept.push(journey) }
   }
 
@@ -31,7 +36,21 @@ pub fn journeys(board: Board, forecast: Forecast, id: Int) -> List<Journey> {
 // A depth-first search, in which `legs` is the way that it has come.
 type Search { id: Int, legs: List<Leg> = [], found: List<Journey> = [] }
 
+spec fn Search.is_sound(self, board: Board) -> Bool {
+  bag = board.bags.get(@id) else return false
+  sets_out(@legs, bag, board.now) and every journey in @found { journey.is_fit_for(bag, board.now) }
+}
+
+// Each step of the search takes back the legs that it tried, and keeps only what it found.
+spec fn Search.is_back_at(self, before: Search, board: Board) -> Bool {
+  @id == before.id and @legs == before.legs and @is_sound(board)
+}
+
 fn Search.go_on(edit self, board: Board, forecast: Forecast, at: Station, time: Int) {
+  proved require @is_sound(board) and time >= board.now
+  proved require not @legs.is_empty() or stands_at(board.bags[@id], at)
+  claim @is_back_at(old self, board)
+
   if at == board.bags[@id].mail.to {
     journey = Journey(board, forecast, @id, @legs, time)
     is_workable = journey.chores.all(chore => chore.earliest <= chore.latest)
@@ -46,7 +65,11 @@ fn Search.go_on(edit self, board: Board, forecast: Forecast, at: Station, time: 
   // No train overtakes another, so changing on one line only helps a bag that's already astray.
   if @chosen_legs(board).last()?.train is not none { return }
   for heading in Heading.all {
+    invariant @is_back_at(old self, board)
+
     for train in @trains_to_try(board, forecast, at, heading, time) {
+      invariant @is_back_at(old self, board)
+
       @ride(board, forecast, train, at)
     }
   }
@@ -62,6 +85,8 @@ fn Search.trains_to_try(
   heading: Heading,
   time: Int,
 ) -> List<Train> {
+  claim every train in result { train.passes(at) is some(passes) and passes > time }
+
   is_first_ride = @legs.all(leg => leg.train is none)
   var trains = List<Train>()
   for (passes, train) in board.departures(at, heading, time) {
@@ -74,8 +99,20 @@ fn Search.trains_to_try(
 }
 
 fn Search.ride(edit self, board: Board, forecast: Forecast, train: Train, from: Station) {
+  proved require @is_sound(board)
+  proved require not @legs.is_empty()
+    or board.bags[@id].is_aboard(train)
+    or stands_at(board.bags[@id], from)
+  proved require every to: Station {
+    if to.is_beyond(from, train.heading) { train.starts + to.along(train.heading) > board.now }
+  }
+
+  claim @is_back_at(old self, board)
+
   departs = train.passes(from) else return
   for to in Station.all {
+    invariant @is_back_at(old self, board)
+
     if train.passes(to) is some(arrives) and arrives > departs {
       @follow(board, forecast, Leg { from, to, begins: departs - 1, arrives, train })
     }
@@ -83,6 +120,10 @@ fn Search.ride(edit self, board: Board, forecast: Forecast, train: Train, from: 
 }
 
 fn Search.follow(edit self, board: Board, forecast: Forecast, leg: Leg) {
+  proved require @is_sound(board) and leg.arrives > board.now
+  proved require not @legs.is_empty() or can_take(board.bags[@id], leg)
+  claim @is_back_at(old self, board)
+
   if leg.arrives > board.bags[@id].mail.due or @has_left(board, leg.to) { return }
   @legs.push(leg)
   @go_on(board, forecast, leg.to, leg.arrives)

@@ -98,5 +98,12 @@ pub spec fn are_spaced(trains: [Train]) -> Bool {
 pub fn Train.ends(self) -> Int { Int(@starts) + Int(@line.length) }
 
 pub fn Train.last_passed(self, now: Int) -> Station? {
+  // Each station after this one is still to come.
+  claim if result is some(last) {
+    every station: Station {
+      if station.is_beyond(last, @heading) { @starts + station.along(@heading) > now }
+    }
+  }
+
   @line.stations(@heading).last_where(station => @passes(station) is some(time) and time <= now)
 }

@@ -32,7 +32,7 @@ pub var shown_time = F64(@game.board.now)
 
 fn resume(record: Saved) -> Game {
   var resumed = replay(days.deal(record.day), record.moves)
-  answer(edit resumed, record.opponent)
+  record.opponent.answer(edit resumed)
   resumed
 }
 
@@ -91,16 +91,9 @@ pub fn work(id: Int, job: Job, click: PointerEvent) {
 
 pub fn play(move: Move) {
   if not @game.play(move) { return }
-  answer(edit @game, @opponent)
+  @opponent.answer(edit @game)
   @saved.set(Saved { ..@saved.value, moves: @game.moves })
   turn_to_mover()
-}
-
-// The rival answers at once, so a game is never left waiting on it.
-fn answer(edit contest: Game, against: Rival) {
-  if contest.mover() == :red { return }
-  move = against.choose(contest.board, :blue) else return
-  if not contest.play(move) { panic("a rival only chooses legal moves") }
 }
 
 // The desk goes back to the mover's own bags, and stays on the selected one if that's still open.
