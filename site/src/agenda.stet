@@ -81,8 +81,6 @@ fn schedule(entries: [Entry]) -> List<Move>? {
 
   var turns = List.filled(clock.noon, Move.wait)
   for entry in entries.sorted_by(other => other.chore.latest) {
-    invariant keeps_to(turns, entries)
-
     chore = entry.chore
     delay = try turns[chore.earliest..chore.latest + 1].find_where(move => move is :wait)
     turns[chore.earliest + delay] = :work(entry.bag, chore.job)

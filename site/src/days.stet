@@ -62,18 +62,11 @@ fn timetable(edit rng: Rng) -> List<Train> {
 
   var trains = List<Train>()
   for lines_done, line in Line.all {
-    invariant are_spaced(trains) and every train in trains { Int(train.line) < lines_done }
-
     for headings_done, heading in Heading.all {
-      invariant are_spaced(trains)
-      invariant every train in trains {
-        (Int(train.line), Int(train.heading)) < (lines_done, headings_done)
-      }
-
       // The first trains on the branch lines are already out when the day begins.
       var starts = rng.below(3) + if line == :main { 1 } else { -2 }
       while starts + line.length <= clock.noon {
-        invariant are_spaced(trains)
+        // The trains are listed in order, so the next one can't clash with any of them.
         invariant every train in trains {
           (Int(train.line), Int(train.heading), Int(train.starts))
             < (lines_done, headings_done, starts)

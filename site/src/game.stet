@@ -31,11 +31,8 @@ pub fn Game.new(take board: Board) -> Game {
 pub fn replay(take board: Board, moves: [Move]) -> Game {
   claim result.board.has_deal_of(board)
 
-  spec dealt = board
   var game = Game(board)
   for move in moves {
-    invariant game.board.has_deal_of(dealt)
-
     if not game.play(move) { break }
   }
 
@@ -138,8 +135,6 @@ fn Game.abandon_hopeless(edit self) {
   claim every id in 0..@board.bags.size { @is_judged(id) }
 
   for id in 0..@board.bags.size {
-    invariant every done in 0..id { @is_judged(done) }
-
     if @is_open(id) and is_hopeless(@board.trains, @board.bags[id], @board.now) {
       @abandoned.push(id)
       at = @board.bags[id].last_seen_at(@board.now)

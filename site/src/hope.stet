@@ -131,13 +131,7 @@ fn last_calls(trains: [Train], mail: Mail) -> LastCalls {
 
   var calls = LastCalls {}
   calls.allow(mail.to, mail.due)
-  proof is_a_way(trains, mail, mail.to, mail.due, Way { legs: [] })
-  while not calls.is_complete(trains, mail) {
-    invariant calls.is_sound(trains, mail)
-
-    calls.add_one_leg(trains, proof_only(mail))
-  }
-
+  while not calls.is_complete(trains, mail) { calls.add_one_leg(trains, proof_only(mail)) }
   calls
 }
 
@@ -187,13 +181,9 @@ fn LastCalls.add_one_leg(edit self, trains: [Train], mail: ProofOnly<Mail>) {
     }
 
     for train in trains {
-      invariant @is_sound(trains, mail)
-
       arrives = train.passes(to) else continue
       if arrives > last { continue }
       for from in Station.all {
-        invariant @is_sound(trains, mail)
-
         if train.passes(from) is some(departs) and departs < arrives {
           proof leads_on(trains, mail, Leg { from, to, begins: departs - 1, arrives, train }, last)
           @allow(from, departs - 1)

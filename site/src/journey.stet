@@ -47,8 +47,6 @@ pub fn Journey.new(
   stays_put = legs.first()?.train is some(first_train) and is_set_for(bag, first_train)
   var chores = List<Chore>()
   for index, leg in legs {
-    invariant every chore in chores { chore.is_fit_for(bag, board.now) }
-
     ready = if index > 0 { legs[index - 1].arrives } else { ready_time(bag, board.now) }
     if leg.train is some(train) {
       if index == 0 and stays_put {

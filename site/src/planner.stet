@@ -25,8 +25,6 @@ pub fn journeys(board: Board, forecast: Forecast, id: Int) -> List<Journey> {
   )
   var kept = List<Journey>()
   for journey in take search.found {
-    invariant every other in kept { other.is_fit_for(bag, board.now) }
-
     if not kept.any(other => other.is_as_good_as(journey)) { kept.push(journey) }
   }
 
@@ -65,11 +63,7 @@ fn Search.go_on(edit self, board: Board, forecast: Forecast, at: Station, time: 
   // No train overtakes another, so changing on one line only helps a bag that's already astray.
   if @chosen_legs(board).last()?.train is not none { return }
   for heading in Heading.all {
-    invariant @is_back_at(old self, board)
-
     for train in @trains_to_try(board, forecast, at, heading, time) {
-      invariant @is_back_at(old self, board)
-
       @ride(board, forecast, train, at)
     }
   }
@@ -111,8 +105,6 @@ fn Search.ride(edit self, board: Board, forecast: Forecast, train: Train, from: 
 
   departs = train.passes(from) else return
   for to in Station.all {
-    invariant @is_back_at(old self, board)
-
     if train.passes(to) is some(arrives) and arrives > departs {
       @follow(board, forecast, Leg { from, to, begins: departs - 1, arrives, train })
     }

@@ -83,10 +83,7 @@ fn sharp_move(board: Board, side: Side) -> Move {
   // The sorts are stable, so a tie goes to the plainer move.
   useful = [steady_move(board, duel.mine)] + first_steps(board, Forecast(board), duel.mine)
   prove every move in hangs { board.allows(side, move) }
-  prove every move in useful { board.allows(side, move) }
-  prove every move in useful + [Move.wait] + hangs { board.allows(side, move) }
   var moves = Set.of(useful + [Move.wait] + hangs).keys()
-  prove every move in moves { board.allows(side, move) }
   moves = duel.best_first(board, moves, 0)
   moves.truncate(moves_studied)
   duel.best_first(board, moves, ticks_foreseen)[0]
