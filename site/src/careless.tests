@@ -25,13 +25,18 @@ pub fn move_for(edit rng: Rng, game: Game) -> Move {
   :wait
 }
 
-// A whole game, as it stood before each of its turns.
+// A whole game, as it stood at the start and after each turn.
 pub fn positions(day: Day, seed: u32) -> List<Game> {
-  var rng = random.new(seed), game = Game(days.deal(day)), seen = List<Game>()
+  var rng = random.new(seed), game = Game(days.deal(day))
+  var seen: List<Game> = [game]
   while not game.is_over() {
-    seen.push(game)
     expect game.play(move_for(edit rng, game))
+    seen.push(game)
   }
 
   seen
+}
+
+pub fn finished(day: Day, seed: u32) -> Game {
+  positions(day, seed).last() else panic("a game has a start")
 }

@@ -1,3 +1,5 @@
+import ./careless
+import ./days { Day }
 import ./fixtures { mail, train }
 
 const local = train(:main, :east, 1)
@@ -32,4 +34,10 @@ test "a replay stops at a move that's out of turn" {
 test "a game in which nobody moves is drawn" {
   game = replay(one_train(), List.filled(20, Move.wait))
   expect game.is_over() and game.abandoned == [0, 1] and game.leader() is none
+}
+
+test "any game is rebuilt from its day and its moves" (day: Day, seed: u32) {
+  set_time_limit(120s)
+  game = careless.finished(day, seed)
+  expect replay(days.deal(day), game.moves) == game
 }

@@ -121,6 +121,17 @@ pub fn Journey.latest_arrival(self) -> Int {
   if @chores.last() is some(chore) and chore.job is :cart { chore.latest + 1 } else { @arrives }
 }
 
+// What's left of the journey once this turn has been spent on something else.
+pub fn Journey.without_turn(self, now: Int) -> Journey? {
+  if @start_by() == now { return none }
+  if @legs is [leg] and leg.train is none and leg.begins == now {
+    later = Leg { ..leg, begins: now + 1, arrives: now + 2 }
+    return Journey { ..self, legs: [later], arrives: later.arrives }
+  }
+
+  self
+}
+
 pub fn Journey.job_now(self, now: Int) -> Job? {
   chore = try @chores.first()
   if chore.earliest <= now { chore.job } else { none }

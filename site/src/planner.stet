@@ -1,6 +1,7 @@
 // Finds the journeys that would deliver a bag by its deadline.
 import ./board { Board }
 import ./forecast { Forecast }
+import ./game { Game }
 import ./hope { Leg }
 import ./journey { Journey, is_set_for, ready_time, can_take, sets_out, stands_at }
 import ./railway { Heading, Station, Train, across_from }
@@ -29,6 +30,14 @@ pub fn journeys(board: Board, forecast: Forecast, id: Int) -> List<Journey> {
   }
 
   kept
+}
+
+// The journeys that the page shows. While blue is choosing, red's turn in this tick has gone.
+pub fn on_offer(game: Game, forecast: Forecast, id: Int) -> List<Journey> {
+  board = game.board
+  has_moved = board.bags[id].owner() == :red and game.mover() == :blue
+  found = journeys(board, forecast, id)
+  if has_moved { found.filter_map(journey => journey.without_turn(board.now)) } else { found }
 }
 
 // A depth-first search, in which `legs` is the way that it has come.

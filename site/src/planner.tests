@@ -1,9 +1,11 @@
 import ./careless
 import ./days { Day }
 import ./fixtures { mail, train }
+import ./game { replay }
 import ./hope
 import ./journey { Chore }
 import ./railway { Line }
+import ./moves { Move }
 
 fn plan(board: Board) -> List<Journey> { journeys(board, Forecast(board), 0) }
 
@@ -62,6 +64,13 @@ test "as the train comes, a bag on the wrong hook can also be left to ride away 
   expect plan(board).map(journey => (journey.start_by(), journey.arrives)) == [(2, 7), (8, 13)]
 }
 
+test "once red's turn has gone, a cart that it could have sent is shown a tick later" {
+  board = Board([], [mail(:hatbox, :denholm, :tarn)])
+  (waits, arrives) = each((0, 1), (1, 2), (2, 2))
+  contest = replay(board, List.filled(waits, Move.wait))
+  expect on_offer(contest, Forecast(contest.board), 0).map(journey => journey.arrives) == [arrives]
+}
+
 type Start = i32 where -4 <= it <= 20
 type Due = Int where 0 <= it <= 30
 
@@ -117,9 +126,9 @@ fn carry_out(start: Board, id: Int, journey: Journey, pace: Pace, until: Int) ->
   board
 }
 
-fn expect_journeys_to_hold(board: Board, forecast: Forecast, id: Int, pace: Pace) {
+fn expect_to_hold(shown: [Journey], board: Board, id: Int, pace: Pace) {
   label = board.bags[id].mail
-  for journey in journeys(board, forecast, id) {
+  for journey in shown {
     if journey.full is some(leg) {
       place = carry_out(board, id, journey, pace, leg.departs()).bags[id].place
       expect place is :hook(at, heading, _, _) and at == leg.from and leg.train?.heading == heading
@@ -139,7 +148,7 @@ test "every journey arrives when it says, if its chores are done" (
 ) {
   if from == to { return }
   board = muddle(runs, from, to, 30, turns)
-  for pace in Pace.all { expect_journeys_to_hold(board, Forecast(board), 0, pace) }
+  for pace in Pace.all { expect_to_hold(plan(board), board, 0, pace) }
 }
 
 test "among sixteen bags, a journey with room arrives when it says, and a full one is left hanging" (
@@ -150,8 +159,11 @@ test "among sixteen bags, a journey with room arrives when it says, and a full o
   set_time_limit(120s)
   for game in careless.positions(day, seed) {
     forecast = Forecast(game.board)
-    for id in game.board.bags_of(game.mover()) {
-      expect_journeys_to_hold(game.board, forecast, id, pace)
+    for id, bag in game.board.bags {
+      // Once red has moved, it can't do a chore until the trains have run.
+      var board = copy game.board
+      if bag.owner() == :red and game.mover() == :blue { board.advance() }
+      expect_to_hold(on_offer(game, forecast, id), board, id, pace)
     }
   }
 }
@@ -176,6 +188,7 @@ test "among sixteen bags, it's a bag's last chance just when waiting has it aban
 ) {
   set_time_limit(120s)
   for game in careless.positions(day, seed) {
+    if game.is_over() { break }
     (board, forecast) = (game.board, Forecast(game.board))
     var later = copy game
     while later.board.now == board.now { expect later.play(:wait) }

@@ -6,8 +6,7 @@ import ./session
 
 pub live outlook = Forecast(session.game.board)
 
-pub live options =
-  session.game.board.ids().map(id => planner.journeys(session.game.board, @outlook, id))
+pub live options = session.game.board.ids().map(id => planner.on_offer(session.game, @outlook, id))
 
 // It's the chosen journey for as long as that has room, and otherwise the best one.
 pub fn plan_for(id: Int) -> Journey? {

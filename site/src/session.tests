@@ -46,6 +46,19 @@ test "two friends take turns, and take them back one at a time" {
   expect tab.is_visible("Red's turn") and time_shown(tab) == "6:10"
 }
 
+test "once red has had its turn, its bags show no journey that needed that turn" {
+  tab = open_game()
+  start_game(tab, "A friend", 1)
+  wait_turns(tab, 4)
+  expect tab.texts(css(".next small")) == ["last chance", "by 6:50", "this turn"]
+  wait_turns(tab, 1)
+  tab.click("Red's bags")
+
+  // The antitoxin is lost, and the fruitcake has missed the 6:30 from Elmstead.
+  expect tab.texts(css(".next small")) == ["by 6:50", "from 6:30"]
+  expect tab.is_visible("It can't get there in time from here.")
+}
+
 test "a new game needs a real day, and canceling it changes nothing" {
   tab = open_game()
   wait_turns(tab, 1)

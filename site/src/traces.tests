@@ -1,0 +1,56 @@
+import ./careless
+import ./days { Day }
+
+type Mark = shelved | left_hanging | carried_past
+
+// What the diagram has to show of a bag, worked out from the timetable and the bag's places alone.
+fn marks_due(game: Game, id: Int) -> List<(Mark, Call)> {
+  var marks = List<(Mark, Call)>()
+  for time in 1..=game.board.now {
+    var board = copy game.past[time - 1]
+    board.advance()
+    bag = board.bags[id]
+    match bag.place {
+      :shelf(at, since) if since == time => marks.push((:shelved, Call { at, time }))
+      :hook(at, heading, _, _)
+        if board.trains.any(train => train.heading == heading and train.passes(at) == time) =>
+          marks.push((:left_hanging, Call { at, time }))
+      :train(train, _) if train.passes(bag.mail.to) == time =>
+        marks.push((:carried_past, Call { at: bag.mail.to, time }))
+      else => {}
+    }
+  }
+
+  marks
+}
+
+fn marks_logged(game: Game, id: Int) -> List<(Mark, Call)> {
+  game.story_of(id).filter_map(event => {
+    mark: Mark = match event.what {
+      :shelved => :shelved
+      :left_hanging(_, _) => :left_hanging
+      :carried_past(_) => :carried_past
+      else => return none
+    }
+
+    some((mark, Call { at: event.at, time: event.time }))
+  })
+}
+
+test "in any game, every delivery and missed connection is logged, and lies on its bag's trace" (
+  day: Day,
+  seed: u32,
+) {
+  set_time_limit(120s)
+  game = careless.finished(day, seed)
+  for id, bag in game.board.bags {
+    (marks, calls) = (marks_due(game, id), travelled(game, id))
+    expect marks_logged(game, id) == marks
+    expect marks.all(((_, call)) => calls.has(call))
+    expect calls == calls.sorted_by(call => call.time)
+
+    given_up = game.story_of(id).filter(event => event.what is :abandoned)
+    expect given_up.size == if bag.is_delivered() { 0 } else { 1 }
+    expect given_up.all(event => calls.has(Call { at: event.at, time: event.time }))
+  }
+}
