@@ -25,18 +25,19 @@ pub fn move_for(edit rng: Rng, game: Game) -> Move {
   :wait
 }
 
-// A whole game, as it stood at the start and after each turn.
+// A whole game, as it stood before each of its turns.
 pub fn positions(day: Day, seed: u32) -> List<Game> {
-  var rng = random.new(seed), game = Game(days.deal(day))
-  var seen: List<Game> = [game]
+  var rng = random.new(seed), game = Game(days.deal(day)), seen = List<Game>()
   while not game.is_over() {
-    expect game.play(move_for(edit rng, game))
     seen.push(game)
+    expect game.play(move_for(edit rng, game))
   }
 
   seen
 }
 
 pub fn finished(day: Day, seed: u32) -> Game {
-  positions(day, seed).last() else panic("a game has a start")
+  var rng = random.new(seed), game = Game(days.deal(day))
+  while not game.is_over() { expect game.play(move_for(edit rng, game)) }
+  game
 }

@@ -188,7 +188,6 @@ test "among sixteen bags, it's a bag's last chance just when waiting has it aban
 ) {
   set_time_limit(120s)
   for game in careless.positions(day, seed) {
-    if game.is_over() { break }
     (board, forecast) = (game.board, Forecast(game.board))
     var later = copy game
     while later.board.now == board.now { expect later.play(:wait) }
