@@ -1,9 +1,9 @@
 // A morning's contest. In each tick red takes a turn, then blue does, and then the trains run.
-import ./board { Board }
+import ./board { Board, follows }
 import ./events { Event }
 import ./hope { is_hopeless }
-import ./mail { Side }
-import ./moves { Job, Move }
+import ./mail { Bag, Place, Side }
+import ./moves { Job, Move, place_after }
 
 // `past` has the board at the end of each tick, after both turns and before the trains ran.
 pub type Game {
@@ -51,7 +51,11 @@ pub fn Game.oldest_open(self, side: Side) -> Int? {
   @board.bags_of(side).filter(id => @is_open(id)).min_by(id => @board.bags[id].mail.posted)
 }
 
-pub fn Game.is_over(self) -> Bool { not @board.ids().any(id => @is_open(id)) }
+pub fn Game.is_over(self) -> Bool {
+  claim result == every id, bag in @board.bags { bag.place is :shelf(_, _) or @abandoned.has(id) }
+
+  not @board.ids().any(id => @is_open(id))
+}
 
 // What the side whose turn it is may do with the bag.
 pub fn Game.jobs_for(self, id: Int) -> List<Job> {
@@ -95,6 +99,14 @@ pub fn Game.play(edit self, move: Move) -> Bool {
     every id in 0..@board.bags.size { @is_judged(id) }
   }
 
+  // The job is done, and nothing else moves a bag until the trains run.
+  claim every id, was in old @board.bags {
+    (worked, place) = (place_once_played(was, id, move, old @board.now), @board.bags[id].place)
+    if result {
+      if ends_tick { follows(worked, place, @board.trains, @board.now) } else { place == worked }
+    }
+  }
+
   if @is_over() or not @take_turn(move) { return false }
   if @mover() == :red {
     @run_trains()
@@ -102,6 +114,14 @@ pub fn Game.play(edit self, move: Move) -> Bool {
   }
 
   true
+}
+
+pub spec fn place_once_played(bag: Bag, id: Int, move: Move, now: Int) -> Place {
+  if move is :work(named, job) and named == id and place_after(bag, job, now) is some(place) {
+    place
+  } else {
+    bag.place
+  }
 }
 
 pub spec fn Game.is_judged(self, id: Int) -> Bool {

@@ -34,6 +34,8 @@ pub fn journeys(board: Board, forecast: Forecast, id: Int) -> List<Journey> {
 
 // The journeys that the page shows. While blue is choosing, red's turn in this tick has gone.
 pub fn on_offer(game: Game, forecast: Forecast, id: Int) -> List<Journey> {
+  claim every journey in result { journey.is_fit_for(game.board.bags[id], game.board.now) }
+
   board = game.board
   has_moved = board.bags[id].owner() == :red and game.mover() == :blue
   found = journeys(board, forecast, id)

@@ -178,6 +178,7 @@ test "a turn can be let go unless it's the last chance for every journey" (
   var board = muddle(runs, from, to, due, turns)
   if from == to or plan(board).is_empty() { return }
   is_last_chance = plan(board).all(journey => journey.start_by() == board.now)
+  expect hope.is_last_chance(board, 0) == is_last_chance
   board.advance()
   expect hope.is_hopeless(board.trains, board.bags[0], board.now) == is_last_chance
 }
@@ -195,8 +196,11 @@ test "among sixteen bags, it's a bag's last chance just when waiting has it aban
       is_lost = later.abandoned.has(id)
       expect hope.is_last_chance(board, id) == is_lost
 
+      found = journeys(board, forecast, id)
+      expect not found.is_empty()
+
       // A journey on a full train may be lost however long its first job could wait.
-      can_wait = journeys(board, forecast, id).filter(journey => journey.start_by() > board.now)
+      can_wait = found.filter(journey => journey.start_by() > board.now)
       if is_lost {
         expect can_wait.all(journey => journey.full is not none)
       } else {
