@@ -23,36 +23,58 @@ It's written in Stet, whose pages are experimental. It has only been tried in Ch
 
 ## The rules that it keeps
 
-These are proved for any timetable and any play, for calls that return. That nothing hangs or panics
-is only tested.
+These are proved for any play, for calls that return. That nothing hangs or panics is only tested.
+No rule is left to a check at run time.
 
 **Each bag is on exactly one hook, cart, train or destination shelf** (board.stet). A bag has one
-place, by its type. No turn or tick adds, loses or relabels a bag. A turn touches only the bag that
-it names, which has to be the mover's own. A tick moves a bag only from a hook to a passing train,
-from a train into its net, or from a cart to the shelf at that station. A shelf is always at the
-bag's own destination.
+place, by its type. No turn or tick adds, loses or relabels a bag. A tick moves a bag only from a hook
+to a passing train, from a train into its net, or from a cart to the shelf at that station. A shelf is
+always at the bag's own destination, and the bag is put on it in the very tick that a cart or a net
+brings it there. It scores just if that's by its deadline (mail.stet). Adding up a side's score is
+only tested.
 
-**A full train leaves the bag hanging** (board.stet). No train ever holds more than it has room for.
-When one passes a hook, each bag there either boards it, or stays just as it was and the train is
-full. If two trains passed one hook in the same tick, that would cover only the first, but the days'
-trains are spaced apart.
+**A turn does one job, with one of the mover's own bags** (moves.stet, board.stet and game.stet). Until
+the game is over, every job that `can_do` lists is accepted, and no other. A refused move changes
+nothing. The trains run after blue's turn.
+
+**A full train leaves the bag hanging** (board.stet and days.stet). No train ever holds more than it
+has room for. When one passes a hook, each bag there either boards it, or stays just as it was and the
+train is full. No bag boards ahead of one that was hung there before it. This covers every train if no
+two pass one hook in the same tick. That's proved of every day's timetable, and the page plays on no
+other.
 
 **The opponent abandons a delivery as impossible only when no sequence of remaining trains could
 arrive by its deadline** (hope.stet and game.stet). For every bag on the game's abandoned list, no
 chain of remaining trains and carts would be in time, even if every train were empty, and no way of
-playing on could make it score. The player's bags are judged in the same way. A rival that's short
-of turns may still let a possible delivery slip, but it doesn't call that impossible until it is.
+playing on could make it score. After each tick, every bag that's still open does have such a chain.
+The player's bags are judged in the same way. A rival that's short of turns may still let a possible
+delivery slip, but it doesn't call that impossible until it is.
+
+**Each computer rival always answers with a legal move** (rival.stet and planner.stet). Any job that
+the planner gives for this turn is legal too. Whether it's a good move is only tested.
+
+The proofs take from railway.stet where the stations are and when a train passes each, which is only
+tested. They stop short of the log of events and of the page.
 
 ## What's only tested
 
-- A bag is abandoned as soon as it's impossible, and every game ends by noon.
-- Which jobs are allowed, the order of bags on one hook, and the score.
-- The planner finds a journey whenever there is one, each journey arrives when it says, and "last
-  chance" is true. These are tried with one bag on generated timetables, against the real rules.
+- The planner finds a journey whenever there is one. If nobody else moves, a journey with room arrives
+  when it says, and a full one is left hanging where it says. That goes for jobs done on their first
+  turns or at their "by" times. Only a last cart gets in later for being put off, and the desk then
+  gives that time too.
+- "Last chance" means that the bag is abandoned after this tick, unless someone does a job first. That
+  may be the rival, whose net can fill or empty a train.
+- Those two are tried against the real rules, with one bag on generated timetables, and with all
+  sixteen at every turn of random games.
+- In random games, every delivery and missed connection is logged and lies on its bag's trace, the
+  game is rebuilt from its moves, and it ends by noon.
+- Each rival gets through random play without a panic, and they get stronger in order.
 - On each of the 365 days, each bag could be delivered if it had the railway to itself.
-- The forecasts of full trains, and that the rivals move legally and get stronger in order.
-- All that the page says and draws. The page tests play day 1, and read back the desk, the map, the
-  timetable, the diagram and the ledger.
+- All 365 deals are as they first were, and a save from the first version still plays out the same.
+  Both are kept in site/src/golden.
+- The warnings that a move crowds out another bag.
+- All that the page says and draws. The page tests mostly play day 1, and read back the desk, the map,
+  the timetable, the diagram and the ledger.
 
 ## Where the brief was silent
 
@@ -61,7 +83,8 @@ of turns may still let a possible delivery slip, but it doesn't call that imposs
 - Red moves first in each tick, and blue sees that move before answering.
 - An abandoned bag stays on the railway, where it can still be hung to take up room.
 - A missed connection is a bag left hanging, carried past its destination, or abandoned.
-- A save is the day's number and the moves. So a change to how days are dealt changes saved games.
+- A save is the day's number and the moves. So a day's deal must never change, and since the planner
+  helps to deal, a change there has to keep the deals too.
 
 ## The code
 
