@@ -39,6 +39,16 @@ test "a journey on a full train is marked, and comes last" {
     == [(12, true), (6, false)]
 }
 
+test "a bag is sent up the line, to board its train before a parcel fills it" {
+  var board = Board(
+    [train(:main, :west, 0), train(:main, :east, 5)],
+    [mail(:serum, :crossley, :elmstead), mail(:hatbox, :barrow, :elmstead)],
+  )
+  expect board.apply(:red, :work(1, :hang(:east)))
+  expect plan(board).map(journey => (journey.legs.map(leg => leg.to), journey.full is none))
+    == [([:ashby, :elmstead], true), ([:elmstead], false)]
+}
+
 test "a bag that's going the wrong way is sent back along the same line" {
   var board =
     Board([train(:main, :east, 0), train(:main, :west, 5)], [mail(:serum, :denholm, :ashby)])
