@@ -1,3 +1,4 @@
+import random
 import ./careless
 import ./days { Day }
 import ./fixtures { mail, train }
@@ -114,6 +115,60 @@ test "there's a journey unless the bag is hopeless" (
 ) {
   board = muddle(runs, from, to, due, turns)
   expect plan(board).is_empty() == hope.open_bags(board, :blue).is_empty()
+}
+
+// A day's trains, and six bags that are posted on one line and then handled at random.
+fn throng(day: Day, line: Line, seed: u32) -> Board {
+  var rng = random.new(seed)
+  (dealt, stations) = (days.deal(day), line.stations(:east))
+  post = dealt.bags[..6].map(bag => {
+    from = stations[rng.below(stations.size)]
+    others = Station.all.filter(station => station != from)
+    mail(bag.mail.contents, from, others[rng.below(others.size)], due: 18)
+  })
+
+  var board = Board(dealt.trains, post)
+  for _ in 0..20 {
+    id = rng.below(post.size)
+    if rng.choice(board.jobs_for(id)) is some(job) { expect board.apply(:red, :work(id, job)) }
+    if rng.chance(0.1) { board.advance() }
+  }
+
+  board
+}
+
+// Tries every way of playing this bag by the real rules, while nobody else moves.
+fn soonest_delivery(start: Board, id: Int) -> Int? {
+  var boards: List<Board> = [start]
+  for _ in start.now..start.bags[id].mail.due {
+    var reached = Set<Board>()
+    for board in boards {
+      for move in [Move.wait] + board.jobs_for(id).map(job => Move.work(id, job)) {
+        var next = copy board
+        expect next.apply(next.bags[id].owner(), move)
+        next.advance()
+        if next.bags[id].is_delivered() { return next.now }
+        reached.add(next)
+      }
+    }
+
+    boards = reached.keys()
+  }
+
+  none
+}
+
+test "however full the trains, no way of playing a bag beats its best journey with room" (
+  day: Day,
+  line: Line,
+  seed: u32,
+) {
+  set_time_limit(120s)
+  board = throng(day, line, seed)
+  for id in hope.open_bags(board, :red) {
+    best = journeys(board, Forecast(board), id).first_where(journey => journey.full is none)
+    expect best?.arrives == soonest_delivery(board, id)
+  }
 }
 
 // Which of the turns that a chore allows is taken for it. To alternate ends on an earliest one.
