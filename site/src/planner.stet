@@ -71,13 +71,23 @@ fn Search.go_on(edit self, board: Board, forecast: Forecast, at: Station, time: 
     @follow(board, forecast, Leg { from: at, to, begins: time, arrives: time + 1, train: none })
   }
 
-  // No train overtakes another, so changing on one line only helps a bag that's already astray.
-  if @chosen_legs(board).last()?.train is not none { return }
   for heading in Heading.all {
     for train in @trains_to_try(board, forecast, at, heading, time) {
-      @ride(board, forecast, train, at)
+      if @is_worth_boarding(board, forecast, train) { @ride(board, forecast, train, at) }
     }
   }
+}
+
+// No train overtakes another. So unless a bag is already astray, changing on one line only helps it
+// to double back on a train that will be full by the time that it gets to the bag's last hook.
+fn Search.is_worth_boarding(self, board: Board, forecast: Forecast, train: Train) -> Bool {
+  leg = @chosen_legs(board).last() else return true
+  ridden = leg.train else return true
+  train.heading != ridden.heading
+    and train.passes(leg.to) is some(boards)
+    and train.passes(leg.from) is some(returns)
+    and forecast.has_room(train, boards, @id)
+    and not forecast.has_room(train, returns, @id)
 }
 
 // A bag takes the first train that has room, except that its first ride can be put off by not

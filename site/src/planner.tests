@@ -134,6 +134,8 @@ fn throng(day: Day, line: Line, seed: u32) -> Board {
     if rng.chance(0.1) { board.advance() }
   }
 
+  // A side that has done a job has no other turn in that tick.
+  board.advance()
   board
 }
 
