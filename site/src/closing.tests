@@ -1,5 +1,8 @@
 import test_tabs { BrowserTab, css, wait }
-import ./playing { deliver_antitoxin, follow_advice, open_game, read_off, start_game, time_shown }
+import ./playing {
+  deliver_antitoxin, follow_advice, idle_day, open_game, read_off, resume_game, start_game,
+  time_shown,
+}
 
 with test_tabs
 
@@ -96,4 +99,13 @@ test "the closing page fits a phone, and a bag can be picked on its diagram" {
   expect not tab.overflows_horizontally(css("html"))
   tab.click(css("[data-bag=fruitcake] .token"))
   expect tab.is_visible("Parcel · Delivered at 6:40") and tab.count(css(".trace.faded")) == 15
+}
+
+test "on a phone, the zoom buttons don't cover a bag that ends on the coast" {
+  set_time_limit(120s)
+  tab = open_game()
+  tab.resize(390, 800)
+  resume_game(tab, 213, idle_day)
+  token = tab.bounding_box(css("[data-bag=exam_papers] .token"))
+  expect not token.overlaps(tab.bounding_box("Zoom in"))
 }

@@ -1,5 +1,7 @@
 import test_tabs { BrowserTab, css, wait }
-import ./playing { follow_advice, open_game, time_shown, wait_turns }
+import ./playing {
+  follow_advice, idle_day, is_within, open_game, resume_game, time_shown, wait_turns,
+}
 
 with test_tabs
 
@@ -35,4 +37,11 @@ test "a bag can be selected and hung on the map" {
   tab.click(css(".target.best"))
   expect time_shown(tab) == "6:10"
   expect letters(tab, "[data-station=elmstead] [data-heading=west]") == "F"
+}
+
+test "the fourth bag on Elmstead's cart is still on the map" {
+  set_time_limit(120s)
+  tab = open_game()
+  resume_game(tab, 213, idle_day[..36])
+  expect is_within(tab.bounding_box(css(".map [data-bag=rhubarb]")), tab.bounding_box(css(".map")))
 }

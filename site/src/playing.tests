@@ -4,7 +4,9 @@
 //   Main line eastbound, from Ashby:     6:20 and 7:10, with room for two, and 8:00
 //   Main line westbound, from Elmstead:  6:30 with room for one, 7:20, 8:00 and 8:50
 //   Moor line eastbound, from Highfell:  6:00, 7:00 and 8:10
-import test_tabs { BrowserTab, css, open_tab }
+import json { Json }
+import test_tabs { BoundingBox, BrowserTab, css, open_tab }
+import ./moves { Move }
 
 pub fn open_game() -> BrowserTab {
   tab = open_tab("/")
@@ -59,4 +61,20 @@ pub fn start_game(tab: BrowserTab, opponent: Str, day: Int) {
   tab.click(opponent)
   tab.type("Day", "{day}")
   tab.click("Start")
+}
+
+data Record { day: Int, opponent: Text = "friend", moves: List<Move> }
+Record is Json
+
+// Loads a game between two friends, which is quicker than clicking through it.
+pub fn resume_game(tab: BrowserTab, day: Int, take moves: List<Move>) {
+  tab.store(:local, "game", json.encode(Record { day, moves }))
+  tab.reload()
+}
+
+pub const idle_day: List<Move> = List.filled(72, Move.wait)
+
+pub fn is_within(box: BoundingBox, frame: BoundingBox) -> Bool {
+  frame.x <= box.x <= frame.x + frame.width - box.width
+    and frame.y <= box.y <= frame.y + frame.height - box.height
 }
