@@ -1,7 +1,9 @@
 import test_tabs { BrowserTab, css, wait }
+import ./careless
+import ./railway { Station }
 import ./playing {
-  deliver_antitoxin, follow_advice, idle_day, open_game, read_off, resume_game, start_game,
-  time_shown,
+  deliver_antitoxin, follow_advice, idle_day, is_within, open_game, read_off, resume_game,
+  start_game, time_shown,
 }
 
 with test_tabs
@@ -108,4 +110,40 @@ test "on a phone, the zoom buttons don't cover a bag that ends on the coast" {
   resume_game(tab, 213, idle_day)
   token = tab.bounding_box(css("[data-bag=exam_papers] .token"))
   expect not token.overlaps(tab.bounding_box("Zoom in"))
+}
+
+fn expect_in_view(tab: BrowserTab, shapes: Str, drawing: Str, covers: Str) {
+  (frame, obstacles) = (tab.bounding_box(css(drawing)), tab.bounding_boxes(css(covers)))
+  boxes = tab.bounding_boxes(css("{drawing} {shapes}"))
+  expect boxes.size >= 16
+  expect boxes.filter(box => not is_within(box, frame)) == []
+  expect boxes.filter(box => obstacles.any(obstacle => obstacle.overlaps(box))) == []
+}
+
+test "the map shows every bag, even on the day that piles the most at each station" {
+  set_time_limit(300s)
+  deals = List.filled_by(days.last_day, index => (index + 1, days.deal(index + 1).bags))
+  tab = open_game()
+  tab.set_reduced_motion(true)
+  for station in Station.all {
+    (day, _) = deals.max_by(((_, bags)) => bags.count(bag => bag.mail.from == station))
+      else panic("a year has days")
+    resume_game(tab, day, idle_day)
+    expect_in_view(tab, ".sack", ".map", ".nameboard")
+  }
+}
+
+test "the diagram shows every bag and every miss, even in the games that run closest to noon" {
+  set_time_limit(300s)
+  games = List
+    .filled_by(40, index => (index + 1, careless.finished(index + 1, 2)))
+    .sorted_by(((_, game)) => -game.log.count(event => event.time == clock.noon))
+  tab = open_game()
+  for (day, game) in games[..5] {
+    resume_game(tab, day, game.moves)
+    for width in [1280, 390] {
+      tab.resize(width, 800)
+      expect_in_view(tab, ":is(.sack > :first-child, .miss)", ".diagram", "[role=tabpanel] button")
+    }
+  }
 }
