@@ -17,6 +17,9 @@ footer {
 }
 .hint { padding: 0 0.75rem 1rem; text-align: center; }
 
+/* The zoom buttons lie over the bottom corner of their frame. */
+.closing :global(.diagram) { margin-bottom: 2.75rem; }
+
 .replay { flex-wrap: nowrap; padding-block: 0.5rem; }
 .replay button { flex: none; width: 7.5rem; }
 .replay input { flex: 1; min-width: 0; }

@@ -27,7 +27,7 @@ pub view Closing() {
     session.select(none)
   }
 
-  <section class="sheet" aria-label="The closing diagram">
+  <section class="sheet closing" aria-label="The closing diagram">
     <header class="sheet-top">
       <tabs.Tabs
         id="filter"

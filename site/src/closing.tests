@@ -99,6 +99,7 @@ test "the closing page fits a phone, and a bag can be picked on its diagram" {
   tab = play_short_day()
   tab.resize(390, 800)
   expect not tab.overflows_horizontally(css("html"))
+  expect tab.bounding_box(css(".diagram")).width > 360.0
   tab.click(css("[data-bag=fruitcake] .token"))
   expect tab.is_visible("Parcel · Delivered at 6:40") and tab.count(css(".trace.faded")) == 15
 }

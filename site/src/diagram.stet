@@ -1,4 +1,5 @@
 // Traces the bags over the timetable's graph. During play it also shows the selected bag's plan.
+import ./atlas { Point }
 import ./events { Event }
 import ./grid { Grid, Scale }
 import ./mail { Side }
@@ -6,8 +7,10 @@ import ./clock
 import ./plans
 import ./sack { Sack }
 import ./session
-import ./traces
+import ./traces { Call }
 import ./words
+
+const token_width = 15.0
 
 live courses = session.game.board.ids().map(id => traces.travelled(session.game, id))
 
@@ -34,14 +37,22 @@ fn nudge(side: Side) -> F64 {
   if side == :red { -1.5 } else { 1.5 }
 }
 
+// Bags that end at the same point stand in a row, which is set back if it would run past noon.
+fn token_point(scale: Scale, id: Int, end: Call) -> Point {
+  before = F64(@courses[..id].count(other => other.last() == end))
+  after = F64(@courses[id + 1..].count(other => other.last() == end))
+  x = min(
+    grid.x_of(F64(end.time)) + before * token_width,
+    grid.x_of(F64(clock.noon)) - after * token_width,
+  )
+  Point { x, y: scale.y_of(end.at) }
+}
+
 view Trace(scale: Scale, id: Int) {
   live bag = session.game.board.bags[id]
   live contents = @bag.mail.contents
   live calls = @courses[id]
   live is_selected = session.selected == id
-
-  // Bags that end at the same point stand in a row.
-  live overlaps = @courses[..id].count(other => other.last() == @calls.last())
 
   <g
     class="trace of-{@contents.owner.name}"
@@ -64,7 +75,7 @@ view Trace(scale: Scale, id: Int) {
       <g
         class="token"
         class.lost={session.game.abandoned.has(id)}
-        transform="translate({scale.point(end.at, end.time).moved(F64(@overlaps) * 15.0, 0.0).text()})"
+        transform="translate({token_point(scale, id, end).text()})"
         data-tip="{@contents.label} {words.errand(@bag.mail)}"
       >
         <Sack contents={@contents}/>

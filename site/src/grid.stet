@@ -8,7 +8,7 @@ pub const width = 1000
 
 const left = 84.0
 const top = 34.0
-const tick_width = 24.8
+const tick_width = 24.6
 
 // `row` is the distance between two stations on a line.
 pub data Scale { row: F64 }

@@ -116,12 +116,18 @@ view Shelf(board: Board, ids: [Int]) {
   </g>
 }
 
+// A yard is three bags wide. More than that are stacked, and a tall load is drawn smaller.
 view Cart(board: Board, ids: [Int], at: Point) {
-  <g class="cart" transform="translate({at.text()})">
-    <path class="plank" d="M-12 13h{F64(ids.size) * sack_width + 3.0}l7 -6"/>
-    <circle class="cartwheel" cx={F64(ids.size - 1) * sack_width / 2.0} cy="17" r="4.5"/>
+  columns = if ids.size <= 6 { 3 } else { 4 }
+  length = F64(min(ids.size, columns)) * sack_width
+  bottom = F64((ids.size - 1) / columns) * sack_width
+
+  <g class="cart" transform="translate({at.text()}) scale({3.0 / F64(columns)})">
+    <path class="plank" d="M-12 {bottom + 13.0}h{length + 3.0}l7 -6"/>
+    <circle class="cartwheel" cx={(length - sack_width) / 2.0} cy={bottom + 17.0} r="4.5"/>
     for place, id in ids key id {
-      <Piece board={board} id={id} x={F64(place) * sack_width} y={0.0}/>
+      (column, row) = (F64(place % columns), F64(place / columns))
+      <Piece board={board} id={id} x={column * sack_width} y={bottom - row * sack_width}/>
     }
   </g>
 }
