@@ -32,6 +32,15 @@ test "taking a turn back undoes the rival's answer too" {
   expect tab.screen() == before
 }
 
+test "a chosen journey stays chosen after a take-back or a reload" {
+  tab = open_game()
+  select_bag(tab, "contracts")
+  tab.click(css(".journeys button:last-child"))
+  wait_turns(tab, 2)
+  each(tab.click("Take back"), tab.reload())
+  expect tab.texts(css("[data-bag=contracts] .next small")) == ["from 7:00"]
+}
+
 test "two friends take turns, and take them back one at a time" {
   tab = open_game()
   start_game(tab, "A friend", 1)
