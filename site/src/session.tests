@@ -1,4 +1,5 @@
-import test_tabs { css }
+import random
+import test_tabs { BrowserTab, css }
 import ./playing { follow_advice, open_game, select_bag, start_game, time_shown, wait_turns }
 
 with test_tabs
@@ -39,6 +40,35 @@ test "a chosen journey stays chosen after a take-back or a reload" {
   wait_turns(tab, 2)
   each(tab.click("Take back"), tab.reload())
   expect tab.texts(css("[data-bag=contracts] .next small")) == ["from 7:00"]
+}
+
+// All that the page says, once the first bag on the desk is picked.
+fn reading(tab: BrowserTab) -> Text {
+  tab.click(css(".bags li:first-child .about"))
+  tab.screen()
+}
+
+test "whatever has been chosen and played, a reload or a turn that's taken back changes nothing" {
+  set_time_limit(120s)
+  day_played = each(1, 100, 200)
+  var rng = random.new(day_played)
+  tab = open_game()
+  start_game(tab, "Miss Quill", day_played)
+  for _ in 0..5 {
+    row = rng.below(tab.count(css(".about"))) + 1
+    tab.click(css(".bags li:nth-child({row}) .about"))
+    journey = rng.below(tab.count(css(".journeys button"))) + 1
+    tab.click(css(".journeys button:nth-child({journey})"))
+
+    before = reading(tab)
+    tab.reload()
+    expect reading(tab) == before
+    wait_turns(tab, 1)
+    tab.click("Take back")
+    expect reading(tab) == before
+    advice = css(".chosen .advised")
+    tab.click(if tab.is_visible(advice) { advice } else { "Wait" })
+  }
 }
 
 test "two friends take turns, and take them back one at a time" {
