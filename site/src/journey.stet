@@ -144,11 +144,22 @@ pub fn Journey.is_as_good_as(self, other: Journey) -> Bool {
     and (@chores.is_empty() or @start_by() >= other.start_by())
 }
 
-// Whether this is what remains of a journey that was planned earlier.
-pub fn Journey.is_rest_of(self, earlier: Journey) -> Bool {
-  done = earlier.legs.size - @legs.size
-  done >= 0 and every index in 0..@legs.size {
-    (leg, planned) = (@legs[index], earlier.legs[done + index])
-    leg.to == planned.to and leg.train == planned.train
-  }
+// A leg, as it's saved. `train` is the train's number, or none for a cart.
+pub data Stage { to: Station, train: Int? }
+
+// A journey that the player picked, as it was then.
+pub data Choice { stages: List<Stage>, was_full: Bool }
+
+pub fn Journey.as_choice(self) -> Choice {
+  Choice { stages: @stages(), was_full: @full is not none }
+}
+
+fn Journey.stages(self) -> List<Stage> {
+  @legs.map(leg => Stage { to: leg.to, train: leg.train?.number })
+}
+
+// Whether this is what remains of a journey that was picked earlier.
+pub fn Journey.is_rest_of(self, choice: Choice) -> Bool {
+  done = choice.stages.size - @legs.size
+  done >= 0 and choice.stages[done..] == @stages()
 }

@@ -16,5 +16,5 @@ pub fn plan_for(id: Int) -> Journey? {
   // A short journey may end as the chosen one does, so take the longest that matches.
   rests = @options[id].filter(journey => journey.is_rest_of(choice))
   kept = rests.max_by(journey => journey.legs.size) else return best
-  if kept.full is none or choice.full is not none { kept } else { best }
+  if kept.full is none or choice.was_full { kept } else { best }
 }

@@ -3,26 +3,31 @@ import json { Json }
 import storage
 import ./days { Day }
 import ./game { Game, replay }
-import ./journey { Journey }
+import ./journey { Choice, Journey }
 import ./mail { Side }
 import ./moves { Job, Move }
 import ./rival { Rival }
 
 const ticks_a_second = 1.1
 
-// Only the moves are saved, and they're played again by the rules, so no save can break one.
-data Saved { day: Day = 1, opponent: Rival = :pennifold, moves: List<Move> = [] }
+// The board isn't saved. The moves are played again by the rules, so no save can break one.
+// `choices` has the journey that the player picked for each bag.
+data Saved {
+  day: Day = 1,
+  opponent: Rival = :pennifold,
+  moves: List<Move> = [],
+  choices: Map<Int, Choice> = Map(),
+}
+
 Saved is Json
 
 live saved = storage.slot("game", Saved {}, on.outside_change: load())
 
 pub live day = @saved.value.day
 pub live opponent = @saved.value.opponent
+pub live choices = @saved.value.choices
 pub var game = resume(@saved.value)
 pub var selected: Int? = @game.oldest_open(@game.mover())
-
-// The journey that the player picked for each bag, as it was then.
-pub var choices = Map<Int, Journey>()
 
 // The map runs smoothly up to the game's time, or to an earlier one if a finished day is wound
 // back.
@@ -41,7 +46,6 @@ fn load() {
   @wound_to = none
   @game = resume(@saved.value)
   @selected = @game.oldest_open(@game.mover())
-  @choices = Map()
   @shown_time = F64(@game.board.now)
 }
 
@@ -80,7 +84,11 @@ pub fn look_at(side: Side) {
   @selected = @game.oldest_open(side) else @game.board.bags_of(side).first()
 }
 
-pub fn choose(id: Int, take journey: Journey) { @choices[id] = journey }
+pub fn choose(id: Int, journey: Journey) {
+  var record = copy @saved.value
+  record.choices[id] = journey.as_choice()
+  @saved.set(record)
+}
 
 // A job's button gives way to the next job's, so the second half of a double click is ignored.
 pub fn work(id: Int, job: Job, click: PointerEvent) {

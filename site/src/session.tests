@@ -1,5 +1,5 @@
 import random
-import test_tabs { BrowserTab, css }
+import test_tabs { BrowserTab, css, wait }
 import ./playing { follow_advice, open_game, select_bag, start_game, time_shown, wait_turns }
 
 with test_tabs
@@ -42,8 +42,9 @@ test "a chosen journey stays chosen after a take-back or a reload" {
   expect tab.texts(css("[data-bag=contracts] .next small")) == ["from 7:00"]
 }
 
-// All that the page says, once the first bag on the desk is picked.
+// All that the page says, once the trains have run and the first bag on the desk is picked.
 fn reading(tab: BrowserTab) -> Text {
+  wait(2s)
   tab.click(css(".bags li:first-child .about"))
   tab.screen()
 }
