@@ -30,3 +30,11 @@ test "it marks where a bag was crowded out, and where one overshot" {
   expect read_off(tab, ".planned", "d")
     == ["Crossley 6:50", "Barrow 7:00", "Barrow 7:20", "Denholm 7:40"]
 }
+
+test "the keyboard can find out why a bag that's still in play missed a connection" {
+  tab = open_game()
+  follow_advice(tab, "fruitcake")
+  wait_turns(tab, 4)
+  tab.press_in(css(".bags [data-bag=fruitcake] .about"), "enter")
+  expect tab.texts(css(".story .missed")) == ["6:40 carried past Denholm for want of a net"]
+}
