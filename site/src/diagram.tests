@@ -1,5 +1,7 @@
 import test_tabs { css }
-import ./playing { deliver_antitoxin, follow_advice, open_game, read_off, wait_turns }
+import ./careless
+import ./game { Game }
+import ./playing { deliver_antitoxin, follow_advice, open_game, read_off, resume_game, wait_turns }
 
 with test_tabs
 
@@ -37,4 +39,29 @@ test "the keyboard can find out why a bag that's still in play missed a connecti
   wait_turns(tab, 4)
   tab.press_in(css(".bags [data-bag=fruitcake] .about"), "enter")
   expect tab.texts(css(".story .missed")) == ["6:40 carried past Denholm for want of a net"]
+}
+
+fn open_misses(game: Game) -> Int {
+  game.log.count(event => event.is_missed_connection() and game.is_open(event.bag))
+}
+
+test "all that a cross's tooltip says is on the waybill too, where the keyboard can reach it" {
+  set_time_limit(120s)
+  day = each(1, 2, 3)
+  game = careless.positions(day, 0).max_by(open_misses) else panic("a game has turns")
+  tab = open_game()
+  resume_game(tab, day, game.moves)
+  for bag in game.board.bags {
+    contents = bag.mail.contents
+    tab.press_in(if bag.owner() == :red { "Red's bags" } else { "Blue's bags" }, "enter")
+    row = ".bags [data-bag={contents.name}] .about"
+    tab.press_in(css("{row}, .tray [aria-label='{contents.label}']"), "enter")
+
+    course = ".diagram [data-bag={contents.name}]"
+    tips = List.filled_by(tab.count(css("{course} .miss")), index => {
+      tab.attribute(css("{course} :nth-child({index + 1} of .miss)"), "data-tip") else ""
+    })
+
+    expect tab.texts(css(".story .missed")) == tips.map(tip => tip.replace(",", ""))
+  }
 }
