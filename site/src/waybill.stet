@@ -42,13 +42,17 @@ pub view Waybill(id: Int) {
         }
       </div>
     }
-    if not session.game.is_open(id) { <Story id={id}/> }
+    <Story id={id}/>
   </article>
 }
 
 view Story(id: Int) {
+  live story = session.game.story_of(id)
+
+  if @story.is_empty() { return }
+  if not session.game.is_over() { <h4>"So far"</h4> }
   <ol class="story">
-    for index, event in session.game.story_of(id) key index {
+    for index, event in @story key index {
       <li class.missed={event.is_missed_connection()}>
         <b>"{clock.label(event.time)} "</b>
         <span>{words.report(session.game.board, event)}</span>
