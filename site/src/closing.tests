@@ -1,5 +1,6 @@
 import test_tabs { BrowserTab, css, wait }
 import ./careless
+import ./moves { Move }
 import ./railway { Station }
 import ./playing {
   deliver_antitoxin, follow_advice, idle_day, is_within, open_game, read_off, resume_game,
@@ -146,5 +147,20 @@ test "the diagram shows every bag and every miss, even in the games that run clo
       tab.resize(width, 800)
       expect_in_view(tab, ":is(.sack > :first-child, .miss)", ".diagram", "[role=tabpanel] button")
     }
+  }
+}
+
+test "on a phone, the replay's map follows the picked bag back to where it set out" {
+  set_time_limit(120s)
+  tab = open_game()
+  tab.resize(390, 800)
+
+  // The fruitcake rides the whole of the main line, from Elmstead to Ashby.
+  resume_game(tab, 1, [Move.work(5, :hang(:west))] + idle_day)
+  tab.click(css(".tray [aria-label=Fruitcake]"))
+  for time in 0..=8 {
+    tab.type("Time", "{time}")
+    wait(1s)
+    expect is_within(tab.bounding_box(css(".map .halo")), tab.bounding_box(css(".scrolls")))
   }
 }
