@@ -10,7 +10,7 @@ import ./session
 import ./words
 
 pub view RailwayMap() {
-  live board = session.game.board
+  live board = session.game.board_at(session.wanted_time)
   live center = session.selected.map(id => @board.bags[id].last_seen_at(@board.now)) else :crossley
 
   <Pan id="map" focus={atlas.spot(@center).x / F64(atlas.width)}><Drawing/></Pan>
