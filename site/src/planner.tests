@@ -82,6 +82,12 @@ test "once red's turn has gone, a cart that it could have sent is shown a tick l
   expect on_offer(contest, Forecast(contest.board), 0).map(journey => journey.arrives) == [arrives]
 }
 
+test "a cart that takes red's bag to a train is shown a tick later too" {
+  contest = replay(Board([train(:moor, :east, 2)], [mail(:hatbox, :denholm, :kestrel)]), [:wait])
+  [journey] = on_offer(contest, Forecast(contest.board), 0) else panic("there's just one way")
+  expect journey.legs.map(leg => (leg.departs(), leg.arrives)) == [(1, 2), (6, 8)]
+}
+
 type Start = i32 where -4 <= it <= 20
 type Due = Int where 0 <= it <= 30
 
