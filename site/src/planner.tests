@@ -202,6 +202,12 @@ fn carry_out(start: Board, id: Int, journey: Journey, pace: Pace, until: Int) ->
 fn expect_to_hold(shown: [Journey], board: Board, id: Int, pace: Pace) {
   label = board.bags[id].mail
   for journey in shown {
+    // No cart leaves before its postmaster has a turn, and no leg before the last one is over.
+    for index, leg in journey.legs {
+      if leg.train is none { expect leg.begins >= board.now }
+      if index > 0 { expect leg.begins >= journey.legs[index - 1].arrives }
+    }
+
     if journey.full is some(leg) {
       place = carry_out(board, id, journey, pace, leg.departs()).bags[id].place
       expect place is :hook(at, heading, _, _) and at == leg.from and leg.train?.heading == heading
