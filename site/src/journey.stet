@@ -124,9 +124,9 @@ pub fn Journey.latest_arrival(self) -> Int {
 // What's left of the journey once this turn has been spent on something else.
 pub fn Journey.without_turn(self, now: Int) -> Journey? {
   if @start_by() == now { return none }
-  if @legs is [leg] and leg.train is none and leg.begins == now {
+  if @legs.first() is some(leg) and leg.train is none and leg.begins == now {
     later = Leg { ..leg, begins: now + 1, arrives: now + 2 }
-    return Journey { ..self, legs: [later], arrives: later.arrives }
+    return Journey { ..self, legs: [later] + @legs[1..], arrives: max(@arrives, later.arrives) }
   }
 
   self
