@@ -95,6 +95,22 @@ test "two idle friends draw, and the year's last day is followed by its first" {
   expect tab.is_visible("Moor, Vale & Coast Railway · Day 1")
 }
 
+test "on a phone, one tap too many on Wait doesn't throw the finished game away" {
+  set_time_limit(120s)
+  tab = open_game()
+  tab.resize(390, 800)
+  resume_game(tab, 213, idle_day[..63])
+  tab.scroll_by(css(".telegraph"), 0.0, 160.0)
+  tab.hover("Wait")
+  for _ in 0..2 {
+    tab.pointer_down()
+    tab.pointer_up()
+    wait(700ms)
+  }
+
+  expect time_shown(tab) == "11:20"
+}
+
 test "the closing page fits a phone, and a bag can be picked on its diagram" {
   set_time_limit(120s)
   tab = play_short_day()
