@@ -111,6 +111,20 @@ test "on a phone, one tap too many on Wait doesn't throw the finished game away"
   expect time_shown(tab) == "11:20"
 }
 
+test "none of the result's buttons loses the game to a stray press just after the close" {
+  set_time_limit(120s)
+  tab = open_game()
+  resume_game(tab, 213, idle_day)
+  for label in tab.texts(css(".result button:not(.plain)")) {
+    resume_game(tab, 213, idle_day[..63])
+    tab.click("Wait")
+    finished = tab.stored(:local, "game")
+    wait(1500ms)
+    if tab.is_enabled(label) { tab.click(label) }
+    expect tab.stored(:local, "game") == finished
+  }
+}
+
 test "the closing page fits a phone, and a bag can be picked on its diagram" {
   set_time_limit(120s)
   tab = play_short_day()
