@@ -74,6 +74,14 @@ view Replay() {
 }
 
 pub view Result() {
+  // This takes the desk's place, so at first a press may be meant for a button that has gone.
+  var has_settled = false
+
+  task settle {
+    await sleep(2s)
+    @has_settled = true
+  }
+
   <section class="sheet result" aria-label="Result">
     <header>
       <p>"The last post"</p>
@@ -83,11 +91,14 @@ pub view Result() {
     <footer>
       <button
         class="primary"
+        disabled={not @has_settled}
         on.click={session.start(session.day % days.last_day + 1, session.opponent)}
       >
         "Next day"
       </button>
-      <button on.click={session.start(session.day, session.opponent)}>"Play this day again"</button>
+      <button disabled={not @has_settled} on.click={session.start(session.day, session.opponent)}>
+        "Play this day again"
+      </button>
     </footer>
     if session.selected is some(id) {
       <Waybill id={id}/>

@@ -81,6 +81,7 @@ test "a rival wins against one delivery, and the day can be played again" {
   theirs = tab.texts(css(".score.of-blue b")).join("")
   tab.reload()
   expect tab.is_visible("Mr Pennifold wins, {theirs} to 6")
+  wait(2s)
   tab.click("Play this day again")
   expect time_shown(tab) == "6:00" and tab.is_visible("Moor, Vale & Coast Railway · Day 1")
 }
@@ -91,6 +92,7 @@ test "two idle friends draw, and the year's last day is followed by its first" {
   start_game(tab, "A friend", 365)
   wait_out(tab)
   expect tab.is_visible("A draw, 0 all")
+  wait(2s)
   tab.click("Next day")
   expect tab.is_visible("Moor, Vale & Coast Railway · Day 1")
 }
