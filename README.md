@@ -21,6 +21,17 @@ is kept in your browser.
 
 It's written in Stet, whose pages are experimental. It has only been tried in Chromium.
 
+## Questions for the owner
+
+- **May a rival spend a turn waiting, and so lose a bag that it could have delivered?** Mr Pennifold
+  does about once a game, when he stops for tea, and Mrs Thackeray very rarely. The bag is only called
+  impossible once it is. He could skip his tea on a last chance, which would make him harder to beat.
+- **Is it a missed connection when a bag stands on a cart while its next train goes by?** Today it
+  gets no cross, unless that loses the bag. Nor does one that overshoots its junction. Marking those
+  would take a guess at which journey its postmaster meant.
+- **Should a finished game be kept once another is started?** Today only one game is kept, and the
+  move that ends it can't be taken back.
+
 ## The rules that it keeps
 
 These are proved for any play, for calls that return. That nothing hangs or panics is only tested.
@@ -47,8 +58,8 @@ other.
 arrive by its deadline** (hope.stet and game.stet). For every bag on the game's abandoned list, no
 chain of remaining trains and carts would be in time, even if every train were empty, and no way of
 playing on could make it score. After each tick, every bag that's still open does have such a chain.
-The player's bags are judged in the same way. A rival that's short of turns may still let a possible
-delivery slip, but it doesn't call that impossible until it is.
+The player's bags are judged in the same way. Nothing proves that a rival tries to deliver a bag. It
+may let a possible delivery slip, even with a turn to spare.
 
 **Each computer rival always answers with a legal move** (rival.stet and planner.stet). Any job that
 the planner gives for this turn is legal too. Whether it's a good move is only tested.
@@ -66,6 +77,8 @@ tested. They stop short of the log of events and of the page.
   may be the rival, whose net can fill or empty a train.
 - Those two are tried against the real rules, with one bag on generated timetables, and with all
   sixteen at every turn of random games.
+- Among full trains, no way of playing a bag beats its best journey with room. The planner looks at one
+  bag at a time, so it won't suggest moving another out of the way.
 - In random games, every delivery and missed connection is logged and lies on its bag's trace, the
   game is rebuilt from its moves, and it ends by noon.
 - Each rival gets through random play without a panic, and they get stronger in order.
@@ -74,7 +87,8 @@ tested. They stop short of the log of events and of the page.
   Both are kept in site/src/golden.
 - The warnings that a move crowds out another bag.
 - All that the page says and draws. The page tests mostly play day 1, and read back the desk, the map,
-  the timetable, the diagram and the ledger.
+  the timetable, the diagram and the ledger. On the most crowded days, they check that every bag is in
+  view.
 
 ## Where the brief was silent
 
@@ -83,8 +97,10 @@ tested. They stop short of the log of events and of the page.
 - Red moves first in each tick, and blue sees that move before answering.
 - An abandoned bag stays on the railway, where it can still be hung to take up room.
 - A missed connection is a bag left hanging, carried past its destination, or abandoned.
-- A save is the day's number and the moves. So a day's deal must never change, and since the planner
-  helps to deal, a change there has to keep the deals too.
+- A save is the day's number, the moves and the journeys that were picked. So a day's deal must never
+  change, and since the planner helps to deal, a change there has to keep the deals too.
+- The buttons that start another day wait two seconds after the close, so that a press that was meant
+  for the desk doesn't lose the result.
 
 ## The code
 
