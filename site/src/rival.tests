@@ -4,6 +4,8 @@ import ./clock
 import ./days
 import ./fixtures { mail, train }
 import ./game { Game }
+import ./mail as post { Contents }
+import ./moves { Job }
 
 fn play_out(board: Board, red: Rival, blue: Rival) -> Game {
   var game = Game(board)
@@ -112,4 +114,47 @@ test "every rival finds a legal move, even where its own bags have been sent ast
     var game = copy games[Int(turn) % games.size]
     expect rival.choose(game.board, game.mover()) is some(move) and game.play(move)
   }
+}
+
+// A rival's job, or none for a wait, and the bags of theirs that were abandoned in the next tick.
+data Turn { work: (Contents, Job)?, lost: List<Contents> = [] }
+
+// Red waits on every turn.
+fn turn_at(day: days.Day, rival: Rival, time: Str) -> Turn {
+  var game = Game(days.deal(day))
+  while clock.label(game.board.now - 1) != time {
+    expect game.play(:wait)
+    rival.answer(edit game)
+  }
+
+  contents = game.board.bags.map(bag => bag.mail.contents)
+  lost = game.news_at(game.board.now).filter(event => event.what is :abandoned)
+  Turn {
+    work: if game.moves.last() is some(:work(id, job)) { (contents[id], job) } else { none },
+    lost: lost.map(event => contents[event.bag]).filter(bag => bag.owner == :blue),
+  }
+}
+
+test "Mr Pennifold gives up his tea to net a bag that would be lost" {
+  expect turn_at(26, :pennifold, "6:40") == Turn { work: (:serum, :net(:crossley)) }
+}
+
+test "he still takes the teas that cost him nothing" {
+  expect turn_at(1, :pennifold, each("6:10", "6:40")) == Turn { work: none }
+  expect turn_at(1, :pennifold, "7:10") == Turn { work: (:kippers, :hang(:east)) }
+}
+
+test "Mrs Thackeray doesn't wait while a cart would keep a bag" {
+  set_time_limit(120s)
+  expect turn_at(1, :thackeray, "8:40") == Turn { work: (:wages, :cart) }
+}
+
+test "of two bags that could be saved, it's the one with more points, though it's due later" {
+  expect turn_at(312, :pennifold, "7:10")
+    == Turn { work: (:love_letters, :net(:ravenscar)), lost: [:kippers] }
+}
+
+test "of two that have as many points, it's the one that's due first" {
+  expect turn_at(106, :pennifold, "9:40")
+    == Turn { work: (:teapot, :hang(:west)), lost: [:rhubarb] }
 }
