@@ -5,8 +5,9 @@ import ./forecast { Forecast }
 import ./game { Game }
 import ./hope { open_bags }
 import ./mail { Side }
-import ./moves { Move, can_do }
+import ./moves { Job, Move, can_do }
 import ./planner
+import ./rescue { is_saving }
 
 pub table Rival | label: Str      | manner: Str {
   pennifold     | "Mr Pennifold"  | "Gentle. He minds his own mail, and often stops for tea."
@@ -23,6 +24,13 @@ const ticks_foreseen = 6
 pub fn Rival.choose(self, board: Board, side: Side) -> Move? {
   claim (result is none) == (self == :friend)
   claim if result is some(move) { board.allows(side, move) }
+
+  // A rival never waits when it has a saving job.
+  claim if result == Move.wait {
+    every id in 0..board.bags.size {
+      every job: Job { not is_saving(board, side, id, job) }
+    }
+  }
 
   match self {
     :pennifold if board.now % ticks_between_teas == 1 => Move.wait

@@ -5,7 +5,6 @@ import ./days
 import ./fixtures { mail, train }
 import ./game { Game }
 import ./mail as post { Contents }
-import ./moves { Job }
 
 fn play_out(board: Board, red: Rival, blue: Rival) -> Game {
   var game = Game(board)
@@ -157,4 +156,32 @@ test "of two bags that could be saved, it's the one with more points, though it'
 test "of two that have as many points, it's the one that's due first" {
   expect turn_at(106, :pennifold, "9:40")
     == Turn { work: (:teapot, :hang(:west)), lost: [:rhubarb] }
+}
+
+fn abandoned_after(game: Game, move: Move) -> List<Int> {
+  var next = copy game
+  expect next.play(move)
+  next.abandoned.filter(id => next.board.bags[id].owner() == :blue)
+}
+
+// Finds blue's saving jobs by playing every job in the real game.
+fn saving_jobs(game: Game) -> List<(Int, Job)> {
+  idle = abandoned_after(game, :wait)
+  var found = List<(Int, Job)>()
+  for id in idle.filter(lost => game.is_open(lost)) {
+    for job in game.jobs_for(id) {
+      worked = abandoned_after(game, :work(id, job))
+      if not worked.has(id) and worked.all(other => idle.has(other)) { found.push((id, job)) }
+    }
+  }
+
+  found
+}
+
+test "in any position, no rival waits when it has a saving job" (day: days.Day, seed: u32) {
+  set_time_limit(300s)
+  for game in careless.positions(day, seed) {
+    if game.mover() == :red or saving_jobs(game).is_empty() { continue }
+    for rival in computers { expect rival.choose(game.board, :blue) != Move.wait }
+  }
 }
