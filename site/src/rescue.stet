@@ -1,20 +1,73 @@
 // The jobs that would save a bag from being abandoned in the coming tick.
 import ./board { Board }
-import ./hope { is_hopeless, open_bags }
+import ./forecast { Forecast }
+import ./hope { is_last_chance, open_bags }
 import ./mail { Side }
 import ./moves { Job, Move }
+import ./planner
 
-// Waiting would lose the bag and the job wouldn't, nor any other bag that waiting would keep.
-pub spec fn is_saving(board: Board, side: Side, id: Int, job: Job) -> Bool {
-  if not board.allows(side, :work(id, job)) { return false }
-  (idle, worked) = (lost_after(board, side, :wait), lost_after(board, side, :work(id, job)))
-  idle.has(id) and not worked.has(id) and every other in worked { idle.has(other) }
+// A saving job for the bag that most deserves one, or a wait if there's none.
+pub fn saving_move(board: Board, side: Side) -> Move {
+  claim if result is :work(saved, job) { is_saving(board, side, saved, job) }
+  claim every id in 0..board.bags.size {
+    every job: Job {
+      if is_saving(board, side, id, job) {
+        result is :work(saved, _) and rank(board, saved) <= rank(board, id)
+      }
+    }
+  }
+
+  savable = open_bags(board, side)
+    .filter(id => is_last_chance(board, id))
+    .filter(id => board.jobs_for(id).any(job => is_saving(board, side, id, job)))
+  prove every id in 0..board.bags.size {
+    every job: Job {
+      if is_saving(board, side, id, job) { board.jobs_for(id).has(job) }
+    }
+  }
+
+  prove every id in 0..board.bags.size {
+    every job: Job {
+      if is_saving(board, side, id, job) {
+        board.jobs_for(id).any(j => is_saving(board, side, id, j))
+      }
+    }
+  }
+
+  prove every id in 0..board.bags.size {
+    every job: Job {
+      if is_saving(board, side, id, job) { savable.has(id) }
+    }
+  }
+
+  best = savable.min_by(id => rank(board, id)) else return :wait
+
+  // The planner's jobs are tried first, since it prefers a journey that has room.
+  journeys = planner.journeys(board, Forecast(board), best)
+  jobs = journeys.filter_map(journey => journey.job_now(board.now)) + board.jobs_for(best)
+  chosen = jobs.first_where(job => is_saving(board, side, best, job)) else panic("it can be saved")
+  :work(best, chosen)
 }
 
-// The side's open bags that would be abandoned, if the trains ran straight after the move.
-fn lost_after(board: Board, side: Side, move: Move) -> List<Int> {
-  var next = copy board
-  _ = next.apply(side, move)
-  next.advance()
-  open_bags(board, side).filter(id => is_hopeless(next.trains, next.bags[id], next.now))
+// The most points come first, then the earliest deadline, and then the ledger's starting order.
+fn rank(board: Board, id: Int) -> (Int, Int, Int) {
+  mail = board.bags[id].mail
+  (-mail.contents.rate.points, mail.due, id)
+}
+
+// Waiting would lose the bag and the job wouldn't, nor any other bag that waiting would keep.
+pub fn is_saving(board: Board, side: Side, id: Int, job: Job) -> Bool {
+  claim if result {
+    board.allows(side, :work(id, job))
+      and open_bags(board, side).has(id)
+      and is_last_chance(board, id)
+  }
+
+  var worked = copy board
+  if not worked.apply(side, :work(id, job)) { return false }
+  open = open_bags(board, side)
+  open.has(id)
+    and is_last_chance(board, id)
+    and not is_last_chance(worked, id)
+    and open.all(other => is_last_chance(board, other) or not is_last_chance(worked, other))
 }

@@ -7,7 +7,7 @@ import ./hope { open_bags }
 import ./mail { Side }
 import ./moves { Job, Move, can_do }
 import ./planner
-import ./rescue { is_saving }
+import ./rescue { is_saving, saving_move }
 
 pub table Rival | label: Str      | manner: Str {
   pennifold     | "Mr Pennifold"  | "Gentle. He minds his own mail, and often stops for tea."
@@ -32,6 +32,17 @@ pub fn Rival.choose(self, board: Board, side: Side) -> Move? {
     }
   }
 
+  // It only departs from its own way to do such a job in place of a wait.
+  claim result == @usual_move(board, side)
+    or (@usual_move(board, side) == Move.wait
+      and result is some(:work(id, job))
+      and is_saving(board, side, id, job))
+
+  usual = try @usual_move(board, side)
+  if usual is :wait { saving_move(board, side) } else { usual }
+}
+
+fn Rival.usual_move(self, board: Board, side: Side) -> Move? {
   match self {
     :pennifold if board.now % ticks_between_teas == 1 => Move.wait
     :pennifold | :quill => steady_move(board, open_bags(board, side))

@@ -185,3 +185,25 @@ test "in any position, no rival waits when it has a saving job" (day: days.Day, 
     for rival in computers { expect rival.choose(game.board, :blue) != Move.wait }
   }
 }
+
+test "a tea gives way to just a saving job, for the dearest bag and then the most pressing" (
+  day: days.Day,
+  seed: u32,
+) {
+  set_time_limit(300s)
+  for game in careless.positions(day, seed) {
+    if game.mover() == :red or game.board.now % 3 != 1 { continue }
+    saving = saving_jobs(game)
+    some(:work(id, job)) = Rival.pennifold.choose(game.board, :blue) else {
+      expect saving == []
+      continue
+    }
+
+    expect saving.has((id, job))
+    for (other, _) in saving {
+      (saved, left) = (game.board.bags[id].mail, game.board.bags[other].mail)
+      lead = saved.contents.rate.points - left.contents.rate.points
+      expect lead > 0 or (lead == 0 and (saved.due, id) <= (left.due, other))
+    }
+  }
+}

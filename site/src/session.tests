@@ -148,3 +148,17 @@ test "an old save plays out as it did when it was made" {
     "Mrs Thackeray delivered 6 of 8. Full trains left 1 hanging.",
   ]
 }
+
+// Day 26 at 6:50, saved when Mr Pennifold would still take tea on a bag's last chance.
+const old_tea: [u8] = embed "golden/tea.json"
+
+test "a rival's wait in an old save stands, though it would now save the bag" {
+  tab = open_game()
+  tab.store(:local, "game", old_tea.utf8_lossy())
+  tab.reload()
+  expect time_shown(tab) == "6:50" and tab.has_text(css(".telegraph"), "Serum abandoned")
+  tab.click("Take back")
+  wait_turns(tab, 1)
+  expect tab.texts(css(".telegraph span"))
+    == ["Serum to be netted at Crossley", "Serum netted at Crossley"]
+}
