@@ -6,7 +6,10 @@
 //   Moor line eastbound, from Highfell:  6:00, 7:00 and 8:10
 import json { Json }
 import test_tabs { BoundingBox, BrowserTab, css, open_tab }
+import ./days { Day }
+import ./game { Game }
 import ./moves { Move }
+import ./rival { Rival }
 
 pub fn open_game() -> BrowserTab {
   tab = open_tab("/")
@@ -63,13 +66,22 @@ pub fn start_game(tab: BrowserTab, opponent: Str, day: Int) {
   tab.click("Start")
 }
 
-data Record { day: Int, opponent: Text = "friend", moves: List<Move> }
+data Record { day: Int, opponent: Text, moves: List<Move> }
 Record is Json
 
-// Loads a game between two friends, which is quicker than clicking through it.
-pub fn resume_game(tab: BrowserTab, day: Int, take moves: List<Move>) {
-  tab.store(:local, "game", json.encode(Record { day, moves }))
+// Loads a game, which is quicker than clicking through it.
+pub fn resume_game(tab: BrowserTab, day: Int, take moves: List<Move>, against: Rival = :friend) {
+  tab.store(:local, "game", json.encode(Record { day, opponent: against.name, moves }))
   tab.reload()
+}
+
+// Opens the close of a day on which the player only ever waited.
+pub fn open_idle_close(day: Day, against: Rival) -> BrowserTab {
+  var game = Game(days.deal(day))
+  while game.play(:wait) { against.answer(edit game) }
+  tab = open_game()
+  resume_game(tab, day, game.moves, against: against)
+  tab
 }
 
 pub const idle_day: List<Move> = List.filled(72, Move.wait)
