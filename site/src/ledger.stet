@@ -52,7 +52,7 @@ pub view Ledger(ids: [Int]) {
   live entries = ids.map(id => entry_for(session.game, id))
   live table = data_table.table(@entries, entry => entry.bag, @columns)
 
-  <data_table.Table table={@table} label="Ledger">
+  <data_table.Table table={@table} label="Ledger" class="in-pane">
     view cell(entry, field) {
       match field {
         "bag" => <button
