@@ -1,7 +1,10 @@
-import test_tabs { css }
+import test_tabs { BrowserTab, css }
 import ./careless
 import ./game { Game }
-import ./playing { deliver_antitoxin, follow_advice, open_game, read_off, resume_game, wait_turns }
+import ./mail { Contents }
+import ./playing {
+  deliver_antitoxin, follow_advice, open_game, open_idle_close, read_off, resume_game, wait_turns,
+}
 
 with test_tabs
 
@@ -64,4 +67,22 @@ test "all that a cross's tooltip says is on the waybill too, where the keyboard 
 
     expect tab.texts(css(".story .missed")) == tips.map(tip => tip.replace(",", ""))
   }
+}
+
+fn expect_pick_by_letter(tab: BrowserTab, contents: Contents) {
+  tab.click(css(".diagram [data-bag={contents.name}] .sack text"))
+  expect tab.has_text(css(".waybill h3"), contents.label)
+}
+
+test "a lost bag and a delivered one that end at the same point both show, and so does the cross" {
+  set_time_limit(120s)
+  tab = open_idle_close(7, :quill)
+  expect read_off(tab, "[data-bag=banknotes] .miss", "transform") == ["Highfell 9:10"]
+  cross = tab.bounding_box(css(".diagram [data-bag=banknotes] .miss"))
+  lost = tab.bounding_box(css(".diagram [data-bag=banknotes] .sack"))
+  delivered = tab.bounding_box(css(".diagram [data-bag=love_letters] .sack"))
+  expect not lost.overlaps(delivered)
+  expect not cross.overlaps(lost) and not cross.overlaps(delivered)
+  expect_pick_by_letter(tab, :banknotes)
+  expect_pick_by_letter(tab, :love_letters)
 }
