@@ -86,3 +86,26 @@ test "a lost bag and a delivered one that end at the same point both show, and s
   expect_pick_by_letter(tab, :banknotes)
   expect_pick_by_letter(tab, :love_letters)
 }
+
+// How many pairs of bags end at one station, within two ticks of each other.
+fn near_ends(game: Game) -> Int {
+  ends = game.board.ids().filter_map(id => traces.travelled(game, id).last())
+  ends.sum(end => ends.count(other => other.at == end.at and (other.time - end.time).abs() <= 2))
+}
+
+test "at the most crowded closes, no bag lies on another or on a cross, and a letter picks its bag" {
+  set_time_limit(300s)
+  games = List
+    .filled_by(100, index => (index + 1, careless.finished(index + 1, 1)))
+    .sorted_by(((_, game)) => -near_ends(game))
+  tab = open_game()
+  for (day, game) in games[..4] {
+    resume_game(tab, day, game.moves)
+    sacks = tab.bounding_boxes(css(".diagram .sack"))
+    letters = tab.bounding_boxes(css(".diagram .sack text"))
+    crosses = tab.bounding_boxes(css(".diagram .miss"))
+    expect letters.map(letter => sacks.count(sack => sack.overlaps(letter))) == List.filled(16, 1)
+    expect crosses.filter(cross => sacks.any(sack => sack.overlaps(cross))) == []
+    for contents in Contents.all { expect_pick_by_letter(tab, contents) }
+  }
+}
