@@ -1,8 +1,8 @@
 .diagram { display: block; width: 100%; user-select: none; }
 .now { stroke: #b98a14; stroke-width: 2.5; stroke-linecap: round; }
-.trace { cursor: pointer; transition: opacity 0.2s; }
-.trace.faded:not(:hover) { opacity: 0.7; }
-.trace.faded.finished:not(:hover) { opacity: 0.25; }
+.trace, .marks { cursor: pointer; transition: opacity 0.2s; }
+.faded:not(:hover, .hovered) { opacity: 0.7; }
+.faded.finished:not(:hover, .hovered) { opacity: 0.25; }
 .travelled, .planned, .glow {
   fill: none;
   stroke: var(--side);
@@ -10,14 +10,13 @@
   stroke-linecap: round;
   stroke-linejoin: round;
 }
-.chosen .travelled, .trace:hover .travelled { stroke-width: 3.8; }
+:is(.chosen, .hovered, .trace:hover) .travelled { stroke-width: 3.8; }
 .planned { stroke-dasharray: 4 5; }
 .glow { stroke: #ffd23f; stroke-width: 10; opacity: 0.6; }
 .posted { fill: var(--paper); stroke: var(--side); stroke-width: 2; }
 .token :global(.sack) { scale: 0.8; }
-
-/* A lost bag lies tipped over to one side, so that it hides no cross. */
-.token.lost :global(.sack) { translate: 17px 0; rotate: 35deg; opacity: 0.6; }
+.token :global(.lost) { rotate: 35deg; }
+.tether { stroke: var(--side); stroke-width: 1.4; stroke-dasharray: 1.5 2; }
 .deadline { fill: var(--brass); stroke: var(--ink); stroke-width: 1.4; stroke-linejoin: round; }
 .crowded { fill: #ffd23f; stroke: var(--side); stroke-width: 2; }
 .cross { stroke: var(--ink); stroke-width: 2.4; stroke-linecap: round; }

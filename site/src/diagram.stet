@@ -1,20 +1,25 @@
 // Traces the bags over the timetable's graph. During play it also shows the selected bag's plan.
-import ./atlas { Point }
+import ./clock
 import ./events { Event }
 import ./grid { Grid, Scale }
 import ./mail { Side }
-import ./clock
 import ./plans
 import ./sack { Sack }
 import ./session
 import ./traces { Call }
 import ./words
 
-const token_width = 15.0
-
 live courses = session.game.board.ids().map(id => traces.travelled(session.game, id))
 
+live misses = session.game.log
+  .filter(event => event.is_missed_connection())
+  .map(event => Call { at: event.at, time: event.time })
+
+live spots = traces.spots(@courses.map(calls => calls.last()), @misses)
+
 pub view Diagram(scale: Scale, ids: [Int]) {
+  var hovered: Int? = none
+
   // The selected bag is drawn last, so that it's on top.
   live layers = ids.sorted_by(id => session.selected == id)
 
@@ -28,7 +33,14 @@ pub view Diagram(scale: Scale, ids: [Int]) {
     if session.shown_time < F64(session.game.board.now) or not session.game.is_over() {
       <path class="now" d="M{grid.x_of(session.shown_time)} 20V{scale.height() - 6.0}"/>
     }
-    for id in @layers { <Trace scale={scale} id={id}/> }
+    for id in @layers {
+      <Trace scale={scale} id={id} is_hovered={@hovered == id}/>
+    }
+
+    // These come after all the traces, so that no line covers a bag or a cross, or takes its click.
+    for id in @layers {
+      <Marks scale={scale} id={id} on.hover={@hovered = value}/>
+    }
   </svg>
 }
 
@@ -37,18 +49,7 @@ fn nudge(side: Side) -> F64 {
   if side == :red { -1.5 } else { 1.5 }
 }
 
-// Bags that end at the same point stand in a row, which is set back if it would run past noon.
-fn token_point(scale: Scale, id: Int, end: Call) -> Point {
-  before = F64(@courses[..id].count(other => other.last() == end))
-  after = F64(@courses[id + 1..].count(other => other.last() == end))
-  x = min(
-    grid.x_of(F64(end.time)) + before * token_width,
-    grid.x_of(F64(clock.noon)) - after * token_width,
-  )
-  Point { x, y: scale.y_of(end.at) }
-}
-
-view Trace(scale: Scale, id: Int) {
+view Trace(scale: Scale, id: Int, is_hovered: Bool) {
   live bag = session.game.board.bags[id]
   live contents = @bag.mail.contents
   live calls = @courses[id]
@@ -57,6 +58,7 @@ view Trace(scale: Scale, id: Int) {
   <g
     class="trace of-{@contents.owner.name}"
     class.chosen={@is_selected}
+    class.hovered={is_hovered}
     class.finished={not session.game.is_open(id)}
     class.faded={session.selected is not none and not @is_selected}
     role="presentation"
@@ -72,13 +74,35 @@ view Trace(scale: Scale, id: Int) {
         transform="translate({scale.point(@bag.mail.from, @bag.mail.posted).text()})"
         r="3.5"
       />
+      if @spots[id] is some(spot) and spot != end {
+        <path class="tether" d={scale.path([end, spot])}/>
+      }
+    }
+  </g>
+}
+
+// The bag itself, and its crosses. They only fade right back while there's still a game to read.
+view Marks(scale: Scale, id: Int, on.hover: Int?) {
+  live mail = session.game.board.bags[id].mail
+
+  <g
+    class="marks of-{@mail.contents.owner.name}"
+    class.finished={not session.game.is_open(id) and not session.game.is_over()}
+    class.faded={session.selected is not none and session.selected != id}
+    role="presentation"
+    transform="translate(0 {nudge(@mail.contents.owner)})"
+    data-bag={@mail.contents.name}
+    on.click={session.select(id)}
+    on.pointerenter={on.hover(id)}
+    on.pointerleave={on.hover(none)}
+  >
+    if @spots[id] is some(spot) {
       <g
         class="token"
-        class.lost={session.game.abandoned.has(id)}
-        transform="translate({token_point(scale, id, end).text()})"
-        data-tip="{@contents.label} {words.errand(@bag.mail)}"
+        transform="translate({scale.point(spot.at, spot.time).text()})"
+        data-tip="{@mail.contents.label} {words.errand(@mail)}"
       >
-        <Sack contents={@contents}/>
+        <Sack contents={@mail.contents} is_lost={session.game.abandoned.has(id)}/>
       </g>
     }
     for index, event in session.game.story_of(id) key index {

@@ -1,4 +1,4 @@
-import test_tabs { BrowserTab, css }
+import test_tabs { BrowserTab, css, wait }
 import ./careless
 import ./game { Game }
 import ./mail { Contents }
@@ -70,6 +70,8 @@ test "all that a cross's tooltip says is on the waybill too, where the keyboard 
 }
 
 fn expect_pick_by_letter(tab: BrowserTab, contents: Contents) {
+  // With no pause, clicks on two neighbors would be a double click, which zooms the diagram.
+  wait(1s)
   tab.click(css(".diagram [data-bag={contents.name}] .sack text"))
   expect tab.has_text(css(".waybill h3"), contents.label)
 }
@@ -85,6 +87,13 @@ test "a lost bag and a delivered one that end at the same point both show, and s
   expect not cross.overlaps(lost) and not cross.overlaps(delivered)
   expect_pick_by_letter(tab, :banknotes)
   expect_pick_by_letter(tab, :love_letters)
+
+  // Other traces run through the cross, and a click only reaches it if it's on top of them.
+  wait(1s)
+  tab.click(css(".diagram [data-bag=banknotes] .cross"))
+  expect tab.has_text(css(".waybill h3"), "Banknotes")
+  tab.hover(css(".diagram [data-bag=serum] .token"))
+  expect tab.attribute(css(".trace.hovered"), "data-bag") == "serum"
 }
 
 // How many pairs of bags end at one station, within two ticks of each other.

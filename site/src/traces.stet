@@ -1,4 +1,5 @@
 // A bag's course through place and time, as a line to draw.
+import ./clock
 import ./game { Game }
 import ./journey { Journey, ready_time }
 import ./mail { Bag }
@@ -33,6 +34,34 @@ pub fn planned(bag: Bag, journey: Journey, now: Int) -> List<Call> {
   }
 
   calls
+}
+
+// Where to draw each bag, given where its trace ends, if it has one. It's moved along the station's
+// row until it's clear of other bags, crosses and ends, or back if that would take it past noon.
+pub fn spots(ends: [Call?], crosses: [Call]) -> List<Call?> {
+  claim result.size == ends.size and every id, end in ends { result[id]?.at == end?.at }
+
+  // No bag is drawn on another.
+  claim every id, spot in result {
+    every other in 0..id { spot is none or result[other] != spot }
+  }
+
+  var taken = List<Call?>()
+  for end in ends {
+    taken.push(end.map(wanted => nearest_spot(wanted, taken, ends, crosses)))
+  }
+
+  taken
+}
+
+fn nearest_spot(end: Call, taken: [Call?], ends: [Call?], crosses: [Call]) -> Call {
+  claim result.at == end.at and not taken.has(result)
+
+  row = List.filled_by(clock.noon + 1, time => Call { at: end.at, time })
+  row.filter(spot => not taken.has(spot)).min_by(spot => {
+    is_marked = crosses.has(spot) or (spot != end and ends.has(spot))
+    (is_marked, spot.time < end.time, (spot.time - end.time).abs())
+  }) else panic("a day has more ticks than bags")
 }
 
 fn latest_call(bag: Bag, now: Int) -> Call {

@@ -54,3 +54,15 @@ test "in any game, every delivery and missed connection is logged, and lies on i
     expect given_up.all(event => calls.has(Call { at: event.at, time: event.time }))
   }
 }
+
+fn at_tarn(times: [Int]) -> List<Call> { times.map(time => Call { at: :tarn, time }) }
+
+test "a bag stands at its trace's end, or at the next point where it hides nothing" {
+  (ends, crosses, drawn) = each(
+    (at_tarn([5, 5, 5]), at_tarn([]), at_tarn([5, 6, 7])),
+    (at_tarn([5, 6]), at_tarn([5]), at_tarn([7, 6])),
+    (at_tarn([0, 0, 0]), at_tarn([1]), at_tarn([0, 2, 3])),
+    (at_tarn([36, 36]), at_tarn([36]), at_tarn([35, 34])),
+  )
+  expect spots(ends.map(end => some(end)), crosses) == drawn.map(spot => some(spot))
+}
