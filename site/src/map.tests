@@ -1,6 +1,7 @@
 import test_tabs { BrowserTab, css, wait }
 import ./playing {
-  follow_advice, idle_day, is_within, open_game, resume_game, time_shown, wait_turns,
+  follow_advice, idle_day, is_within, open_game, open_idle_close, resume_game, time_shown,
+  wait_turns,
 }
 
 with test_tabs
@@ -44,4 +45,14 @@ test "the fourth bag on Elmstead's cart is still on the map" {
   tab = open_game()
   resume_game(tab, 213, idle_day[..36])
   expect is_within(tab.bounding_box(css(".map [data-bag=rhubarb]")), tab.bounding_box(css(".map")))
+}
+
+test "in the replay, a bag looks abandoned from the time when it was, and still shows its side" {
+  set_time_limit(120s)
+  tab = open_idle_close(7, :quill)
+  tab.type("Time", "18")
+  expect tab.texts(css(".replay b")) == ["9:00"]
+  expect letters(tab, "[data-bag=banknotes] .of-red:not(.lost)") == "B"
+  tab.type("Time", "19")
+  expect letters(tab, "[data-bag=banknotes] .of-red.lost") == "B"
 }
