@@ -1,4 +1,5 @@
 import test_tabs { BrowserTab, css, wait }
+import ./careless
 import ./playing {
   follow_advice, idle_day, is_within, open_game, open_idle_close, resume_game, time_shown,
   wait_turns,
@@ -55,4 +56,17 @@ test "in the replay, a bag looks abandoned from the time when it was, and still 
   expect letters(tab, "[data-bag=banknotes] .of-red:not(.lost)") == "B"
   tab.type("Time", "19")
   expect letters(tab, "[data-bag=banknotes] .of-red.lost") == "B"
+}
+
+test "at every time in a replay, the bags that look abandoned are those that the game had given up" {
+  set_time_limit(300s)
+  day = each(1, 2, 3)
+  tab = open_game()
+  resume_game(tab, day, careless.finished(day, 0).moves)
+  for game in careless.positions(day, 0) + [careless.finished(day, 0)] {
+    if game.mover() == :blue { continue }
+    tab.type("Time", "{game.board.now}")
+    given_up = game.abandoned.map(id => game.board.bags[id].mail.contents.initial())
+    expect tab.texts(css(".map .lost text")).sorted() == given_up.sorted()
+  }
 }
