@@ -71,6 +71,10 @@ pub fn Game.board_at(self, time: Int) -> read Board { @past.get(time) else @boar
 
 pub fn Game.story_of(self, id: Int) -> List<Event> { @log.filter(event => event.bag == id) }
 
+pub fn Game.abandoned_at(self, id: Int) -> Int? {
+  @story_of(id).first_where(event => event.what is :abandoned)?.time
+}
+
 // The bags that were aboard the trains that left this one hanging.
 pub fn Game.crowders_of(self, id: Int) -> List<Int> {
   var crowders = Set<Int>()

@@ -22,14 +22,13 @@ Entry is fields.Fields
 
 fn entry_for(game: Game, id: Int) -> Entry {
   bag = game.board.bags[id]
-  given_up = game.story_of(id).first_where(event => event.what is :abandoned)?.time
   Entry {
     id,
     bag: bag.mail.contents.label,
     owner: session.name(bag.owner()),
     journey: "{bag.mail.from.label} to {bag.mail.to.label}",
     due: bag.mail.due,
-    outcome: if given_up is some(time) {
+    outcome: if game.abandoned_at(id) is some(time) {
       "Abandoned at {clock.label(time)}"
     } else {
       words.whereabouts(bag, game.board.now)

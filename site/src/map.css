@@ -21,6 +21,7 @@
 .wheel { fill: var(--brass); stroke: var(--ink); stroke-width: 2; }
 .berth { fill: #0003; stroke: var(--paper); stroke-width: 1.2; stroke-dasharray: 2.5 2.2; }
 .piece { cursor: pointer; }
+.cross { stroke: var(--ink); stroke-width: 2.6; stroke-linecap: round; }
 .halo { fill: #ffe27acc; stroke: var(--ink); stroke-width: 1.2; }
 
 @media (prefers-reduced-motion: no-preference) {

@@ -164,6 +164,7 @@ view MailTrain(board: Board, train: Train) {
 
 view Piece(board: Board, id: Int, x: F64, y: F64) {
   live bag = board.bags[id]
+  live is_lost = session.game.abandoned_at(id) is some(time) and time <= board.now
 
   <g
     class="piece"
@@ -174,6 +175,9 @@ view Piece(board: Board, id: Int, x: F64, y: F64) {
     on.click={session.select(id)}
   >
     if session.selected == id { <circle class="halo" r="17"/> }
-    <g class="arrival"><Sack contents={@bag.mail.contents}/></g>
+    <g class="arrival">
+      <Sack contents={@bag.mail.contents} is_lost={@is_lost}/>
+      if @is_lost { <path class="cross" d="M-4.5 -14l9 9M4.5 -14l-9 9"/> }
+    </g>
   </g>
 }

@@ -68,5 +68,6 @@ test "at every time in a replay, the bags that look abandoned are those that the
     tab.type("Time", "{game.board.now}")
     given_up = game.abandoned.map(id => game.board.bags[id].mail.contents.initial())
     expect tab.texts(css(".map .lost text")).sorted() == given_up.sorted()
+    expect tab.count(css(".map .cross")) == given_up.size
   }
 }
