@@ -22,6 +22,21 @@ test "a save that can't be read gives a new game" {
   expect time_shown(tab) == "6:00"
 }
 
+const notice = "The saved game couldn't be read, so this is a new one."
+
+test "the page says that a save couldn't be read, until the player moves" {
+  tab = open_game()
+  expect not tab.is_visible(notice)
+  tab.store(:local, "game", "nonsense")
+  tab.reload()
+  expect tab.is_visible("Moor, Vale & Coast Railway · Day 1") and time_shown(tab) == "6:00"
+  expect tab.is_visible(notice)
+  wait_turns(tab, 1)
+  expect not tab.is_visible(notice)
+  tab.reload()
+  expect not tab.is_visible(notice)
+}
+
 test "taking a turn back undoes the rival's answer too" {
   tab = open_game()
   expect tab.is_disabled("Take back")
