@@ -37,6 +37,30 @@ test "the page says that a save couldn't be read, until the player moves" {
   expect not tab.is_visible(notice)
 }
 
+test "any kind of unreadable save gets the notice, just when it costs the player a game" {
+  set_time_limit(120s)
+  tab = open_game()
+  for text in ["", "[1]", `{"day":366}`, `{"opponent":"nobody"}`, `{"day":2,"moves":["wait","wa`] {
+    wait_turns(tab, 1)
+    tab.store(:local, "game", text)
+    expect not tab.is_visible(notice) and time_shown(tab) == "6:10"
+    tab.reload()
+    expect tab.is_visible(notice) and time_shown(tab) == "6:00"
+  }
+}
+
+test "the notice outlasts picking a journey, but not a move or a new game, saved or not" {
+  set_time_limit(120s)
+  tab = open_game()
+  tab.store(:local, "game", "nonsense")
+  tab.set_storage_full(each(false, true))
+  select_bag(tab, "contracts")
+  tab.click(css(".journeys button:last-child"))
+  expect tab.is_visible(notice)
+  each(follow_advice(tab, "antitoxin"), start_game(tab, "Mr Pennifold", 1))
+  expect not tab.is_visible(notice)
+}
+
 test "taking a turn back undoes the rival's answer too" {
   tab = open_game()
   expect tab.is_disabled("Take back")
