@@ -29,6 +29,10 @@ pub live choices = @saved.value.choices
 pub var game = resume(@saved.value)
 pub var selected: Int? = @game.oldest_open(@game.mover())
 
+// The slot's own flag won't do, since picking a journey clears it, and a move that can't be saved
+// may not.
+pub var has_lost_save = @saved.is_unreadable
+
 // The map runs smoothly up to the game's time, or to an earlier one if a finished day is wound
 // back.
 var wound_to: Int? = none
@@ -44,6 +48,7 @@ fn resume(record: Saved) -> Game {
 fn load() {
   watch.stop()
   @wound_to = none
+  @has_lost_save = false
   @game = resume(@saved.value)
   @selected = @game.oldest_open(@game.mover())
   @shown_time = F64(@game.board.now)
@@ -99,6 +104,7 @@ pub fn work(id: Int, job: Job, click: PointerEvent) {
 
 pub fn play(move: Move) {
   if not @game.play(move) { return }
+  @has_lost_save = false
   @opponent.answer(edit @game)
   @saved.set(Saved { ..@saved.value, moves: @game.moves })
   turn_to_mover()

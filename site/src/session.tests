@@ -53,6 +53,7 @@ test "the notice outlasts picking a journey, but not a move or a new game, saved
   set_time_limit(120s)
   tab = open_game()
   tab.store(:local, "game", "nonsense")
+  tab.reload()
   tab.set_storage_full(each(false, true))
   select_bag(tab, "contracts")
   tab.click(css(".journeys button:last-child"))

@@ -9,7 +9,8 @@
 p { margin: 0; }
 p :global(svg) { margin-inline-end: 0.25rem; font-size: 0.7rem; }
 .quiet { color: var(--faint-ink); font-style: italic; }
-.missed { color: #8a4b00; font-weight: bold; }
+.missed, .notice { color: #8a4b00; font-weight: bold; }
+.notice { flex-basis: 100%; background: var(--highlight); }
 
 /* The desk is below this on a phone, and its buttons shouldn't move between turns. */
 @media (max-width: 62rem) {

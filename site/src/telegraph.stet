@@ -9,6 +9,10 @@ pub view Telegraph() {
   live news = session.game.news_at(@now)
 
   <div class="telegraph sheet" role="status">
+    // The notice is in here so that the desk's buttons don't move when it goes.
+    if session.has_lost_save {
+      <p class="notice" role="alert">"The saved game couldn't be read, so this is a new one."</p>
+    }
     if session.game.moves.is_empty() {
       <p>
         "The trains never stop. Each turn, "<b>"hang"</b>" a bag on a hook, set a "<b>"net"</b>
