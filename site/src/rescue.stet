@@ -17,36 +17,29 @@ pub fn saving_move(board: Board, side: Side) -> Move {
     }
   }
 
-  savable = open_bags(board, side)
-    .filter(id => is_last_chance(board, id))
-    .filter(id => board.jobs_for(id).any(job => is_saving(board, side, id, job)))
-  prove every id in 0..board.bags.size {
-    every job: Job {
-      if is_saving(board, side, id, job) { board.jobs_for(id).has(job) }
-    }
-  }
-
+  savable = board.bags_of(side).filter(id => not saving_jobs(board, side, id).is_empty())
   prove every id in 0..board.bags.size {
     every job: Job {
       if is_saving(board, side, id, job) {
-        board.jobs_for(id).any(j => is_saving(board, side, id, j))
+        saving_jobs(board, side, id).has(job) and savable.has(id)
       }
     }
   }
 
-  prove every id in 0..board.bags.size {
-    every job: Job {
-      if is_saving(board, side, id, job) { savable.has(id) }
-    }
-  }
-
   best = savable.min_by(id => rank(board, id)) else return :wait
+  jobs = saving_jobs(board, side, best)
 
-  // The planner's jobs are tried first, since it prefers a journey that has room.
+  // The planner's advice comes first, since it prefers a journey that has room.
   journeys = planner.journeys(board, Forecast(board), best)
-  jobs = journeys.filter_map(journey => journey.job_now(board.now)) + board.jobs_for(best)
-  chosen = jobs.first_where(job => is_saving(board, side, best, job)) else panic("it can be saved")
-  :work(best, chosen)
+  advised = journeys.filter_map(journey => journey.job_now(board.now))
+  :work(best, advised.first_where(job => jobs.has(job)) else jobs[0])
+}
+
+fn saving_jobs(board: Board, side: Side, id: Int) -> List<Job> {
+  claim every job: Job { result.has(job) == is_saving(board, side, id, job) }
+
+  if not is_last_chance(board, id) { return [] }
+  board.jobs_for(id).filter(job => is_saving(board, side, id, job))
 }
 
 // The most points come first, then the earliest deadline, and then the ledger's starting order.
@@ -58,9 +51,7 @@ fn rank(board: Board, id: Int) -> (Int, Int, Int) {
 // Waiting would lose the bag and the job wouldn't, nor any other bag that waiting would keep.
 pub fn is_saving(board: Board, side: Side, id: Int, job: Job) -> Bool {
   claim if result {
-    board.allows(side, :work(id, job))
-      and open_bags(board, side).has(id)
-      and is_last_chance(board, id)
+    board.allows(side, :work(id, job)) and is_last_chance(board, id)
   }
 
   var worked = copy board

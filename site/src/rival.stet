@@ -55,6 +55,7 @@ fn Rival.usual_move(self, board: Board, side: Side) -> Move? {
 pub fn Rival.answer(self, edit game: Game) {
   spec is_due = old game.mover() == :blue and self != :friend
   claim if is_due { game.moves.size == old game.moves.size + 1 } else { identical(game, old game) }
+  claim if is_due { game.moves.last() == @choose(old game.board, :blue) }
 
   if game.mover() == :red { return }
   move = @choose(game.board, :blue) else return
