@@ -21,16 +21,14 @@ is kept in your browser.
 
 It's written in Stet, whose pages are experimental. It has only been tried in Chromium.
 
-## Questions for the owner
+## Limits
 
-- **May a rival spend a turn waiting, and so lose a bag that it could have delivered?** Mr Pennifold
-  does about once a game, when he stops for tea, and Mrs Thackeray very rarely. The bag is only called
-  impossible once it is. He could skip his tea on a last chance, which would make him harder to beat.
-- **Is it a missed connection when a bag stands on a cart while its next train goes by?** Today it
-  gets no cross, unless that loses the bag. Nor does one that overshoots its junction. Marking those
-  would take a guess at which journey its postmaster meant.
-- **Should a finished game be kept once another is started?** Today only one game is kept, and the
-  move that ends it can't be taken back.
+- A missed connection is a bag left hanging, carried past its destination, or abandoned. One that
+  stands on a cart while its train goes by, or overshoots its junction, gets no cross unless that
+  loses it. The page doesn't guess at which journey was meant.
+- Only one game is kept, and the move that ends it can't be taken back.
+- On nine days, a matched pair of bags takes red and blue different numbers of turns. They stay as
+  they're dealt.
 
 ## The rules that it keeps
 
@@ -58,11 +56,21 @@ other.
 arrive by its deadline** (hope.stet and game.stet). For every bag on the game's abandoned list, no
 chain of remaining trains and carts would be in time, even if every train were empty, and no way of
 playing on could make it score. After each tick, every bag that's still open does have such a chain.
-The player's bags are judged in the same way. Nothing proves that a rival tries to deliver a bag. It
-may let a possible delivery slip, even with a turn to spare.
+The player's bags are judged in the same way.
+
+**A computer rival never waits when it has a saving job** (rescue.stet and rival.stet). That's a job
+with one of its open bags, where waiting would lose the bag in the coming tick, and the job would lose
+neither it nor another of the rival's that waiting would keep. It counts even if a later train looks
+full. In place of a wait, the rival saves the bag with the most points, then the earliest deadline,
+then the first in the ledger. It departs from its usual move in no other way, so it may still lose a
+bag by spending its turn on another job. The claims share `is_saving` and `rank` with the code. That
+those two agree with what the game abandons, and with that order, is only tested.
 
 **Each computer rival always answers with a legal move** (rival.stet and planner.stet). Any job that
 the planner gives for this turn is legal too. Whether it's a good move is only tested.
+
+**No two bags are given the same spot on the diagram** (traces.stet), and each stays on its own
+station's row. That they're drawn there, and clear of the crosses, is only tested.
 
 The proofs take from railway.stet where the stations are and when a train passes each, which is only
 tested. They stop short of the log of events and of the page.
@@ -83,12 +91,13 @@ tested. They stop short of the log of events and of the page.
   game is rebuilt from its moves, and it ends by noon.
 - Each rival gets through random play without a panic, and they get stronger in order.
 - On each of the 365 days, each bag could be delivered if it had the railway to itself.
-- All 365 deals are as they first were, and a save from the first version still plays out the same.
-  Both are kept in site/src/golden.
+- All 365 deals are as they first were, and old saves still play out the same, even where a rival
+  waited that would now save a bag. They're kept in site/src/golden.
 - The warnings that a move crowds out another bag.
 - All that the page says and draws. The page tests mostly play day 1, and read back the desk, the map,
   the timetable, the diagram and the ledger. On the most crowded days, they check that every bag is in
-  view.
+  view, and that its letter on the closing diagram is clear and picks it. They measure the ledger at
+  widths from 390 to 2560 pixels.
 
 ## Where the brief was silent
 
@@ -96,9 +105,17 @@ tested. They stop short of the log of events and of the page.
   destination. A net is for one bag, and catches before that station's hooks are snatched.
 - Red moves first in each tick, and blue sees that move before answering.
 - An abandoned bag stays on the railway, where it can still be hung to take up room.
-- A missed connection is a bag left hanging, carried past its destination, or abandoned.
+- Among one bag's saving jobs, a rival takes the planner's advice.
+- On the map, an abandoned bag is grey and crossed, with its letter and outline in its side's color.
+  In the replay, it looks so only from the time when it was abandoned.
+- On the diagram, a bag that would hide another or a cross is moved along its station's row, and a
+  dotted line ties it to where its trace ends.
+- From 1280 pixels up, the ledger shows all seven columns. Where they won't fit, each row becomes a
+  card, with the bag's name and points.
 - A save is the day's number, the moves and the journeys that were picked. So a day's deal must never
   change, and since the planner helps to deal, a change there has to keep the deals too.
+- If the save can't be read, the page opens day 1 and says so, until the player moves or starts a game.
+  One that can be read is played as far as its first move that isn't allowed, with no notice.
 - The buttons that start another day wait two seconds after the close, so that a press that was meant
   for the desk doesn't lose the result.
 
@@ -109,7 +126,7 @@ It's all in site/src.
 | Part | Files |
 |-|-|
 | The rules | clock, railway, mail, moves, board, hope, events, game, days |
-| Planning and the rivals | forecast, journey, planner, agenda, rival |
+| Planning and the rivals | forecast, journey, planner, agenda, rescue, rival |
 | The page's state | session, plans |
 | The map | atlas, scenery, map, markers, sack, pan |
 | The graph | traces, grid, diagram, timetable |
