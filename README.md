@@ -21,6 +21,28 @@ is kept in your browser.
 
 It's written in Stet, whose pages are experimental. It has only been tried in Chromium.
 
+## The day plan
+
+The player to move, red or blue, gets one plan for the rest of the day. It supposes that the other
+side only waits, though their hanging and riding bags still take up room. **Follow the plan** does
+this turn's job, or waits on a free turn. Every other move is still allowed.
+
+- It lists each turn up to 11:50, with its job or as free. Each open bag is *booked*, with its arrival
+  time, or *left out*: for "no room" if every journey on its waybill is full, and otherwise because it
+  "doesn't fit". The *total* is the score so far, plus the booked bags' points.
+- Done as listed, every job is allowed and each booked bag arrives just when it says. Leaving a bag out
+  never abandons it.
+- It aims for the most points, but **it isn't always the best possible**. It lists no job that could be
+  struck out with every arrival unchanged. Picks aside, it leaves no bag out if a journey on its
+  waybill would raise the total on free turns, or in place of one cheaper bag's jobs, or after a free
+  turn now is spent on moving another bag out of the way.
+- While it's followed and the other side waits, it changes only to total more, or for a pick. A reload
+  shows the same plan, and Take back brings back the earlier one.
+- Picking a journey that has room books the bag on it, even at a cost in points. Where picks clash,
+  the older is dropped. A pick binds until it no longer works, and one picked when full never binds.
+- The desk names a bag that was booked on the mover's last turn and is now left out or abandoned,
+  until they move, take back or reload.
+
 ## Limits
 
 - A missed connection is a bag left hanging, carried past its destination, or abandoned. One that
