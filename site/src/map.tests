@@ -1,8 +1,9 @@
 import test_tabs { BrowserTab, css, wait }
 import ./careless
+import ./moves { Move }
 import ./playing {
-  follow_advice, idle_day, is_within, open_game, open_idle_close, resume_game, time_shown,
-  wait_turns,
+  follow_advice, idle_day, is_within, open_game, open_idle_close, resume_game, select_bag,
+  time_shown, wait_turns,
 }
 
 with test_tabs
@@ -69,5 +70,42 @@ test "at every time in a replay, the bags that look abandoned are those that the
     given_up = game.abandoned.map(id => game.board.bags[id].mail.contents.initial())
     expect tab.texts(css(".map .lost text")).sorted() == given_up.sorted()
     expect tab.count(css(".map .cross")) == given_up.size
+  }
+}
+
+// The "net" markers are the ones that name a station in this way.
+const net_markers = ".target[data-tip^='Net at']"
+
+fn expect_no_bag_under_a_net_marker(tab: BrowserTab) {
+  bags = tab.bounding_boxes(css(".map .sack"))
+  for marker in tab.bounding_boxes(css(net_markers)) {
+    expect is_within(marker, tab.bounding_box(css(".map")))
+    expect not bags.any(bag => bag.overlaps(marker))
+  }
+}
+
+test "a net marker and the bag on a train at its station can both be read" {
+  set_time_limit(120s)
+  tab = open_game()
+  resume_game(tab, 1, [Move.work(5, :hang(:west)), Move.work(13, :hang(:east))] + idle_day[..6])
+  select_bag(tab, "fruitcake")
+  expect time_shown(tab) == "6:40" and letters(tab, "[data-train='11']") == "K"
+  expect tab.is_visible(css(".target[data-tip='Net at Crossley']"))
+  expect_no_bag_under_a_net_marker(tab)
+}
+
+test "in a random game, no net marker covers a bag" {
+  set_time_limit(300s)
+  day = each(1, 2)
+  tab = open_game()
+  for game in careless.positions(day, 0) {
+    id = game.board.bags_of(game.mover())
+        .first_where(mine => game.is_open(mine) and game.jobs_for(mine).any(job => job is :net(_)))
+      else continue
+    if game.moves.size % 3 != 0 { continue }
+    resume_game(tab, day, game.moves)
+    select_bag(tab, game.board.bags[id].mail.contents.name)
+    expect tab.count(css(net_markers)) > 0
+    expect_no_bag_under_a_net_marker(tab)
   }
 }

@@ -55,7 +55,8 @@ fn position(job: Job, at: Station) -> Point {
       ahead = session.game.board.hanging(at, heading).size
       atlas.spot(at).moved(atlas.facing(heading) * (54.0 + F64(ahead) * sack_width), -42.0)
     }
-    :net(station) => atlas.spot(station).moved(0.0, -23.0)
+    // This is beside the nameboard, below the tracks, so it's clear of any train that's passing.
+    :net(station) => atlas.spot(station).moved(-56.0, 21.0)
     :cart => {
       // This is near the road's northern end, which is clear of the hooks.
       other = across_from(at) else panic("a cart needs a road")
