@@ -6,7 +6,7 @@ import ./journey { Chore, Journey }
 import ./moves { Move }
 import ./planner
 
-data Entry { bag: Int, chore: Chore }
+pub data Entry { bag: Int, chore: Chore }
 
 // `points` is what the booked journeys would earn, as things stand.
 pub type Agenda { bags: List<Int> = [], entries: List<Entry> = [], pub readonly points: Int = 0 }
@@ -76,7 +76,7 @@ pub fn Agenda.move_at(self, time: Int) -> Move {
 
 // The move for each tick of the day. The most pressing chore picks first, and takes the earliest
 // turn that's free.
-fn schedule(entries: [Entry]) -> List<Move>? {
+pub fn schedule(entries: [Entry]) -> List<Move>? {
   claim if result is some(turns) { keeps_to(turns, entries) }
 
   var turns = List.filled(clock.noon, Move.wait)
