@@ -22,7 +22,7 @@ type Search { best: Rehearsal, tries: Int = 0 }
 
 // `day` does the entries, and delivers the bags that are `booked`.
 fn Search.book(edit self, day: Rehearsal, entries: [Entry], booked: [Int], rest: [Request]) {
-  if day.total() > @best.total() { @best = day }
+  if day.total() > @best.total() { @best = copy day }
   request = rest.first() else return
   start = day.start()
   most = start.score(day.side)

@@ -1,5 +1,6 @@
 // One plan for all the mover's bags and turns, which supposes that the other side only waits.
 import ./booking { Request }
+import ./fitting
 import ./forecast { Forecast }
 import ./game { Game }
 import ./moves { Move }
@@ -13,7 +14,8 @@ pub type DayPlan { pub readonly day: Rehearsal, pub readonly standings: Map<Int,
 
 pub fn DayPlan.new(game: Game) -> DayPlan {
   requests = requests_in(game)
-  day = booking.rebook(Rehearsal(game.board, game.mover(), []), requests)
+  rough = booking.rebook(Rehearsal(game.board, game.mover(), []), requests)
+  day = fitting.polish(rough, requests)
   DayPlan { day, standings: Map.of(requests, request => (request.bag, standing(day, request))) }
 }
 

@@ -1,6 +1,8 @@
+import ./board { Board }
 import ./careless
 import ./days { Day }
 import ./game { replay }
+import ./journey { Chore }
 import ./mail { Contents }
 
 // Red's turn at this tick, when both sides have only waited.
@@ -31,6 +33,18 @@ test "of two bags for a train that holds one, the dearer gets the place" {
   expect jobs(plan).all(move => move is :work(bag, _) and bag != id(:hatbox))
 }
 
+test "an abandoned bag is moved off the hook, to make room for the one behind it" {
+  var game = idle_until(90, 22)
+  for bag in [id(:banknotes), id(:hatbox)] {
+    expect game.play(:work(bag, :hang(:west))) and game.play(:wait)
+  }
+
+  plan = DayPlan(game)
+  expect game.abandoned.has(id(:banknotes)) and jobs(plan) == [plan.move_now()]
+  expect plan.move_now() is :work(bag, :cart | :hang(:east)) and bag == id(:banknotes)
+  expect plan.standings[id(:hatbox)] == :booked(27) and plan.total() == 1
+}
+
 test "at 6:00, red's totals average at least 23" {
   set_time_limit(300s)
   var sum = 0
@@ -49,9 +63,9 @@ fn played_out(start: Game, turns: [Move]) -> Game? {
   game
 }
 
-fn arrival_in(game: Game, bag: Int) -> Int? {
-  :shelf(_, since) = game.board.bags[bag].place else return none
-  if since <= game.board.bags[bag].mail.due { since } else { none }
+fn arrival_in(board: Board, bag: Int) -> Int? {
+  :shelf(_, since) = board.bags[bag].place else return none
+  if since <= board.bags[bag].mail.due { since } else { none }
 }
 
 fn expect_to_come_true(game: Game, plan: DayPlan) {
@@ -60,13 +74,109 @@ fn expect_to_come_true(game: Game, plan: DayPlan) {
   expect end.is_over() and end.board.score(game.mover()) == plan.total()
   expect plan.standings.keys() == game.board.bags_of(game.mover()).filter(bag => game.is_open(bag))
   for bag, standing in plan.standings {
-    expect arrival_in(end, bag) == if standing is :booked(time) { some(time) } else { none }
+    expect arrival_in(end.board, bag) == if standing is :booked(time) { some(time) } else { none }
   }
 }
 
-test "at any turn of a random game, the plan comes true" (day: Day, seed: u32) {
+// The arrivals of the mover's bags if just these turns are played, or none if a job is refused.
+fn arrivals(game: Game, turns: [Move]) -> List<Int?>? {
+  var board = copy game.board
+  for move in turns {
+    if not board.apply(game.mover(), move) { return none }
+    board.advance()
+  }
+
+  board.bags_of(game.mover()).map(bag => arrival_in(board, bag))
+}
+
+fn total_of(game: Game, turns: [Move]) -> Int? {
+  times = try arrivals(game, turns)
+  var total = 0
+  for index, bag in game.board.bags_of(game.mover()) {
+    if times[index] is not none { total += points(game, bag) }
+  }
+
+  total
+}
+
+fn points(game: Game, bag: Int) -> Int { game.board.bags[bag].mail.contents.rate.points }
+
+fn with_turn(turns: [Move], turn: Int, move: Move) -> List<Move> {
+  turns[..turn] + [move] + turns[turn + 1..]
+}
+
+// Tries every free turn that each chore allows, for a day that totals more than `total`.
+fn can_add(game: Game, turns: [Move], bag: Int, chores: [Chore], from: Int, total: Int) -> Bool {
+  chore = chores.first() else return total_of(game, turns) is some(new) and new > total
+  for time in max(from, chore.earliest)..=chore.latest {
+    turn = time - game.board.now
+    if turns[turn] is not :wait { continue }
+    added = with_turn(turns, turn, :work(bag, chore.job))
+    if can_add(game, added, bag, chores[1..], time + 1, total) { return true }
+  }
+
+  false
+}
+
+fn expect_no_journey_to_fit(game: Game, turns: [Move], bag: Int, waybill_at: Board, total: Int) {
+  for journey in planner.journeys(waybill_at, Forecast(waybill_at), bag) {
+    expect not can_add(game, turns, bag, journey.chores, game.board.now, total)
+  }
+}
+
+// How good a plan must be, tried the slow way.
+fn expect_to_be_good(game: Game, plan: DayPlan) {
+  (board, turns, total) = (game.board, plan.day.turns, plan.total())
+  for turn, move in turns {
+    if move is :wait { continue }
+    expect arrivals(game, with_turn(turns, turn, :wait)) != arrivals(game, turns)
+  }
+
+  for bag, standing in plan.standings {
+    if standing is :booked(_) { continue }
+    has_room = planner.journeys(board, Forecast(board), bag).any(journey => journey.full is none)
+    expect standing == if has_room { Standing.does_not_fit } else { Standing.no_room }
+    expect_no_journey_to_fit(game, turns, bag, board, total)
+    for other in board.bags_of(game.mover()) {
+      if points(game, other) < points(game, bag) {
+        struck = turns.map(move => if move is :work(named, _) and named == other {
+          Move.wait
+        } else {
+          move
+        })
+
+        expect_no_journey_to_fit(game, struck, bag, board, total)
+      }
+
+      if turns[0] is not :wait or other == bag { continue }
+      for job in board.jobs_for(other) {
+        var moved = copy board
+        expect moved.apply(game.mover(), :work(other, job))
+        cleared = with_turn(turns, 0, :work(other, job))
+        for waybill_at in [board, moved] {
+          expect_no_journey_to_fit(game, cleared, bag, waybill_at, total)
+        }
+      }
+    }
+  }
+}
+
+test "at any turn of a random game, the plan comes true, and no small change would better it" (
+  day: Day,
+  seed: u32,
+) {
   set_time_limit(300s)
   for game in careless.positions(day, seed) {
-    if (game.moves.size + seed) % 5 == 0 { expect_to_come_true(game, DayPlan(game)) }
+    if (game.moves.size + seed) % 5 != 0 { continue }
+    plan = DayPlan(game)
+    expect_to_come_true(game, plan)
+    expect_to_be_good(game, plan)
   }
+}
+
+test "a bag is fitted in though the plan's own net has a train carry it to another station first" {
+  game = careless.positions(99, 35)[10]
+  plan = DayPlan(game)
+  expect plan.standings[id(:fruitcake)] is :booked(_)
+  expect_to_be_good(game, plan)
 }

@@ -29,6 +29,12 @@ pub fn Rehearsal.revised(self, wanted: [Move]) -> Rehearsal {
   rehearsal
 }
 
+pub fn Rehearsal.with_move(self, turn: Int, move: Move) -> Rehearsal {
+  var wanted = copy @turns
+  wanted[turn] = move
+  @revised(wanted)
+}
+
 fn Rehearsal.play_out(edit self, wanted: [Move]) {
   while @end().now < clock.noon {
     var board = copy @end()

@@ -1,0 +1,99 @@
+// Small changes to a planned day: fitting one more bag in, and striking needless jobs out.
+import ./board { Board }
+import ./booking { Request }
+import ./forecast { Forecast }
+import ./journey { Chore, Journey }
+import ./moves { Job, Move, place_after }
+import ./planner
+import ./railway { Station }
+import ./rehearsal { Rehearsal }
+
+// Makes such changes until there are none left to make.
+pub fn polish(rough: Rehearsal, requests: [Request]) -> Rehearsal {
+  var day = copy rough
+  loop {
+    day = (with_a_job_less(day) else with_a_bag_more(day, requests)) else return day
+  }
+}
+
+fn with_a_job_less(day: Rehearsal) -> Rehearsal? {
+  for turn, move in day.turns {
+    if move is :wait { continue }
+    trial = day.with_move(turn, :wait)
+    if trial.total() >= day.total() { return trial }
+  }
+
+  none
+}
+
+fn with_a_bag_more(day: Rehearsal, requests: [Request]) -> Rehearsal? {
+  for request in requests.sorted_by(other => -other.points) {
+    if day.arrival(request.bag) is not none { continue }
+    for (base, journeys) in openings(day, request) {
+      for journey in journeys {
+        for trial in additions(base, request.bag, journey.chores, 0) {
+          if trial.total() > day.total() { return trial }
+        }
+      }
+    }
+  }
+
+  none
+}
+
+// The days that a bag might be added to, each with the journeys to try on it.
+fn openings(day: Rehearsal, request: Request) -> List<(Rehearsal, List<Journey>)> {
+  var found: List<(Rehearsal, List<Journey>)> = [(day, request.journeys)]
+  start = day.start()
+  mine = start.bags_of(day.side)
+
+  // A cheaper bag can give up its jobs, and so can this one, if it has any.
+  for id in mine {
+    turns = day.turns_without(id)
+    gives_way = id == request.bag or start.bags[id].mail.contents.rate.points < request.points
+    if gives_way and turns != day.turns { found.push((day.revised(turns), request.journeys)) }
+  }
+
+  // A free turn now can move another bag out of the way, which may put new journeys on the waybill.
+  if day.turns.first() != Move.wait { return found }
+  for id in mine.filter(other => other != request.bag) {
+    for job in start.jobs_for(id) {
+      cleared = day.with_move(0, :work(id, job))
+      next = cleared.boards[1]
+      found.push((cleared, request.journeys + planner.journeys(next, Forecast(next), request.bag)))
+    }
+  }
+
+  found
+}
+
+// Each different way of doing the chores in order, on free turns from `first` on. The plan's other
+// jobs may change which train takes the bag, so a chore isn't held to its station or its `earliest`.
+fn additions(day: Rehearsal, id: Int, chores: [Chore], first: Int) -> List<Rehearsal> {
+  chore = chores.first() else return [day]
+  var found = List<Rehearsal>(), last_tried: Setting? = none
+  for turn in first..day.turns.size {
+    board = day.boards[turn]
+    if board.now > chore.latest { break }
+    if day.turns[turn] is not :wait { continue }
+    setting = setting_of(board, id, chore.job) else continue
+    if setting == last_tried { continue }
+    last_tried = setting
+    found.append(additions(day.with_move(turn, :work(id, chore.job)), id, chores[1..], turn + 1))
+  }
+
+  found
+}
+
+// All that decides what comes of a job. Until this changes, nothing is gained by putting it off.
+type Setting = net | cart(to: Station) | hook(at: Station, trains_left: Int, ahead: List<Int>)
+
+// It's none if the job can't be done now.
+fn setting_of(board: Board, id: Int, job: Job) -> Setting? {
+  match (job, try place_after(board.bags[id], job, board.now)) {
+    (:hang(_), :hook(at, heading, _, _)) =>
+      Setting.hook(at, board.departures(at, heading, board.now).size, board.hanging(at, heading))
+    (:cart, :cart(to, _)) => Setting.cart(to)
+    else => Setting.net
+  }
+}
