@@ -9,14 +9,28 @@ import ./rehearsal { Rehearsal }
 
 pub type Standing = booked(arrives: Int) | no_room | does_not_fit
 
-// `standings` has each of the mover's open bags.
-pub type DayPlan { pub readonly day: Rehearsal, pub readonly standings: Map<Int, Standing> }
+// What a plan hands on to the same side's next one: its later turns, and the bags that it booked.
+pub data Handover { turns: List<Move> = [], booked: List<Int> = [] }
 
-pub fn DayPlan.new(game: Game) -> DayPlan {
+// `standings` has each of the mover's open bags. `lost` has those that were booked on the mover's
+// last turn, and are now left out or abandoned.
+pub type DayPlan {
+  pub readonly day: Rehearsal,
+  pub readonly standings: Map<Int, Standing>,
+  pub readonly lost: List<Int>,
+}
+
+// It carries on with the last plan, unless it finds a better one.
+pub fn DayPlan.new(game: Game, last: Handover = Handover {}) -> DayPlan {
   requests = requests_in(game)
-  rough = booking.rebook(Rehearsal(game.board, game.mover(), []), requests)
-  day = fitting.polish(rough, requests)
-  DayPlan { day, standings: Map.of(requests, request => (request.bag, standing(day, request))) }
+  carried = Rehearsal(game.board, game.mover(), last.turns)
+  day = fitting.polish(booking.rebook(carried, requests), requests)
+  DayPlan {
+    day,
+    standings: Map.of(requests, request => (request.bag, standing(day, request))),
+    lost: game.board.bags_of(game.mover())
+      .filter(id => last.booked.has(id) and day.arrival(id) is none),
+  }
 }
 
 // The mover's open bags, each with the journeys on its waybill.
@@ -37,3 +51,12 @@ fn standing(day: Rehearsal, request: Request) -> Standing {
 pub fn DayPlan.total(self) -> Int { @day.total() }
 
 pub fn DayPlan.move_now(self) -> Move { @day.turns.first() else :wait }
+
+pub fn DayPlan.is_booked(self, id: Int) -> Bool { @standings.get(id) is some(:booked(_)) }
+
+pub fn DayPlan.handover(self) -> Handover {
+  Handover {
+    turns: @day.turns[min(1, @day.turns.size)..],
+    booked: @standings.keys().filter(id => @is_booked(id)),
+  }
+}

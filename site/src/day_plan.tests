@@ -1,3 +1,4 @@
+import random
 import ./board { Board }
 import ./careless
 import ./days { Day }
@@ -179,4 +180,56 @@ test "a bag is fitted in though the plan's own net has a train carry it to anoth
   plan = DayPlan(game)
   expect plan.standings[id(:fruitcake)] is :booked(_)
   expect_to_be_good(game, plan)
+}
+
+// Presses "Follow the plan" to the end of the day, while the other side waits.
+fn expect_following_to_pay(start: Game, first: DayPlan) {
+  var game = copy start, plan = copy first
+  loop {
+    expect game.play(plan.move_now())
+    _ = game.play(:wait)
+    if game.is_over() { break }
+    next = DayPlan(game, last: plan.handover())
+    expect next.total() > plan.total() or next.day.turns == plan.day.turns[1..]
+    plan = next
+  }
+
+  expect game.board.score(start.mover()) >= first.total()
+}
+
+test "a plan that's followed changes only to total more, and earns what it showed" (
+  day: Day,
+  seed: u32,
+) {
+  set_time_limit(300s)
+  games = careless.positions(day, seed)
+  game = games[seed % games.size]
+  expect_following_to_pay(game, DayPlan(game))
+}
+
+test "however the two sides stray from their plans, each next one holds and names what was lost" (
+  day: Day,
+  seed: u32,
+) {
+  set_time_limit(300s)
+  var rng = random.new(seed), game = Game(days.deal(day)), last = [Handover {}, Handover {}]
+  while not game.is_over() {
+    side = Int(game.mover())
+    plan = DayPlan(game, last: last[side])
+    expect_to_come_true(game, plan)
+    if rng.chance(0.1) { expect_to_be_good(game, plan) }
+    expect plan.lost == last[side].booked.filter(bag => {
+      game.abandoned.has(bag) or plan.standings.get(bag) is some(:no_room | :does_not_fit)
+    })
+
+    last[side] = plan.handover()
+    expect game.play(
+      if rng.chance(0.6) { plan.move_now() } else { careless.move_for(edit rng, game) }
+    )
+  }
+}
+
+test "no handover, however it was made up, gives a plan that doesn't come true" (last: Handover) {
+  game = idle_until(1, 21)
+  expect_to_come_true(game, DayPlan(game, last: last))
 }
