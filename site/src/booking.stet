@@ -1,6 +1,7 @@
 // Chooses a journey for as many points' worth of bags as will share the turns and the trains.
 import ./agenda { Entry, schedule }
 import ./journey { Journey }
+import ./picks { Pick, are_kept }
 import ./rehearsal { Rehearsal }
 
 // The search stops after trying this many journeys. It counts those and not seconds, so that the
@@ -10,17 +11,41 @@ const most_tries = 400
 // A bag to deliver, and the journeys that it might take, best first.
 pub data Request { bag: Int, points: Int, journeys: List<Journey> }
 
-// Looks for a day that totals more than this one, starting again from no jobs at all.
-pub fn rebook(known: Rehearsal, requests: [Request]) -> Rehearsal {
-  var search = Search { best: known }
-  search.book(known.revised([]), [], [], requests.sorted_by(request => -request.points))
+// Looks for a day that totals more than this one, starting again from just the picks' jobs.
+pub fn rebook(take known: Rehearsal, requests: [Request], picks: [Pick]) -> Rehearsal {
+  (day, entries) = book_picks(known, picks) else return known
+  picked = picks.map(pick => pick.bag)
+  rest = requests.filter(request => not picked.has(request.bag))
+  var search = Search { picks, best: known }
+  search.book(day, entries, picked, rest.sorted_by(request => -request.points))
   search.best
 }
 
-// A depth-first search, which gives up on any branch that couldn't beat `best`.
-type Search { best: Rehearsal, tries: Int = 0 }
+// The same day with no jobs but the picks', and those jobs. It's none if the picks clash.
+pub fn book_picks(known: Rehearsal, picks: [Pick]) -> (Rehearsal, List<Entry>)? {
+  var entries = List<Entry>()
+  for pick in picks {
+    entries.append(entries_for(pick.bag, try pick.rest(known.start())))
+  }
 
-// `day` does the entries, and delivers the bags that are `booked`.
+  day = try scheduled(known, entries)
+  if are_kept(picks, day) { (day, entries) } else { none }
+}
+
+fn entries_for(bag: Int, journey: Journey) -> List<Entry> {
+  journey.chores.map(chore => Entry { bag, chore })
+}
+
+// The same day with just these jobs, or none if they don't fit into its turns.
+fn scheduled(day: Rehearsal, entries: [Entry]) -> Rehearsal? {
+  turns = try schedule(entries)
+  day.revised(turns[day.start().now..])
+}
+
+// A depth-first search, which gives up on any branch that couldn't beat `best`.
+type Search { picks: List<Pick>, best: Rehearsal, tries: Int = 0 }
+
+// `day` does the entries, keeps the picks, and delivers the bags that are `booked`.
 fn Search.book(edit self, day: Rehearsal, entries: [Entry], booked: [Int], rest: [Request]) {
   if day.total() > @best.total() { @best = copy day }
   request = rest.first() else return
@@ -33,10 +58,11 @@ fn Search.book(edit self, day: Rehearsal, entries: [Entry], booked: [Int], rest:
   for journey in request.journeys {
     if most <= @best.total() or @tries == most_tries { return }
     @tries += 1
-    more = entries + journey.chores.map(chore => Entry { bag: request.bag, chore })
-    turns = schedule(more) else continue
-    trial = day.revised(turns[start.now..])
-    if wanted.all(id => trial.arrival(id) is not none) { @book(trial, more, wanted, rest[1..]) }
+    more = entries + entries_for(request.bag, journey)
+    trial = scheduled(day, more) else continue
+    if wanted.all(id => trial.arrival(id) is not none) and are_kept(@picks, trial) {
+      @book(trial, more, wanted, rest[1..])
+    }
   }
 
   @book(day, entries, booked, rest[1..])

@@ -3,8 +3,9 @@ import ./board { Board }
 import ./careless
 import ./days { Day }
 import ./game { replay }
-import ./journey { Chore }
+import ./journey { Chore, Journey, Stage }
 import ./mail { Contents }
+import ./railway { Station }
 
 // Red's turn at this tick, when both sides have only waited.
 fn idle_until(day: Day, time: Int) -> Game {
@@ -183,13 +184,14 @@ test "a bag is fitted in though the plan's own net has a train carry it to anoth
 }
 
 // Presses "Follow the plan" to the end of the day, while the other side waits.
-fn expect_following_to_pay(start: Game, first: DayPlan) {
+fn expect_following_to_pay(start: Game, first: DayPlan, choices: Map<Int, Choice>) {
   var game = copy start, plan = copy first
   loop {
     expect game.play(plan.move_now())
     _ = game.play(:wait)
     if game.is_over() { break }
-    next = DayPlan(game, last: plan.handover())
+    next = DayPlan(game, last: plan.handover(), choices: choices)
+    expect choices.all((bag, _) => next.is_bound(bag) == game.is_open(bag))
     expect next.total() > plan.total() or next.day.turns == plan.day.turns[1..]
     plan = next
   }
@@ -204,7 +206,7 @@ test "a plan that's followed changes only to total more, and earns what it showe
   set_time_limit(300s)
   games = careless.positions(day, seed)
   game = games[seed % games.size]
-  expect_following_to_pay(game, DayPlan(game))
+  expect_following_to_pay(game, DayPlan(game), Map())
 }
 
 test "however the two sides stray from their plans, each next one holds and names what was lost" (
@@ -232,4 +234,109 @@ test "however the two sides stray from their plans, each next one holds and name
 test "no handover, however it was made up, gives a plan that doesn't come true" (last: Handover) {
   game = idle_until(1, 21)
   expect_to_come_true(game, DayPlan(game, last: last))
+}
+
+fn waybill(game: Game, bag: Int) -> List<Journey> {
+  planner.on_offer(game, Forecast(game.board), bag)
+}
+
+// Picks each bag's journey that arrives at that time, in this order.
+fn picking(game: Game, wanted: [(Contents, Int)]) -> Map<Int, Choice> {
+  Map.of(wanted, ((contents, arrives)) => {
+    journey = waybill(game, id(contents)).first_where(other => other.arrives == arrives)
+      else panic("it's not on the waybill")
+    (id(contents), journey.as_choice())
+  })
+}
+
+test "a pick is booked even at a cost in points" {
+  game = idle_until(17, 20)
+  free = DayPlan(game)
+  expect free.total() == 4 and free.move_now() == :work(id(:exam_papers), :hang(:east))
+  expect free.standings[id(:hatbox)] == :booked(31)
+
+  plan = DayPlan(game, choices: picking(game, [(:hatbox, 25)]))
+  expect plan.total() == 1 and plan.move_now() == :work(id(:hatbox), :hang(:west))
+  expect plan.standings[id(:hatbox)] == :booked(25) and plan.is_bound(id(:hatbox))
+  expect plan.standings[id(:exam_papers)] == :does_not_fit
+}
+
+test "of two picks that need one place on a train, the older is dropped" {
+  game = idle_until(7, 21)
+  (older, newer) =
+    each((Contents.exam_papers, Contents.hatbox), (Contents.hatbox, Contents.exam_papers))
+  choices =
+    Map.of([older, newer], contents => (id(contents), waybill(game, id(contents))[0].as_choice()))
+  plan = DayPlan(game, choices: choices)
+  expect plan.is_bound(id(newer)) and plan.is_booked(id(newer))
+  expect not plan.is_bound(id(older)) and not plan.is_booked(id(older))
+}
+
+test "a journey that was picked when full doesn't bind, even once it has room" {
+  game = idle_until(17, 20)
+  var choices = picking(game, [(:hatbox, 25)])
+  choices[id(:hatbox)].was_full = true
+  expect DayPlan(game, choices: choices) == DayPlan(game)
+}
+
+test "the newest pick is booked for the time on its waybill, and binds while the plan is followed" (
+  day: Day,
+  seed: u32,
+) {
+  set_time_limit(300s)
+  games = careless.positions(day, seed)
+  var rng = random.new(seed), choices = Map<Int, Choice>()
+  game = games[rng.below(games.size)]
+  var plan = DayPlan(game), bags = plan.standings.keys()
+  last = Handover { turns: plan.day.turns }
+  rng.shuffle(edit bags)
+  for bag in bags {
+    journey = rng.choice(waybill(game, bag).filter(other => other.full is none)) else continue
+    choices[bag] = journey.as_choice()
+    plan = DayPlan(game, last: last, choices: choices)
+    expect plan.is_bound(bag) and plan.standings[bag] == :booked(journey.arrives)
+    expect plan.day.legs(bag).map(leg => (leg.to, leg.train))
+      == journey.legs.map(leg => (leg.to, leg.train))
+    expect_to_come_true(game, plan)
+
+    // A pick that was dropped leaves no mark on the plan.
+    choices.retain((other, _) => plan.is_bound(other))
+    expect DayPlan(game, last: last, choices: choices) == plan
+  }
+
+  expect_following_to_pay(game, plan, choices)
+}
+
+test "no saved pick, however it was made up, gives a plan that doesn't come true" (
+  bag: u8,
+  stages: List<(Station, u8?)>,
+) {
+  game = idle_until(1, 6)
+  choice = Choice {
+    stages: stages.map(((to, train)) => Stage { to, train: train.map(number => Int(number) % 40) }),
+    was_full: false,
+  }
+
+  expect_to_come_true(game, DayPlan(game, choices: Map.of([bag], key => (Int(key) % 20, choice))))
+}
+
+test "a pick binds while its journey has room, though the player only waits, and no longer" (
+  day: Day,
+  seed: u32,
+) {
+  set_time_limit(300s)
+  games = careless.positions(day, seed)
+  var rng = random.new(seed), game = copy games[rng.below(games.size)], plan = DayPlan(game)
+  bag = rng.choice(plan.standings.keys()) else return
+  journey = rng.choice(waybill(game, bag).filter(other => other.full is none)) else return
+  choices = Map.of([journey], picked => (bag, picked.as_choice()))
+  plan = DayPlan(game, choices: choices)
+  while game.is_open(bag) and game.board.now <= journey.start_by() {
+    expect plan.is_bound(bag) and game.play(:wait)
+    _ = game.play(:wait)
+    if game.is_over() { return }
+    plan = DayPlan(game, last: plan.handover(), choices: choices)
+  }
+
+  expect not plan.is_bound(bag)
 }

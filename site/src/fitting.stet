@@ -4,36 +4,46 @@ import ./booking { Request }
 import ./forecast { Forecast }
 import ./journey { Chore, Journey }
 import ./moves { Job, Move, place_after }
+import ./picks { Pick, are_kept }
 import ./planner
 import ./railway { Station }
 import ./rehearsal { Rehearsal }
 
-// Makes such changes until there are none left to make.
-pub fn polish(rough: Rehearsal, requests: [Request]) -> Rehearsal {
+// Makes such changes until there are none left that would keep the picks.
+pub fn polish(rough: Rehearsal, requests: [Request], picks: [Pick]) -> Rehearsal {
   var day = copy rough
   loop {
-    day = (with_a_job_less(day) else with_a_bag_more(day, requests)) else return day
+    better = with_a_job_less(day, picks) else with_a_bag_more(day, requests, picks)
+    day = better else return day
   }
 }
 
-fn with_a_job_less(day: Rehearsal) -> Rehearsal? {
+fn with_a_job_less(day: Rehearsal, picks: [Pick]) -> Rehearsal? {
   for turn, move in day.turns {
     if move is :wait { continue }
     trial = day.with_move(turn, :wait)
-    if trial.total() >= day.total() { return trial }
+    if trial.total() >= day.total() and are_kept(picks, trial) { return trial }
   }
 
   none
 }
 
-fn with_a_bag_more(day: Rehearsal, requests: [Request]) -> Rehearsal? {
+fn with_a_bag_more(day: Rehearsal, requests: [Request], picks: [Pick]) -> Rehearsal? {
   for request in requests.sorted_by(other => -other.points) {
     if day.arrival(request.bag) is not none { continue }
-    for (base, journeys) in openings(day, request) {
-      for journey in journeys {
-        for trial in additions(base, request.bag, journey.chores, 0) {
-          if trial.total() > day.total() { return trial }
-        }
+    if fit(day, request, picks, day.total() + 1) is some(better) { return better }
+  }
+
+  none
+}
+
+// The day with one of the bag's journeys added, so that it keeps the picks and totals `least` or
+// more.
+pub fn fit(day: Rehearsal, request: Request, picks: [Pick], least: Int) -> Rehearsal? {
+  for (base, journeys) in openings(day, request) {
+    for journey in journeys {
+      for trial in additions(base, request.bag, journey.chores, 0) {
+        if trial.total() >= least and are_kept(picks, trial) { return trial }
       }
     }
   }
@@ -43,7 +53,7 @@ fn with_a_bag_more(day: Rehearsal, requests: [Request]) -> Rehearsal? {
 
 // The days that a bag might be added to, each with the journeys to try on it.
 fn openings(day: Rehearsal, request: Request) -> List<(Rehearsal, List<Journey>)> {
-  var found: List<(Rehearsal, List<Journey>)> = [(day, request.journeys)]
+  var found: List<(Rehearsal, List<Journey>)> = [(copy day, request.journeys)]
   start = day.start()
   mine = start.bags_of(day.side)
 
@@ -68,7 +78,8 @@ fn openings(day: Rehearsal, request: Request) -> List<(Rehearsal, List<Journey>)
 }
 
 // Each different way of doing the chores in order, on free turns from `first` on. The plan's other
-// jobs may change which train takes the bag, so a chore isn't held to its station or its `earliest`.
+// jobs may change which train takes the bag, so a chore isn't held to its station or its
+// `earliest`.
 fn additions(day: Rehearsal, id: Int, chores: [Chore], first: Int) -> List<Rehearsal> {
   chore = chores.first() else return [day]
   var found = List<Rehearsal>(), last_tried: Setting? = none

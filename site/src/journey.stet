@@ -151,15 +151,15 @@ pub data Stage { to: Station, train: Int? }
 pub data Choice { stages: List<Stage>, was_full: Bool }
 
 pub fn Journey.as_choice(self) -> Choice {
-  Choice { stages: @stages(), was_full: @full is not none }
+  Choice { stages: stages_of(@legs), was_full: @full is not none }
 }
 
-fn Journey.stages(self) -> List<Stage> {
-  @legs.map(leg => Stage { to: leg.to, train: leg.train?.number })
+pub fn stages_of(legs: [Leg]) -> List<Stage> {
+  legs.map(leg => Stage { to: leg.to, train: leg.train?.number })
 }
 
 // Whether this is what remains of a journey that was picked earlier.
 pub fn Journey.is_rest_of(self, choice: Choice) -> Bool {
   done = choice.stages.size - @legs.size
-  done >= 0 and choice.stages[done..] == @stages()
+  done >= 0 and choice.stages[done..] == stages_of(@legs)
 }
