@@ -214,8 +214,11 @@ test "however the two sides stray from their plans, each next one holds and name
   seed: u32,
 ) {
   set_time_limit(300s)
-  var rng = random.new(seed), game = Game(days.deal(day)), last = [Handover {}, Handover {}]
-  while not game.is_over() {
+  games = careless.positions(day, seed)
+  var rng = random.new(seed), game = copy games[seed % games.size]
+  var last = [Handover {}, Handover {}]
+  for _ in 0..12 {
+    if game.is_over() { return }
     side = Int(game.mover())
     plan = DayPlan(game, last: last[side])
     expect_to_come_true(game, plan)

@@ -3,6 +3,7 @@ import widgets/tabs
 import ./hope { is_last_chance }
 import ./journey { Journey }
 import ./mail { Side }
+import ./plan_bar { PlanBar }
 import ./plans
 import ./sack { SackIcon }
 import ./session
@@ -25,6 +26,7 @@ pub view Desk() {
       </button>
       <button on.click={session.play(:wait)}>"Wait"</button>
     </header>
+    <PlanBar/>
     <tabs.Tabs
       id="sides"
       aria-label="Whose bags"

@@ -74,6 +74,20 @@ pub view Rules(on.close) {
       <dt>"Cart"</dt>
       <dd>"Wheel a bag along a road to the nearby line. That takes ten minutes."</dd>
     </dl>
+    <h3>"The day plan"</h3>
+    <ul>
+      <li>
+        "The plan fits your bags into your turns, for as many points as it can find. "
+        <b>"Follow the plan"</b>
+        " does this turn's job, or waits if the turn is free. You can make any other move instead."
+      </li>
+      <li>
+        "Each bag is booked or left out. The total is your score, plus the booked bags' points. It supposes that your rival only waits."
+      </li>
+      <li>
+        "Pick a journey that has room to book a bag on it, even at a cost in points. You can drop the pick in the Day plan tab."
+      </li>
+    </ul>
     <h3>"Filling your rival's space"</h3>
     <ul>
       <li>

@@ -22,6 +22,13 @@ pub fn follow_advice(tab: BrowserTab, bag: Str) {
   tab.click(css(".bags [data-bag={bag}] .advised"))
 }
 
+pub fn follow_plan(tab: BrowserTab) { tab.click(css(".follow")) }
+
+// This turn's job, and the total.
+pub fn plan_bar(tab: BrowserTab) -> (Text, Text) {
+  (tab.texts(css(".follow span")).join(""), tab.texts(css(".total b")).join(""))
+}
+
 pub fn select_bag(tab: BrowserTab, bag: Str) { tab.click(css(".bags [data-bag={bag}] .about")) }
 
 pub fn wait_turns(tab: BrowserTab, count: Int) {
@@ -73,6 +80,13 @@ Record is Json
 pub fn resume_game(tab: BrowserTab, day: Int, take moves: List<Move>, against: Rival = :friend) {
   tab.store(:local, "game", json.encode(Record { day, opponent: against.name, moves }))
   tab.reload()
+}
+
+// Opens red's turn at this tick, in a game between friends who have only waited.
+pub fn open_idle(day: Day, time: Int) -> BrowserTab {
+  tab = open_game()
+  resume_game(tab, day, idle_day[..time * 2])
+  tab
 }
 
 // Opens the close of a day on which the player only ever waited.

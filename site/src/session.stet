@@ -1,6 +1,7 @@
 // The game that's being played, and what the player is looking at.
 import json { Json }
 import storage
+import ./day_plan { DayPlan, Handover }
 import ./days { Day }
 import ./game { Game, replay }
 import ./journey { Choice, Journey }
@@ -11,12 +12,14 @@ import ./rival { Rival }
 const ticks_a_second = 1.1
 
 // The board isn't saved. The moves are played again by the rules, so no save can break one.
-// `choices` has the journey that the player picked for each bag.
+// `choices` has the journey that the player picked for each bag. `handovers` has what the plan
+// was as each move was made, by that move's position in `moves`.
 data Saved {
   day: Day = 1,
   opponent: Rival = :pennifold,
   moves: List<Move> = [],
   choices: Map<Int, Choice> = Map(),
+  handovers: Map<Int, Handover> = Map(),
 }
 
 Saved is Json
@@ -28,6 +31,14 @@ pub live opponent = @saved.value.opponent
 pub live choices = @saved.value.choices
 pub var game = resume(@saved.value)
 pub var selected: Int? = @game.oldest_open(@game.mover())
+
+// It comes from the save alone, so a reload or a turn that's taken back shows the same one.
+pub live plan =
+  DayPlan(@game, last: @saved.value.handovers.get(@game.moves.size - 2) else Handover {})
+
+// The plan's losses are only news straight after a move.
+var has_just_moved = false
+pub live lost: List<Int> = if @has_just_moved { @plan.lost } else { [] }
 
 // The slot's own flag won't do, since picking a journey clears it, and a move that can't be saved
 // may not.
@@ -49,6 +60,7 @@ fn load() {
   watch.stop()
   @wound_to = none
   @has_lost_save = false
+  @has_just_moved = false
   @game = resume(@saved.value)
   @selected = @game.oldest_open(@game.mover())
   @shown_time = F64(@game.board.now)
@@ -62,7 +74,8 @@ pub fn start(new_day: Day, against: Rival) {
 pub fn take_back() {
   kept = @game.moves.size - if @opponent == :friend { 1 } else { 2 }
   if kept < 0 { return }
-  @saved.set(Saved { ..@saved.value, moves: @game.moves[..kept] })
+  handovers = @saved.value.handovers.filter((index, _) => index < kept)
+  @saved.set(Saved { ..@saved.value, moves: @game.moves[..kept], handovers })
   load()
 }
 
@@ -102,11 +115,21 @@ pub fn work(id: Int, job: Job, click: PointerEvent) {
   play(:work(id, job))
 }
 
+pub fn follow_plan(click: PointerEvent) {
+  if click.click_count > 1 { return }
+  move = @plan.move_now()
+  if move is :work(id, _) { @selected = id }
+  play(move)
+}
+
 pub fn play(move: Move) {
+  var record = copy @saved.value
+  record.handovers[@game.moves.size] = @plan.handover()
   if not @game.play(move) { return }
   @has_lost_save = false
+  @has_just_moved = true
   @opponent.answer(edit @game)
-  @saved.set(Saved { ..@saved.value, moves: @game.moves })
+  @saved.set(Saved { ..record, moves: @game.moves })
   turn_to_mover()
 }
 

@@ -82,11 +82,12 @@ test "a chosen journey stays chosen after a take-back or a reload" {
   expect tab.texts(css("[data-bag=contracts] .next small")) == ["from 7:00"]
 }
 
-// All that the page says, once the trains have run and the first bag on the desk is picked.
+// All that the page says, once the trains have run and the first bag on the desk is picked. That
+// leaves out the line that names the plan's losses, which a reload or a take-back clears.
 fn reading(tab: BrowserTab) -> Text {
   wait(2s)
   tab.click(css(".bags li:first-child .about"))
-  tab.screen()
+  tab.screen().replace(tab.texts(css(".plan-bar .summary"))[0], "")
 }
 
 test "whatever has been chosen and played, a reload or a turn that's taken back changes nothing" {

@@ -16,7 +16,10 @@ pub view Telegraph() {
     if session.game.moves.is_empty() {
       <p>
         "The trains never stop. Each turn, "<b>"hang"</b>" a bag on a hook, set a "<b>"net"</b>
-        " to catch it, or "<b>"cart"</b>" it to the next line. The red buttons show the way."
+        " to catch it, or "
+        <b>"cart"</b>
+        " it to the next line. The red buttons show each bag's way, and "
+        <b>"Follow the plan"</b>" fits your bags into your turns."
       </p>
     } else if @news.is_empty() {
       <p class="quiet">"{clock.label(@now)}, and all is quiet along the line."</p>

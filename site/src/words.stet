@@ -27,6 +27,16 @@ pub fn order(job: Job, at: Station) -> Text {
   }
 }
 
+// The whole job, with its bag's name. The board is as it stands just before the job is done.
+pub fn full_order(board: Board, id: Int, job: Job) -> Text {
+  (name, at) = (board.bags[id].mail.contents.label, board.bags[id].last_seen_at(board.now))
+  match job {
+    :hang(heading) => "Hang {name} {heading.label} at {at.label}"
+    :net(station) => "Net {name} at {station.label}"
+    :cart => "Cart {name} to {(across_from(at) else panic("a cart needs a road")).label}"
+  }
+}
+
 pub fn whereabouts(bag: Bag, now: Int) -> Text {
   match bag.place {
     :cart(at, ready) if ready > now => "Gets to {at.label} at {clock.label(ready)}"
