@@ -24,6 +24,9 @@ h2 { margin: 0 auto 0 0; color: var(--side); font-size: 1.35rem; }
   white-space: normal;
 }
 small { display: block; color: var(--faint-ink); font-size: 0.75rem; }
+.about small { line-height: 1.25; }
+.standing { font-weight: bold; }
+.left-out { color: #8a4b00; }
 .quiet, .next, .tray { color: var(--faint-ink); }
 .next { display: grid; min-width: 7.6rem; font-size: 0.8rem; text-align: center; }
 .advised { background: var(--side); border-color: var(--side); color: white; }

@@ -4,19 +4,21 @@ import ./hope { is_last_chance }
 import ./journey { Journey }
 import ./mail { Side }
 import ./plan_bar { PlanBar }
+import ./plan_sheet { PlanSheet }
 import ./plans
 import ./sack { SackIcon }
 import ./session
 import ./waybill { JobButton, Waybill, crowding_note }
 import ./words
 
+type Drawer = bags(Side) | plan
+
+const drawers: List<Drawer> = [:bags(:red), :bags(:blue), :plan]
+
 pub view Desk() {
   live board = session.game.board
   live mover = session.game.mover()
   live side = session.selected.map(id => @board.bags[id].owner()) else @mover
-  live ids = @board.bags_of(@side).sorted_by(id => @board.bags[id].mail.posted)
-  live to_come = @ids.filter(id => @board.bags[id].mail.posted > @board.now)
-  live in_hand = @ids.filter(id => session.game.is_open(id) and not @to_come.has(id))
 
   <section class="desk sheet" aria-label="Desk" tabindex="-1">
     <header class="of-{@mover.name}">
@@ -29,25 +31,38 @@ pub view Desk() {
     <PlanBar/>
     <tabs.Tabs
       id="sides"
-      aria-label="Whose bags"
-      items={Side.all}
-      selected={@side}
-      on.select={session.look_at(value)}
+      aria-label="Bags or plan"
+      items={drawers}
+      selected={if session.shows_plan { Drawer.plan } else { Drawer.bags(@side) }}
+      on.select={
+        if value is :bags(owner) { session.look_at(owner) } else { session.look_at_plan() }
+      }
     >
-      view label(owner) { "{session.whose(owner)} bags" }
+      view label(drawer) {
+        if drawer is :bags(owner) { "{session.whose(owner)} bags" } else { "Day plan" }
+      }
     </tabs.Tabs>
     <tabs.Panel id="sides" class="of-{@side.name}">
-      <ul class="bags">
-        for id in @in_hand { <BagRow id={id}/> }
-        if @in_hand.is_empty() { <li class="quiet">"There's no mail in hand."</li> }
-      </ul>
-      <div class="trays">
-        <Tray label="To come" ids={@to_come}/>
-        <Tray label="Finished" ids={@ids.filter(id => not session.game.is_open(id))}/>
-      </div>
-      if session.selected is some(id) { <Waybill id={id}/> }
+      if session.shows_plan { <PlanSheet/> } else { <Bags side={@side}/> }
     </tabs.Panel>
   </section>
+}
+
+view Bags(side: Side) {
+  live board = session.game.board
+  live ids = @board.bags_of(side).sorted_by(id => @board.bags[id].mail.posted)
+  live to_come = @ids.filter(id => @board.bags[id].mail.posted > @board.now)
+  live in_hand = @ids.filter(id => session.game.is_open(id) and not @to_come.has(id))
+
+  <ul class="bags">
+    for id in @in_hand { <BagRow id={id}/> }
+    if @in_hand.is_empty() { <li class="quiet">"There's no mail in hand."</li> }
+  </ul>
+  <div class="trays">
+    <Tray label="To come" ids={@to_come}/>
+    <Tray label="Finished" ids={@ids.filter(id => not session.game.is_open(id))}/>
+  </div>
+  if session.selected is some(id) { <Waybill id={id}/> }
 }
 
 view BagRow(id: Int) {
@@ -62,6 +77,11 @@ view BagRow(id: Int) {
         <small>
           "{words.points(@contents.rate.points)} · {words.whereabouts(@bag, session.game.board.now)}"
         </small>
+        if session.plan.standings.get(id) is some(standing) {
+          <small class="standing" class.left-out={standing is not :booked(_)}>
+            {words.standing(standing)}
+          </small>
+        }
       </span>
     </button>
     if plans.plan_for(id) is some(journey) { <NextStep id={id} journey={journey}/> }

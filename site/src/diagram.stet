@@ -114,8 +114,8 @@ view Marks(scale: Scale, id: Int, on.hover: Int?) {
 view Plan(scale: Scale, id: Int) {
   live bag = session.game.board.bags[id]
 
-  if plans.plan_for(id) is some(journey) {
-    course = scale.path(traces.planned(@bag, journey, session.game.board.now))
+  if plans.route_for(id) is some(legs) {
+    course = scale.path(traces.planned(@bag, legs, session.game.board.now))
     <path class="glow" d={course}/>
     <path class="planned" d={course}/>
   }

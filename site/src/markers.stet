@@ -11,8 +11,8 @@ import ./words
 pub view Route(id: Int) {
   live mail = session.game.board.bags[id].mail
 
-  if plans.plan_for(id) is some(plan) {
-    for index, leg in plan.legs key index { <path class="route" d={course(leg)}/> }
+  if plans.route_for(id) is some(legs) {
+    for index, leg in legs key index { <path class="route" d={course(leg)}/> }
   }
   <circle class="goal" transform="translate({atlas.spot(@mail.to).text()})" cy="-4" r="44"/>
 }
@@ -25,7 +25,7 @@ fn course(leg: Leg) -> Text {
 pub view Targets(id: Int) {
   live board = session.game.board
   live at = @board.bags[id].last_seen_at(@board.now)
-  live advice = plans.plan_for(id)?.job_now(@board.now)
+  live advice = plans.job_for(id)
 
   for job in session.game.jobs_for(id) key words.order(job, @at) {
     <g

@@ -1,6 +1,8 @@
 // The journeys that are on offer now, and which one the player means each bag to take.
 import ./forecast { Forecast }
+import ./hope { Leg }
 import ./journey { Journey }
+import ./moves { Job }
 import ./planner
 import ./session
 
@@ -17,4 +19,16 @@ pub fn plan_for(id: Int) -> Journey? {
   rests = @options[id].filter(journey => journey.is_rest_of(choice))
   kept = rests.max_by(journey => journey.legs.size) else return best
   if kept.full is none or choice.was_full { kept } else { best }
+}
+
+// The way that the map and the graph draw for the bag.
+pub fn route_for(id: Int) -> List<Leg>? {
+  if not session.shows_plan { return plan_for(id)?.legs }
+  if session.plan.is_booked(id) { session.plan.day.legs(id) } else { none }
+}
+
+// The job that starts the bag on that way, if it's for this turn.
+pub fn job_for(id: Int) -> Job? {
+  if not session.shows_plan { return plan_for(id)?.job_now(session.game.board.now) }
+  if session.plan.move_now() is :work(bag, job) and bag == id { job } else { none }
 }

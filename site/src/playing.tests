@@ -29,6 +29,15 @@ pub fn plan_bar(tab: BrowserTab) -> (Text, Text) {
   (tab.texts(css(".follow span")).join(""), tab.texts(css(".total b")).join(""))
 }
 
+// The rows of one of the day plan's tables, "bookings" or "turns". This opens the plan.
+pub fn plan_rows(tab: BrowserTab, kind: Str) -> List<Text> {
+  tab.click("Day plan")
+  firsts = if kind == "turns" { "td:first-child" } else { "td:first-child span" }
+  seconds = tab.texts(css(".{kind} td:nth-child(2) :is(span, i)"))
+  names = tab.texts(css(".{kind} {firsts}"))
+  List.filled_by(names.size, row => "{names[row]} {seconds[row]}")
+}
+
 pub fn select_bag(tab: BrowserTab, bag: Str) { tab.click(css(".bags [data-bag={bag}] .about")) }
 
 pub fn wait_turns(tab: BrowserTab, count: Int) {

@@ -36,6 +36,9 @@ pub var selected: Int? = @game.oldest_open(@game.mover())
 pub live plan =
   DayPlan(@game, last: @saved.value.handovers.get(@game.moves.size - 2) else Handover {})
 
+// Whether the desk is open at the day plan. The drawings then show the selected bag's booked route.
+pub var shows_plan = false
+
 // The plan's losses are only news straight after a move.
 var has_just_moved = false
 pub live lost: List<Int> = if @has_just_moved { @plan.lost } else { [] }
@@ -68,6 +71,7 @@ fn load() {
 
 pub fn start(new_day: Day, against: Rival) {
   @saved.set(Saved { day: new_day, opponent: against })
+  @shows_plan = false
   load()
 }
 
@@ -95,10 +99,19 @@ pub fn whose(side: Side) -> Text {
 
 // Once the day is over, picking a bag again lets it go, so that the whole diagram shows.
 pub fn select(id: Int?) {
+  @shows_plan = false
   @selected = if @game.is_over() and @selected == id { none } else { id }
 }
 
+pub fn select_line(id: Int) { @selected = id }
+
+pub fn look_at_plan() {
+  @shows_plan = true
+  turn_to_mover()
+}
+
 pub fn look_at(side: Side) {
+  @shows_plan = false
   @selected = @game.oldest_open(side) else @game.board.bags_of(side).first()
 }
 

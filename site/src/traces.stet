@@ -1,7 +1,8 @@
 // A bag's course through place and time, as a line to draw.
 import ./clock
 import ./game { Game }
-import ./journey { Journey, ready_time }
+import ./hope { Leg }
+import ./journey { ready_time }
 import ./mail { Bag }
 import ./railway { Station }
 
@@ -25,10 +26,10 @@ pub fn travelled(game: Game, id: Int) -> List<Call> {
   calls
 }
 
-// Where the journey would take it, going on from the end of `travelled`.
-pub fn planned(bag: Bag, journey: Journey, now: Int) -> List<Call> {
+// Where the legs would take it, going on from the end of `travelled`.
+pub fn planned(bag: Bag, legs: [Leg], now: Int) -> List<Call> {
   var calls: List<Call> = [latest_call(bag, now)]
-  for leg in journey.legs {
+  for leg in legs {
     if leg.begins >= now { extend(edit calls, leg.from, leg.departs()) }
     extend(edit calls, leg.to, leg.arrives)
   }

@@ -1,6 +1,7 @@
 // How the page puts things.
 import ./board { Board }
 import ./clock
+import ./day_plan { Standing }
 import ./events { Event }
 import ./hope { Leg }
 import ./journey { Journey }
@@ -59,6 +60,14 @@ pub fn timing(journey: Journey, now: Int, is_last_chance: Bool) -> Text {
   limit = "by {clock.label(chore.latest)}"
   delays_arrival = journey.chores.size == 1 and journey.latest_arrival() > journey.arrives
   if delays_arrival { "{limit}, in by {clock.label(journey.latest_arrival())}" } else { limit }
+}
+
+pub fn standing(bag: Standing) -> Text {
+  match bag {
+    :booked(time) => "Booked for {clock.label(time)}"
+    :no_room => "Left out: no room"
+    :does_not_fit => "Left out: doesn't fit"
+  }
 }
 
 pub fn ride(leg: Leg) -> Text {
