@@ -80,6 +80,7 @@ view BagRow(id: Int) {
         if session.plan.standings.get(id) is some(standing) {
           <small class="standing" class.left-out={standing is not :booked(_)}>
             {words.standing(standing)}
+            if session.plan.is_bound(id) { ", as picked" }
           </small>
         }
       </span>

@@ -17,7 +17,11 @@
   white-space: normal;
 }
 .row-link :global(svg) { font-size: 0.65rem; }
-i { color: var(--faint-ink); }
+
+/* This lies over the line's own button. */
+.pick { position: relative; z-index: 1; display: flex; flex-wrap: wrap; gap: 0 0.4rem; }
+.pick > * { font-size: 0.75rem; white-space: nowrap; }
+i, small { color: var(--faint-ink); }
 .left-out { color: #8a4b00; font-weight: bold; }
 
 /* Beside the map, the turns scroll by themselves, so that a line's route stays in view. */

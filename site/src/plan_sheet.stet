@@ -20,7 +20,8 @@ view Bookings() {
   live board = session.game.board
   live columns = [
     data_table.column("bag", "Bag", sortable: false),
-    data_table.column("standing", "In the plan", sortable: false),
+    data_table.column("standing", "In the plan", sortable: false, cell_class: "wrap"),
+    data_table.column("pick", "Pick", sortable: false, has_data: false),
   ]
   live rows = session.plan.standings
     .map((id, standing) => Booking {
@@ -41,10 +42,26 @@ view Bookings() {
     view cell(row, field) {
       match field {
         "bag" => <Line id={row.id} text={row.bag}/>
+        "pick" => <PickMark id={row.id} name={row.bag}/>
         else => <span class.left-out={not session.plan.is_booked(row.id)}>{row.standing}</span>
       }
     }
   </data_table.Table>
+}
+
+view PickMark(id: Int, name: Str) {
+  choice = session.choices.get(id) else return
+
+  <div class="pick">
+    if choice.was_full {
+      <small data-tip="It was full when it was picked, so it doesn't bind">"Was full"</small>
+    } else {
+      <b>"Picked"</b>
+    }
+    <button class="link" aria-label="Drop the pick for {name}" on.click={session.drop_pick(id)}>
+      "Drop"
+    </button>
+  </div>
 }
 
 data Turn { time: Text, bag: Int?, job: Text }

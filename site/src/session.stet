@@ -12,13 +12,15 @@ import ./rival { Rival }
 const ticks_a_second = 1.1
 
 // The board isn't saved. The moves are played again by the rules, so no save can break one.
-// `choices` has the journey that the player picked for each bag. `handovers` has what the plan
-// was as each move was made, by that move's position in `moves`.
+// `choices` has the journey that the player picked for each bag, oldest first. `lapsed` has the
+// picks that no longer work, each with how many moves had been made by then, for Take back.
+// `handovers` has what the plan was as each move was made, by that move's position in `moves`.
 data Saved {
   day: Day = 1,
   opponent: Rival = :pennifold,
   moves: List<Move> = [],
   choices: Map<Int, Choice> = Map(),
+  lapsed: Map<Int, Int> = Map(),
   handovers: Map<Int, Handover> = Map(),
 }
 
@@ -28,13 +30,19 @@ live saved = storage.slot("game", Saved {}, on.outside_change: load())
 
 pub live day = @saved.value.day
 pub live opponent = @saved.value.opponent
-pub live choices = @saved.value.choices
 pub var game = resume(@saved.value)
 pub var selected: Int? = @game.oldest_open(@game.mover())
 
 // It comes from the save alone, so a reload or a turn that's taken back shows the same one.
-pub live plan =
-  DayPlan(@game, last: @saved.value.handovers.get(@game.moves.size - 2) else Handover {})
+pub live plan = DayPlan(@game, last: @last_plan, choices: @unlapsed)
+live last_plan = @saved.value.handovers.get(@game.moves.size - 2) else Handover {}
+live unlapsed = @saved.value.choices.filter((id, _) => not @saved.value.lapsed.has(id))
+
+// The picks that this plan has found not to work. They're saved as lapsed with the next change.
+live lapsing = @unlapsed.keys()
+  .filter(id => @plan.standings.has(id) and not @plan.is_bound(id) and not @unlapsed[id].was_full)
+
+pub live choices = @unlapsed.filter((id, _) => not @lapsing.has(id))
 
 // Whether the desk is open at the day plan. The drawings then show the selected bag's booked route.
 pub var shows_plan = false
@@ -79,7 +87,8 @@ pub fn take_back() {
   kept = @game.moves.size - if @opponent == :friend { 1 } else { 2 }
   if kept < 0 { return }
   handovers = @saved.value.handovers.filter((index, _) => index < kept)
-  @saved.set(Saved { ..@saved.value, moves: @game.moves[..kept], handovers })
+  lapsed = @saved.value.lapsed.filter((_, since) => since <= kept)
+  @saved.set(Saved { ..@saved.value, moves: @game.moves[..kept], lapsed, handovers })
   load()
 }
 
@@ -116,9 +125,27 @@ pub fn look_at(side: Side) {
 }
 
 pub fn choose(id: Int, journey: Journey) {
-  var record = copy @saved.value
+  var record = without_picks([id])
   record.choices[id] = journey.as_choice()
   @saved.set(record)
+
+  // Those that it clashes with are dropped, and Take back won't bring them back.
+  if not @lapsing.is_empty() { @saved.set(without_picks(@lapsing)) }
+}
+
+pub fn drop_pick(id: Int) { @saved.set(without_picks([id])) }
+
+fn without_picks(ids: [Int]) -> Saved {
+  var record = with_lapses()
+  record.choices.retain((id, _) => not ids.has(id))
+  record.lapsed.retain((id, _) => not ids.has(id))
+  record
+}
+
+fn with_lapses() -> Saved {
+  var record = copy @saved.value
+  for id in @lapsing { record.lapsed[id] = @game.moves.size }
+  record
 }
 
 // A job's button gives way to the next job's, so the second half of a double click is ignored.
@@ -136,7 +163,7 @@ pub fn follow_plan(click: PointerEvent) {
 }
 
 pub fn play(move: Move) {
-  var record = copy @saved.value
+  var record = with_lapses()
   record.handovers[@game.moves.size] = @plan.handover()
   if not @game.play(move) { return }
   @has_lost_save = false

@@ -87,7 +87,12 @@ test "a chosen journey stays chosen after a take-back or a reload" {
 fn reading(tab: BrowserTab) -> Text {
   wait(2s)
   tab.click(css(".bags li:first-child .about"))
-  tab.screen().replace(tab.texts(css(".plan-bar .summary"))[0], "")
+  bags = tab.screen()
+  tab.click("Day plan")
+  sheet = tab.screen()
+  tab.click("Your bags")
+  tab.click(css(".bags li:first-child .about"))
+  (bags + sheet).replace(tab.texts(css(".plan-bar .summary"))[0], "")
 }
 
 test "whatever has been chosen and played, a reload or a turn that's taken back changes nothing" {
