@@ -175,6 +175,19 @@ pub fn Board.advance(edit self) {
   }
 }
 
+// These two let a claim name the board that a move or a tick would leave.
+pub fn Board.after_move(self, side: Side, move: Move) -> Board {
+  var board = copy self
+  _ = board.apply(side, move)
+  board
+}
+
+pub fn Board.after_tick(self) -> Board {
+  var board = copy self
+  board.advance()
+  board
+}
+
 pub spec fn comes_home(bag: Bag, now: Int) -> Bool {
   match bag.place {
     :cart(at, ready) => at == bag.mail.to and ready <= now

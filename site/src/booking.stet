@@ -13,6 +13,9 @@ pub data Request { bag: Int, points: Int, journeys: List<Journey> }
 
 // Looks for a day that totals more than this one, starting again from just the picks' jobs.
 pub fn rebook(take known: Rehearsal, requests: [Request], picks: [Pick]) -> Rehearsal {
+  claim result.starts_like(known) and (result == known or result.total() > known.total())
+  claim if are_kept(picks, known) { are_kept(picks, result) }
+
   (day, entries) = book_picks(known, picks) else return known
   picked = picks.map(pick => pick.bag)
   rest = requests.filter(request => not picked.has(request.bag))
@@ -23,6 +26,8 @@ pub fn rebook(take known: Rehearsal, requests: [Request], picks: [Pick]) -> Rehe
 
 // The same day with no jobs but the picks', and those jobs. It's none if the picks clash.
 pub fn book_picks(known: Rehearsal, picks: [Pick]) -> (Rehearsal, List<Entry>)? {
+  claim if result is some((day, _)) { day.starts_like(known) and are_kept(picks, day) }
+
   var entries = List<Entry>()
   for pick in picks {
     entries.append(entries_for(pick.bag, try pick.rest(known.start())))
@@ -47,6 +52,10 @@ type Search { picks: List<Pick>, best: Rehearsal, tries: Int = 0 }
 
 // `day` does the entries, keeps the picks, and delivers the bags that are `booked`.
 fn Search.book(edit self, day: Rehearsal, entries: [Entry], booked: [Int], rest: [Request]) {
+  proved require day.starts_like(@best) and are_kept(@picks, day)
+  claim @picks == old @picks and @best.starts_like(old @best)
+  claim @best == old @best or (@best.total() > old @best.total() and are_kept(@picks, @best))
+
   if day.total() > @best.total() { @best = copy day }
   request = rest.first() else return
   start = day.start()

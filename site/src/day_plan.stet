@@ -30,9 +30,49 @@ pub fn DayPlan.new(
   last: Handover = Handover {},
   choices: Map<Int, Choice> = Map(),
 ) -> DayPlan {
+  // It's a rehearsal of this game, so each job is allowed on its turn.
+  claim result.day.start() == game.board and result.day.side == game.mover()
+
+  // Each of the mover's open bags is booked or left out, and no other bag is.
+  claim every id, bag in game.board.bags {
+    result.standings.has(id) == (bag.owner() == game.mover() and game.is_open(id))
+  }
+
+  claim every id, standing in result.standings { is_true_of(result.day, id, standing) }
+
+  // Every pick that binds is kept, and none of them was picked when full.
+  claim result.picks.is_empty() or are_kept(result.picks, result.day)
+  claim every pick in result.picks {
+    choices.get(pick.bag) == pick.choice and not pick.choice.was_full
+  }
+
+  // With no picks, it totals no less than the last plan's remaining turns would.
+  spec carried = Rehearsal(game.board, game.mover(), last.turns)
+  claim if result.picks.is_empty() { result.total() >= carried.total() }
+
   requests = requests_in(game)
-  var day = Rehearsal(game.board, game.mover(), last.turns), picks = List<Pick>()
+  (bound, picks) = bind(Rehearsal(game.board, game.mover(), last.turns), requests, choices)
+  day = fitting.polish(booking.rebook(bound, requests, picks), requests, picks)
+  DayPlan { day, picks, standings: standings_in(day, requests), lost: lost_in(day, last) }
+}
+
+// Works each pick into the day, newest first, and gives those that could be.
+fn bind(
+  carried: Rehearsal,
+  requests: [Request],
+  choices: Map<Int, Choice>,
+) -> (Rehearsal, List<Pick>) {
+  claim result.0.starts_like(carried)
+  claim if result.1.is_empty() { result.0 == carried } else { are_kept(result.1, result.0) }
+  claim every pick in result.1 {
+    choices.get(pick.bag) == pick.choice and not pick.choice.was_full
+  }
+
+  var day = copy carried, picks = List<Pick>()
   for bag in choices.keys().reversed() {
+    invariant day.starts_like(carried)
+    invariant if picks.is_empty() { day == carried } else { are_kept(picks, day) }
+
     request = requests.first_where(other => other.bag == bag) else continue
     if choices[bag].was_full { continue }
     pick = Pick { bag, choice: choices[bag] }
@@ -40,18 +80,13 @@ pub fn DayPlan.new(
     picks.push(pick)
   }
 
-  day = fitting.polish(booking.rebook(day, requests, picks), requests, picks)
-  DayPlan {
-    day,
-    picks,
-    standings: Map.of(requests, request => (request.bag, standing(day, request))),
-    lost: game.board.bags_of(game.mover())
-      .filter(id => last.booked.has(id) and day.arrival(id) is none),
-  }
+  (day, picks)
 }
 
 // The day, changed as little as will keep the pick as well as the newer ones, if anything will.
 fn with_pick(day: Rehearsal, request: Request, pick: Pick, newer: [Pick]) -> Rehearsal? {
+  claim if result is some(kept) { kept.starts_like(day) and are_kept(newer + [pick], kept) }
+
   picks = newer + [pick]
   if are_kept(picks, day) { return copy day }
   only_way = Request { ..request, journeys: [try pick.rest(day.start())] }
@@ -60,6 +95,10 @@ fn with_pick(day: Rehearsal, request: Request, pick: Pick, newer: [Pick]) -> Reh
 
 // The mover's open bags, each with the journeys on its waybill.
 fn requests_in(game: Game) -> List<Request> {
+  claim every id, bag in game.board.bags {
+    result.any(request => request.bag == id) == (bag.owner() == game.mover() and game.is_open(id))
+  }
+
   (board, forecast) = (game.board, Forecast(game.board))
   board.bags_of(game.mover()).filter(id => game.is_open(id)).map(id => Request {
     bag: id,
@@ -68,7 +107,25 @@ fn requests_in(game: Game) -> List<Request> {
   })
 }
 
-fn standing(day: Rehearsal, request: Request) -> Standing {
+fn lost_in(day: Rehearsal, last: Handover) -> List<Int> {
+  day.start().bags_of(day.side).filter(id => last.booked.has(id) and day.arrival(id) is none)
+}
+
+fn standings_in(day: Rehearsal, requests: [Request]) -> Map<Int, Standing> {
+  claim every id: Int { result.has(id) == requests.any(request => request.bag == id) }
+  claim every id, standing in result { is_true_of(day, id, standing) }
+
+  Map.of(requests, request => (request.bag, standing_of(day, request)))
+}
+
+// A bag is booked for a time just if the day puts it on its shelf then, and that's by its deadline.
+spec fn is_true_of(day: Rehearsal, id: Int, standing: Standing) -> Bool {
+  bag = day.end().bags.get(id) else return false
+  :booked(time) = standing else return not bag.is_delivered()
+  bag.place == :shelf(bag.mail.to, time) and time <= bag.mail.due
+}
+
+fn standing_of(day: Rehearsal, request: Request) -> Standing {
   if day.arrival(request.bag) is some(time) { return :booked(time) }
   if request.journeys.all(journey => journey.full is not none) { :no_room } else { :does_not_fit }
 }

@@ -11,6 +11,12 @@ import ./rehearsal { Rehearsal }
 
 // Makes such changes until there are none left that would keep the picks.
 pub fn polish(rough: Rehearsal, requests: [Request], picks: [Pick]) -> Rehearsal {
+  claim result.starts_like(rough) and result.total() >= rough.total()
+  claim if are_kept(picks, rough) { are_kept(picks, result) }
+
+  // Striking out any one job would cost points, or break a pick.
+  claim every turn in 0..result.turns.size { not is_needless(result, turn, picks) }
+
   var day = copy rough
   loop {
     better = with_a_job_less(day, picks) else with_a_bag_more(day, requests, picks)
@@ -19,16 +25,32 @@ pub fn polish(rough: Rehearsal, requests: [Request], picks: [Pick]) -> Rehearsal
 }
 
 fn with_a_job_less(day: Rehearsal, picks: [Pick]) -> Rehearsal? {
-  for turn, move in day.turns {
-    if move is :wait { continue }
-    trial = day.with_move(turn, :wait)
-    if trial.total() >= day.total() and are_kept(picks, trial) { return trial }
+  claim if result is some(less) {
+    less.starts_like(day) and less.total() >= day.total() and are_kept(picks, less)
+  }
+
+  claim if result is none {
+    every turn in 0..day.turns.size { not is_needless(day, turn, picks) }
+  }
+
+  for turn in 0..day.turns.size {
+    if is_needless(day, turn, picks) { return day.with_move(turn, :wait) }
   }
 
   none
 }
 
+fn is_needless(day: Rehearsal, turn: Int, picks: [Pick]) -> Bool {
+  if day.turns[turn] is :wait { return false }
+  trial = day.with_move(turn, :wait)
+  trial.total() >= day.total() and are_kept(picks, trial)
+}
+
 fn with_a_bag_more(day: Rehearsal, requests: [Request], picks: [Pick]) -> Rehearsal? {
+  claim if result is some(more) {
+    more.starts_like(day) and more.total() > day.total() and are_kept(picks, more)
+  }
+
   for request in requests.sorted_by(other => -other.points) {
     if day.arrival(request.bag) is not none { continue }
     if fit(day, request, picks, day.total() + 1) is some(better) { return better }
@@ -40,6 +62,10 @@ fn with_a_bag_more(day: Rehearsal, requests: [Request], picks: [Pick]) -> Rehear
 // The day with one of the bag's journeys added, so that it keeps the picks and totals `least` or
 // more.
 pub fn fit(day: Rehearsal, request: Request, picks: [Pick], least: Int) -> Rehearsal? {
+  claim if result is some(fitted) {
+    fitted.starts_like(day) and fitted.total() >= least and are_kept(picks, fitted)
+  }
+
   for (base, journeys) in openings(day, request) {
     for journey in journeys {
       for trial in additions(base, request.bag, journey.chores, 0) {
@@ -53,6 +79,8 @@ pub fn fit(day: Rehearsal, request: Request, picks: [Pick], least: Int) -> Rehea
 
 // The days that a bag might be added to, each with the journeys to try on it.
 fn openings(day: Rehearsal, request: Request) -> List<(Rehearsal, List<Journey>)> {
+  claim every opening in result { opening.0.starts_like(day) }
+
   var found: List<(Rehearsal, List<Journey>)> = [(copy day, request.journeys)]
   start = day.start()
   mine = start.bags_of(day.side)
@@ -81,6 +109,8 @@ fn openings(day: Rehearsal, request: Request) -> List<(Rehearsal, List<Journey>)
 // jobs may change which train takes the bag, so a chore isn't held to its station or its
 // `earliest`.
 fn additions(day: Rehearsal, id: Int, chores: [Chore], first: Int) -> List<Rehearsal> {
+  claim every trial in result { trial.starts_like(day) }
+
   chore = chores.first() else return [day]
   var found = List<Rehearsal>(), last_tried: Setting? = none
   for turn in first..day.turns.size {

@@ -111,6 +111,12 @@ pub fn Game.play(edit self, move: Move) -> Bool {
     }
   }
 
+  // That's all that happens to the board, so a rehearsal can do without the game.
+  claim if result {
+    worked = old @board.after_move(old @mover(), move)
+    @board == if ends_tick { worked.after_tick() } else { worked }
+  }
+
   if @is_over() or not @take_turn(move) { return false }
   if @mover() == :red {
     @run_trains()

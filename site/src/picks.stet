@@ -2,7 +2,7 @@
 import ./board { Board }
 import ./forecast { Forecast }
 import ./hope { Leg }
-import ./journey { Choice, Journey, Stage, ready_time, sets_out, stages_of }
+import ./journey { Choice, Journey, Stage, ready_time, sets_out, stages_of, stands_at }
 import ./mail { Bag }
 import ./railway { Station, across_from }
 import ./rehearsal { Rehearsal }
@@ -54,6 +54,9 @@ fn legs_along(stages: [Stage], board: Board, bag: Bag) -> List<Leg>? {
   if bag.place is :shelf(_, _) { return none }
   var legs = List<Leg>(), at = bag.last_seen_at(board.now), time = ready_time(bag, board.now)
   for stage in stages {
+    invariant sets_out(legs, bag, board.now) and time >= board.now
+    invariant not legs.is_empty() or bag.place is :train(_, _) or stands_at(bag, at)
+
     leg = try leg_for(stage, board, at, time)
     is_in_time = if legs.is_empty() and bag.place is :train(train, _) {
       leg.train == train and leg.arrives > time

@@ -12,9 +12,32 @@ pub type Rehearsal {
   pub readonly turns: List<Move>,
   pub readonly boards: List<Board>,
 }
+  claim @boards.size == @turns.size + 1
+  claim every turn, board in @boards {
+    board.has_deal_of(@boards[0]) and board.now == @boards[0].now + turn
+  }
+  // Each job is allowed on its turn, and the next board is the one that `Game.play` would give.
+  claim every turn, move in @turns {
+    @boards[turn].allows(@side, move)
+      and @boards[turn + 1] == @boards[turn].after_move(@side, move).after_tick()
+  }
+
+pub spec fn Rehearsal.starts_like(self, other: Rehearsal) -> Bool {
+  @side == other.side and @start() == other.start()
+}
+
+// Whether each wanted move from this turn on is played, if it's allowed.
+spec fn Rehearsal.keeps_to(self, wanted: [Move], first: Int) -> Bool {
+  every turn, move in wanted {
+    if first <= turn < @turns.size and @boards[turn].allows(@side, move) { @turns[turn] == move }
+  }
+}
 
 // Plays the wanted moves, and then waits until noon. A job that isn't allowed becomes a wait.
 pub fn Rehearsal.new(start: Board, side: Side, wanted: [Move]) -> Rehearsal {
+  claim result.side == side and result.start() == start
+  claim result.turns.size == max(0, clock.noon - start.now) and result.keeps_to(wanted, 0)
+
   var rehearsal = Rehearsal { side, turns: [], boards: [start] }
   rehearsal.play_out(wanted)
   rehearsal
@@ -22,6 +45,8 @@ pub fn Rehearsal.new(start: Board, side: Side, wanted: [Move]) -> Rehearsal {
 
 // The same as a new one, but quicker, since it keeps the turns up to the first that differs.
 pub fn Rehearsal.revised(self, wanted: [Move]) -> Rehearsal {
+  claim result.starts_like(self)
+
   var same = 0
   while same < @turns.size and wanted.get(same) == @turns[same] { same += 1 }
   var rehearsal = Rehearsal { side: @side, turns: @turns[..same], boards: @boards[..same + 1] }
@@ -30,12 +55,17 @@ pub fn Rehearsal.revised(self, wanted: [Move]) -> Rehearsal {
 }
 
 pub fn Rehearsal.with_move(self, turn: Int, move: Move) -> Rehearsal {
+  claim result.starts_like(self)
+
   var wanted = copy @turns
   wanted[turn] = move
   @revised(wanted)
 }
 
 fn Rehearsal.play_out(edit self, wanted: [Move]) {
+  claim @starts_like(old self) and @keeps_to(wanted, old @turns.size)
+  claim @turns.size == max(old @turns.size, clock.noon - @start().now)
+
   while @end().now < clock.noon {
     var board = copy @end()
     move = wanted.get(@turns.size) else Move.wait
@@ -85,4 +115,23 @@ pub fn Rehearsal.legs(self, id: Int) -> List<Leg> {
   }
 
   legs
+}
+
+// Once its first turn has been played, the rest of a day still comes to the same end.
+pub proof fn rest_comes_true(day: Rehearsal) {
+  require not day.turns.is_empty() and day.end().now == clock.noon
+  claim Rehearsal(day.boards[1], day.side, day.turns[1..]).end() == day.end()
+
+  rest = Rehearsal(day.boards[1], day.side, day.turns[1..])
+  runs_alike(day, rest, rest.turns.size)
+}
+
+proof fn runs_alike(day: Rehearsal, rest: Rehearsal, turn: Int) {
+  require 0 <= turn <= rest.turns.size and rest.turns.size + 1 == day.turns.size
+  require rest.side == day.side
+    and rest.start() == day.boards[1]
+    and rest.keeps_to(day.turns[1..], 0)
+  claim rest.boards[turn] == day.boards[turn + 1]
+
+  if turn > 0 { runs_alike(day, rest, turn - 1) }
 }
