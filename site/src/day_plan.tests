@@ -126,14 +126,17 @@ fn expect_no_journey_to_fit(game: Game, turns: [Move], bag: Int, waybill_at: Boa
   }
 }
 
-// How good a plan must be, tried the slow way.
-fn expect_to_be_good(game: Game, plan: DayPlan) {
-  (board, turns, total) = (game.board, plan.day.turns, plan.total())
+fn expect_every_job_to_count(game: Game, turns: [Move]) {
   for turn, move in turns {
     if move is :wait { continue }
     expect arrivals(game, with_turn(turns, turn, :wait)) != arrivals(game, turns)
   }
+}
 
+// How good a plan must be, tried the slow way.
+fn expect_to_be_good(game: Game, plan: DayPlan) {
+  (board, turns, total) = (game.board, plan.day.turns, plan.total())
+  expect_every_job_to_count(game, turns)
   for bag, standing in plan.standings {
     if standing is :booked(_) { continue }
     has_room = planner.journeys(board, Forecast(board), bag).any(journey => journey.full is none)
@@ -301,6 +304,7 @@ test "the newest pick is booked for the time on its waybill, and binds while the
     expect plan.day.legs(bag).map(leg => (leg.to, leg.train))
       == journey.legs.map(leg => (leg.to, leg.train))
     expect_to_come_true(game, plan)
+    expect_every_job_to_count(game, plan.day.turns)
 
     // A pick that was dropped leaves no mark on the plan.
     choices.retain((other, _) => plan.is_bound(other))
