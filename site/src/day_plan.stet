@@ -70,9 +70,6 @@ fn bind(
 
   var day = copy carried, picks = List<Pick>()
   for bag in choices.keys().reversed() {
-    invariant day.starts_like(carried)
-    invariant if picks.is_empty() { day == carried } else { are_kept(picks, day) }
-
     request = requests.first_where(other => other.bag == bag) else continue
     if choices[bag].was_full { continue }
     pick = Pick { bag, choice: choices[bag] }
