@@ -11,9 +11,9 @@ A train holds one or two bags, so a 1-point parcel can crowd out a rival's 6-poi
 bag scores nothing.
 
 Pick a bag to see its journeys on the map and on the train graph, and press the button beside it to
-do its next job. At the close, a diagram traces every delivery and missed connection, and you can
-watch the day again. There are 365 days to play, against three computer rivals or a friend. The game
-is kept in your browser.
+do its next job, or follow one plan for all your bags. At the close, a diagram traces every delivery
+and missed connection, and you can watch the day again. There are 365 days to play, against three
+computer rivals or a friend. The game is kept in your browser.
 
     stet run --watch    # serves the page, and needs Node 22.15 or later
     stet test           # some of the page tests need Chromium
@@ -25,7 +25,9 @@ It's written in Stet, whose pages are experimental. It has only been tried in Ch
 
 The player to move, red or blue, gets one plan for the rest of the day. It supposes that the other
 side only waits, though their hanging and riding bags still take up room. **Follow the plan** does
-this turn's job, or waits on a free turn. Every other move is still allowed.
+this turn's job, or waits on a free turn. Every other move is still allowed. The desk's **Day plan**
+tab has the whole plan, and while that's open, the map and the graph draw the selected bag's booked
+route in place of its own advice.
 
 - It lists each turn up to 11:50, with its job or as free. Each open bag is *booked*, with its arrival
   time, or *left out*: for "no room" if every journey on its waybill is full, and otherwise because it
@@ -33,9 +35,9 @@ this turn's job, or waits on a free turn. Every other move is still allowed.
 - Done as listed, every job is allowed and each booked bag arrives just when it says. Leaving a bag out
   never abandons it.
 - It aims for the most points, but **it isn't always the best possible**. It lists no job that could be
-  struck out with every arrival unchanged. Picks aside, it leaves no bag out if a journey on its
-  waybill would raise the total on free turns, or in place of one cheaper bag's jobs, or after a free
-  turn now is spent on moving another bag out of the way.
+  struck out with every arrival unchanged, unless a pick needs it. Picks aside, it leaves no bag out
+  if a journey on its waybill would raise the total on free turns, or in place of one cheaper bag's
+  jobs, or after a free turn now is spent on moving another bag out of the way.
 - While it's followed and the other side waits, it changes only to total more, or for a pick. A reload
   shows the same plan, and Take back brings back the earlier one.
 - Picking a journey that has room books the bag on it, even at a cost in points. Where picks clash,
@@ -91,6 +93,16 @@ those two agree with what the game abandons, and with that order, is only tested
 **Each computer rival always answers with a legal move** (rival.stet and planner.stet). Any job that
 the planner gives for this turn is legal too. Whether it's a good move is only tested.
 
+**The day plan comes true if it's done as listed and the other side waits** (rehearsal.stet,
+day_plan.stet and game.stet). Each job is allowed on its turn, on the board that the game would then
+have. Each of the mover's open bags is booked or left out, and it's booked for a time just if those
+jobs shelve it then, by its deadline. Planning only reads the game, so it abandons nothing. That the
+game doesn't end before the last job is only tested.
+
+**Following a plan that has no picks never lowers its total** (rehearsal.stet and day_plan.stet). After
+its first turn, the rest of a plan comes to the same end, and the next plan totals at least what the
+turns that it's handed would. Handing them on, and following a plan with picks, are only tested.
+
 **No two bags are given the same spot on the diagram** (traces.stet), and each stays on its own
 station's row. That they're drawn there, and clear of the crosses, is only tested.
 
@@ -107,8 +119,13 @@ tested. They stop short of the log of events and of the page.
   may be the rival, whose net can fill or empty a train.
 - Those two are tried against the real rules, with one bag on generated timetables, and with all
   sixteen at every turn of random games.
-- Among full trains, no way of playing a bag beats its best journey with room. The planner looks at one
-  bag at a time, so it won't suggest moving another out of the way.
+- Among full trains, no way of playing a bag beats its best journey with room. A bag's own advice looks
+  at that bag alone, so only the day plan will move another out of the way.
+- How good the day plan is. In random games, it's compared with trying every job struck out, and every
+  way of adding a left-out bag's journeys. At 6:00, red's totals average 23.1 over the 365 days.
+- That a followed plan changes only to total more, and all that's said above of picks and the notice.
+- The time that planning takes is only measured by hand. In 43,000 random positions, as JavaScript, it
+  averaged 4 ms. The slowest took 58 ms, or 122 ms with most bags picked.
 - In random games, every delivery and missed connection is logged and lies on its bag's trace, the
   game is rebuilt from its moves, and it ends by noon.
 - Each rival gets through random play without a panic, and they get stronger in order.
@@ -134,8 +151,14 @@ tested. They stop short of the log of events and of the page.
   dotted line ties it to where its trace ends.
 - From 1280 pixels up, the ledger shows all seven columns. Where they won't fit, each row becomes a
   card, with the bag's name and points.
-- A save is the day's number, the moves and the journeys that were picked. So a day's deal must never
-  change, and since the planner helps to deal, a change there has to keep the deals too.
+- A pick is for the time on its waybill, so a last cart isn't put off to fit another bag or pick in.
+- A pick that has stopped working stays ended, even if its train is later emptied, and the bag's row
+  goes back to its best journey. Taking back the move that ended it restores it.
+- A journey that was picked when full is marked "Was full" in the plan. It only steers the bag's row.
+- A "net" marker on the map is beside its station's nameboard, clear of the trains.
+- A save is the day's number, the moves, the journeys that were picked and the plan at each move. So a
+  day's deal must never change, and since the planner helps to deal, a change there has to keep the
+  deals too. A save from before there were plans gets a new one, and its picks bind if they still work.
 - If the save can't be read, the page opens day 1 and says so, until the player moves or starts a game.
   One that can be read is played as far as its first move that isn't allowed, with no notice.
 - The buttons that start another day wait two seconds after the close, so that a press that was meant
@@ -149,10 +172,11 @@ It's all in site/src.
 |-|-|
 | The rules | clock, railway, mail, moves, board, hope, events, game, days |
 | Planning and the rivals | forecast, journey, planner, agenda, rescue, rival |
+| The day plan | rehearsal, booking, fitting, picks, day_plan |
 | The page's state | session, plans |
 | The map | atlas, scenery, map, markers, sack, pan |
 | The graph | traces, grid, diagram, timetable |
-| The other views | app, desk, waybill, telegraph, closing, ledger, dialogs, words |
+| The other views | app, desk, plan_bar, plan_sheet, waybill, telegraph, closing, ledger, dialogs, words |
 
 It uses Stet's look, tabs, dialog, tooltips, data_table and zoomable. It leaves out toasts, since news
 comes on every turn and would cover the desk. Only the closing diagram is zoomable: on a phone, the
