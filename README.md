@@ -27,7 +27,7 @@ The player to move, red or blue, gets one plan for the rest of the day. It suppo
 side only waits, though their hanging and riding bags still take up room. **Follow the plan** does
 this turn's job, or waits on a free turn. Every other move is still allowed. The desk's **Day plan**
 tab has the whole plan, and while that's open, the map and the graph draw the selected bag's booked
-route in place of its own advice.
+route in place of its own advice. The graph's key calls either one the "route".
 
 - It lists each turn up to 11:50, with its job or as free. Each open bag is *booked*, with its arrival
   time, or *left out*: for "no room" if every journey on its waybill is full, and otherwise because it
@@ -45,10 +45,23 @@ route in place of its own advice.
 - The desk names a bag that was booked on the mover's last turn and is now left out or abandoned,
   until they move, take back or reload.
 
+## Closing the day
+
+Against a computer rival, the desk has a **Close the day** button while the player's plan has no job
+on any remaining turn. It goes straight to the result.
+
+- The player waits on each turn that's skipped, even if a job would have turned up, and the rival
+  plays as usual. Those turns are in the diagram, the stories and the replay, like any others.
+- The day closes with its last delivery, by either side, or at once if there's none to come. So both
+  sides get the same points as if the player had pressed Wait to the end.
+- Any bag that's still out then, on either side, is *given up*, and shows as lost. That isn't being
+  abandoned as impossible, since a train might still have got it there, and the page doesn't say so.
+- It can't be taken back, and a reload shows the same result, ledger and diagram.
+
 ## Limits
 
-- A missed connection is a bag left hanging, carried past its destination, or abandoned. One that
-  stands on a cart while its train goes by, or overshoots its junction, gets no cross unless that
+- A missed connection is a bag left hanging, carried past its destination, abandoned or given up. One
+  that stands on a cart while its train goes by, or overshoots its junction, gets no cross unless that
   loses it. The page doesn't guess at which journey was meant.
 - Only one game is kept, and the move that ends it can't be taken back.
 - On nine days, a matched pair of bags takes red and blue different numbers of turns. They stay as
