@@ -1,4 +1,4 @@
-// Traces the bags over the timetable's graph. During play it also shows the selected bag's plan.
+// Traces the bags over the timetable's graph. During play it also shows the selected bag's route.
 import ./clock
 import ./events { Event }
 import ./grid { Grid, Scale }
@@ -145,7 +145,9 @@ pub view Legend() {
   <ul class="legend of-red">
     <Key label="holds one"><path class="thin" d="M-9 6L9 -6"/></Key>
     <Key label="holds two"><path class="thin" d="M-9 4L9 -8M-9 8L9 -4"/></Key>
-    if not session.game.is_over() { <Key label="plan"><path class="planned" d="M-9 0H10"/></Key> }
+    if not session.game.is_over() {
+      <Key label="route"><path class="planned" d="M-9 0H10"/></Key>
+    }
     <Key label="deadline"><path class="deadline" d="M-4 8V-8L7 -4L-4 0"/></Key>
     <Key label="crowded out"><Cross is_crowded={true}/></Key>
     <Key label="missed"><Cross is_crowded={false}/></Key>

@@ -24,6 +24,12 @@ test "the diagram draws a bag's plan and deadline, and then the way that it real
   expect tab.count(css(".diagram [data-bag=antitoxin] .miss")) == 0
 }
 
+test "the key calls the dashed line a route, whether it's the bag's own advice or the plan's" {
+  tab = open_game()
+  tab.click(each("Your bags", "Day plan"))
+  expect tab.texts(css(".legend li:has(.planned)")) == ["route"]
+}
+
 test "it marks where a bag was crowded out, and where one overshot" {
   tab = open_game()
   follow_advice(tab, "fruitcake")
