@@ -122,7 +122,7 @@ pub view Tray(label: Str, ids: [Int]) {
       bag = session.game.board.bags[id]
       <button
         class="plain"
-        class.lost={session.game.abandoned.has(id)}
+        class.lost={session.game.is_lost(id)}
         aria-label={bag.mail.contents.label}
         aria-pressed={session.selected == id}
         data-tip="{bag.mail.contents.label} {words.errand(bag.mail)}"

@@ -102,7 +102,7 @@ view Marks(scale: Scale, id: Int, on.hover: Int?) {
         transform="translate({scale.point(spot.at, spot.time).text()})"
         data-tip="{@mail.contents.label} {words.errand(@mail)}"
       >
-        <Sack contents={@mail.contents} is_lost={session.game.abandoned.has(id)}/>
+        <Sack contents={@mail.contents} is_lost={session.game.is_lost(id)}/>
       </g>
     }
     for index, event in session.game.story_of(id) key index {

@@ -13,11 +13,12 @@ pub type Happening =
   | netted
   | shelved
   | abandoned
+  | given_up
 
 pub data Event { time: Int, bag: Int, at: Station, what: Happening }
 
 pub fn Event.is_missed_connection(self) -> Bool {
-  @what is :left_hanging(_, _) | :carried_past(_) | :abandoned
+  @what is :left_hanging(_, _) | :carried_past(_) | :abandoned | :given_up
 }
 
 // A job is reported along with the tick that follows it.
@@ -37,6 +38,10 @@ pub fn of_job(before: Board, id: Int, job: Job) -> Event {
       what: :carted(across_from(at) else panic("a cart needs a road")),
     }
   }
+}
+
+pub fn of_loss(board: Board, id: Int, what: Happening) -> Event {
+  Event { time: board.now, bag: id, at: board.bags[id].last_seen_at(board.now), what }
 }
 
 pub fn of_tick(before: Board, after: Board) -> List<Event> {

@@ -6,12 +6,14 @@ import ./mail { Bag, Place, Side }
 import ./moves { Job, Move, place_after }
 
 // `past` has the board at the end of each tick, after both turns and before the trains ran.
+// `is_closed` says that the day was ended early, and the bags that were still out were given up.
 pub type Game {
   pub readonly board: Board,
   pub readonly moves: List<Move> = [],
   pub readonly past: List<Board> = [],
   pub readonly log: List<Event> = [],
   pub readonly abandoned: List<Int> = [],
+  pub readonly is_closed: Bool = false,
 }
   // A delivery is only ever called impossible if it is.
   claim every id in @abandoned {
@@ -19,7 +21,8 @@ pub type Game {
   }
   // Red's turn never ends the game, so blue can always answer.
   claim @moves.size % 2 == 0
-    or any id, bag in @board.bags { bag.place is not :shelf(_, _) and not @abandoned.has(id) }
+    or (not @is_closed
+      and any id, bag in @board.bags { bag.place is not :shelf(_, _) and not @abandoned.has(id) })
 
 pub fn Game.new(take board: Board) -> Game {
   claim result.board == board
@@ -44,7 +47,12 @@ pub fn Game.mover(self) -> Side {
 }
 
 pub fn Game.is_open(self, id: Int) -> Bool {
-  @board.bags[id].place is not :shelf(_, _) and not @abandoned.has(id)
+  @board.bags[id].place is not :shelf(_, _) and not @is_lost(id)
+}
+
+// Whether the bag was abandoned as impossible, or given up at the close.
+pub fn Game.is_lost(self, id: Int) -> Bool {
+  @abandoned.has(id) or (@is_closed and @board.bags[id].place is not :shelf(_, _))
 }
 
 pub fn Game.oldest_open(self, side: Side) -> Int? {
@@ -52,7 +60,9 @@ pub fn Game.oldest_open(self, side: Side) -> Int? {
 }
 
 pub fn Game.is_over(self) -> Bool {
-  claim result == every id, bag in @board.bags { bag.place is :shelf(_, _) or @abandoned.has(id) }
+  claim result
+    == (@is_closed
+      or every id, bag in @board.bags { bag.place is :shelf(_, _) or @abandoned.has(id) })
 
   not @board.ids().any(id => @is_open(id))
 }
@@ -71,8 +81,8 @@ pub fn Game.board_at(self, time: Int) -> read Board { @past.get(time) else @boar
 
 pub fn Game.story_of(self, id: Int) -> List<Event> { @log.filter(event => event.bag == id) }
 
-pub fn Game.abandoned_at(self, id: Int) -> Int? {
-  @story_of(id).first_where(event => event.what is :abandoned)?.time
+pub fn Game.loss_of(self, id: Int) -> Event? {
+  @story_of(id).first_where(event => event.what is :abandoned | :given_up)
 }
 
 // The bags that were aboard the trains that left this one hanging.
@@ -126,6 +136,23 @@ pub fn Game.play(edit self, move: Move) -> Bool {
   true
 }
 
+// Ends the day as it stands, and gives up the open bags. Blue can't be denied its answer, so this
+// does nothing on its turn.
+pub fn Game.close(edit self) {
+  claim @is_closed == (old @mover() == :red)
+
+  // No bag moves or scores, and none is called impossible, since a train might yet have taken it.
+  claim @board == old @board and @moves == old @moves and @past == old @past
+  claim @abandoned == old @abandoned
+
+  if @mover() == :blue { return }
+  for id in 0..@board.bags.size {
+    if @is_open(id) { @log.push(events.of_loss(@board, id, :given_up)) }
+  }
+
+  @is_closed = true
+}
+
 pub spec fn place_once_played(bag: Bag, id: Int, move: Move, now: Int) -> Place {
   if move is :work(named, job) and named == id and place_after(bag, job, now) is some(place) {
     place
@@ -167,8 +194,7 @@ fn Game.abandon_hopeless(edit self) {
   for id in 0..@board.bags.size {
     if @is_open(id) and is_hopeless(@board.trains, @board.bags[id], @board.now) {
       @abandoned.push(id)
-      at = @board.bags[id].last_seen_at(@board.now)
-      @log.push(Event { time: @board.now, bag: id, at, what: :abandoned })
+      @log.push(events.of_loss(@board, id, :abandoned))
     }
   }
 }

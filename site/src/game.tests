@@ -41,3 +41,22 @@ test "any game is rebuilt from its day and its moves" (day: Day, seed: u32) {
   game = careless.finished(day, seed)
   expect replay(days.deal(day), game.moves) == game
 }
+
+test "closing gives up the open bags, without calling them impossible, and ends the game" {
+  var game = replay(one_train(), [:wait, :work(1, :hang(:east)), :wait, :wait])
+  expect game.abandoned == [0] and game.is_open(1) and not game.is_lost(1)
+  game.close()
+  expect game.is_over() and game.abandoned == [0] and game.is_lost(0) and game.is_lost(1)
+  expect game.loss_of(0) == Event { time: 1, bag: 0, at: :ashby, what: :abandoned }
+  expect game.loss_of(1) == Event { time: 2, bag: 1, at: :barrow, what: :given_up }
+
+  closed = copy game
+  game.close()
+  expect not game.play(:wait) and game == closed
+}
+
+test "the day can't be closed before blue has answered" {
+  var game = replay(one_train(), [:wait])
+  game.close()
+  expect game == replay(one_train(), [:wait])
+}

@@ -28,8 +28,9 @@ fn entry_for(game: Game, id: Int) -> Entry {
     owner: session.name(bag.owner()),
     journey: "{bag.mail.from.label} to {bag.mail.to.label}",
     due: bag.mail.due,
-    outcome: if game.abandoned_at(id) is some(time) {
-      "Abandoned at {clock.label(time)}"
+    outcome: if game.loss_of(id) is some(loss) {
+      verb = if loss.what is :given_up { "Given up" } else { "Abandoned" }
+      "{verb} at {clock.label(loss.time)}"
     } else {
       words.whereabouts(bag, game.board.now)
     },

@@ -164,7 +164,7 @@ view MailTrain(board: Board, train: Train) {
 
 view Piece(board: Board, id: Int, x: F64, y: F64) {
   live bag = board.bags[id]
-  live is_lost = session.game.abandoned_at(id) is some(time) and time <= board.now
+  live is_lost = session.game.loss_of(id) is some(loss) and loss.time <= board.now
 
   <g
     class="piece"

@@ -36,6 +36,7 @@ pub fn journeys(board: Board, forecast: Forecast, id: Int) -> List<Journey> {
 pub fn on_offer(game: Game, forecast: Forecast, id: Int) -> List<Journey> {
   claim every journey in result { journey.is_fit_for(game.board.bags[id], game.board.now) }
 
+  if game.is_closed { return [] }
   board = game.board
   has_moved = board.bags[id].owner() == :red and game.mover() == :blue
   found = journeys(board, forecast, id)

@@ -8,11 +8,13 @@ import ./railway { Station }
 
 pub data Call { at: Station, time: Int }
 
-// Where the bag has been. For one that is shelved or abandoned, it stops at the last event.
+// Where the bag has been. For one that is shelved or lost, it stops at the last event.
 pub fn travelled(game: Game, id: Int) -> List<Call> {
   bag = game.board.bags[id]
-  if bag.mail.posted > game.board.now { return [] }
-  var calls: List<Call> = [Call { at: bag.mail.from, time: bag.mail.posted }]
+  if bag.mail.posted > game.board.now and game.is_open(id) { return [] }
+
+  // The day may have been closed before the bag was posted.
+  var calls: List<Call> = [Call { at: bag.mail.from, time: min(bag.mail.posted, game.board.now) }]
   for event in game.story_of(id) {
     if event.what is not :net_set { extend(edit calls, event.at, event.time) }
     if event.what is :carted(to) { extend(edit calls, to, event.time + 1) }

@@ -66,3 +66,23 @@ test "a bag stands at its trace's end, or at the next point where it hides nothi
   )
   expect spots(ends.map(end => some(end)), crosses) == drawn.map(spot => some(spot))
 }
+
+test "whenever a day is closed, each bag that isn't delivered is lost once, on its trace" (
+  day: Day,
+  seed: u32,
+) {
+  set_time_limit(120s)
+  for position in careless.positions(day, seed).filter(seen => seen.mover() == :red) {
+    var game = copy position
+    game.close()
+    for id, bag in game.board.bags {
+      calls = travelled(game, id)
+      expect calls == calls.sorted_by(call => call.time)
+      losses = game.story_of(id).filter(event => event.what is :abandoned | :given_up)
+      expect losses.size == if bag.is_delivered() { 0 } else { 1 }
+      expect game.is_lost(id) == not bag.is_delivered()
+      expect losses.all(event => calls.has(Call { at: event.at, time: event.time }))
+      expect losses.any(event => event.what is :given_up) == position.is_open(id)
+    }
+  }
+}

@@ -22,7 +22,7 @@ pub view Waybill(id: Int) {
         <h3>"{@contents.label} {words.errand(@bag.mail)}"</h3>
         <p>"{@contents.rate.label} · {words.whereabouts(@bag, @board.now)}"</p>
       </div>
-      <span class="stamp" class.void={session.game.abandoned.has(id)}>
+      <span class="stamp" class.void={session.game.is_lost(id)}>
         {words.points(@contents.rate.points)}
       </span>
     </header>

@@ -98,5 +98,6 @@ pub fn report(board: Board, event: Event) -> Text {
     :shelved => "shelved at {at}, too late"
     :abandoned =>
       "abandoned at {at}: no remaining train could arrive by {clock.label(bag.mail.due)}"
+    :given_up => "given up at {at}, when the day closed"
   }
 }
