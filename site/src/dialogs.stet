@@ -87,6 +87,11 @@ pub view Rules(on.close) {
       <li>
         "Pick a journey that has room to book a bag on it, even at a cost in points. You can drop the pick in the Day plan tab."
       </li>
+      <li>
+        "Against a computer rival, once your plan has no job left, "
+        <b>"Close the day"</b>
+        " waits for you until the last delivery, gives up any bag that's still out, and shows the result."
+      </li>
     </ul>
     <h3>"Filling your rival's space"</h3>
     <ul>

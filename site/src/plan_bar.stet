@@ -22,13 +22,18 @@ pub view PlanBar() {
       <b>"Total {session.plan.total()} "</b>
       <small>"if {session.name(@mover.other())} only waits"</small>
     </p>
-    // The notice takes the summary's place, so that the buttons below don't move when it comes.
-    <p class="summary" role="status">
-      if session.lost.is_empty() {
-        "{@booked} booked · {session.plan.standings.size - @booked} left out · {words.turns(@free)} free"
-      } else {
-        <b class="lost">"No longer booked: {words.bag_names(@board, session.lost)}"</b>
+    <div class="foot">
+      // The notice takes the summary's place, so that the buttons below don't move when it comes.
+      <p class="summary" role="status">
+        if session.lost.is_empty() {
+          "{@booked} booked · {session.plan.standings.size - @booked} left out · {words.turns(@free)} free"
+        } else {
+          <b class="lost">"No longer booked: {words.bag_names(@board, session.lost)}"</b>
+        }
+      </p>
+      if session.can_close {
+        <button class="small close-day" on.click={session.close_day(event)}>"Close the day"</button>
       }
-    </p>
+    </div>
   </div>
 }

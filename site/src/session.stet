@@ -5,6 +5,7 @@ import ./day_plan { DayPlan, Handover }
 import ./days { Day }
 import ./game { Game, replay }
 import ./journey { Choice, Journey }
+import ./last_post
 import ./mail { Side }
 import ./moves { Job, Move }
 import ./rival { Rival }
@@ -15,6 +16,8 @@ const ticks_a_second = 1.1
 // `choices` has the journey that the player picked for each bag, oldest first. `lapsed` has the
 // picks that no longer work, each with how many moves had been made by then, for Take back.
 // `handovers` has what the plan was as each move was made, by that move's position in `moves`.
+// `is_closed` says that the player closed the day, and then `moves` has the turns that were
+// skipped.
 data Saved {
   day: Day = 1,
   opponent: Rival = :pennifold,
@@ -22,6 +25,7 @@ data Saved {
   choices: Map<Int, Choice> = Map(),
   lapsed: Map<Int, Int> = Map(),
   handovers: Map<Int, Handover> = Map(),
+  is_closed: Bool = false,
 }
 
 Saved is Json
@@ -44,6 +48,8 @@ live lapsing = @unlapsed.keys()
 
 pub live choices = @unlapsed.filter((id, _) => not @lapsing.has(id))
 
+pub live can_close = last_post.can_close(@plan, @opponent)
+
 // Whether the desk is open at the day plan. The drawings then show the selected bag's booked route.
 pub var shows_plan = false
 
@@ -63,6 +69,7 @@ pub var shown_time = F64(@game.board.now)
 
 fn resume(record: Saved) -> Game {
   var resumed = replay(days.deal(record.day), record.moves)
+  if record.is_closed and resumed.moves == record.moves { resumed.close() }
   record.opponent.answer(edit resumed)
   resumed
 }
@@ -88,7 +95,8 @@ pub fn take_back() {
   if kept < 0 { return }
   handovers = @saved.value.handovers.filter((index, _) => index < kept)
   lapsed = @saved.value.lapsed.filter((_, since) => since <= kept)
-  @saved.set(Saved { ..@saved.value, moves: @game.moves[..kept], lapsed, handovers })
+  moves = @game.moves[..kept]
+  @saved.set(Saved { ..@saved.value, moves, lapsed, handovers, is_closed: false })
   load()
 }
 
@@ -169,8 +177,17 @@ pub fn play(move: Move) {
   @has_lost_save = false
   @has_just_moved = true
   @opponent.answer(edit @game)
-  @saved.set(Saved { ..record, moves: @game.moves })
+  @saved.set(Saved { ..record, moves: @game.moves, is_closed: false })
   turn_to_mover()
+}
+
+// The result is loaded from the save, so it's just what a reload would show. The button can come
+// between the two halves of a double click, so the second is ignored.
+pub fn close_day(click: PointerEvent) {
+  if click.click_count > 1 { return }
+  closed = last_post.close_day(@game, @opponent)
+  @saved.set(Saved { ..@saved.value, moves: closed.moves, is_closed: true })
+  load()
 }
 
 // The desk goes back to the mover's own bags, and stays on the selected one if that's still open.
