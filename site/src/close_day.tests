@@ -1,9 +1,16 @@
 // The "Close the day" button. The first six tests are the cases that it was asked for with.
-import test_tabs { BrowserTab, css, wait }
+import test_tabs { BoundingBox, BrowserTab, css, wait }
+import ./day_plan { DayPlan }
+import ./days
+import ./game { Game }
 import ./grid
+import ./last_post
+import ./mail { Contents }
 import ./playing {
-  follow_plan, open_game, open_idle, plan_bar, plan_rows, start_game, time_shown, wait_turns,
+  follow_plan, is_within, open_game, open_idle, plan_bar, plan_rows, read_off, resume_game,
+  start_game, time_shown, wait_turns,
 }
+import ./rival { Rival }
 
 with test_tabs
 
@@ -133,4 +140,140 @@ test "the rules explain the button" {
   tab = open_game()
   tab.click("Rules")
   expect tab.has_text(css(".rules"), button)
+}
+
+// Opens the first turn with the button, for a player who has followed the plan. It's quicker than
+// clicking there, but the save has no earlier plans for Take back to bring back.
+fn resume_closable(day: Int, rival: Rival) -> BrowserTab {
+  var game = Game(days.deal(day)), plan = DayPlan(game)
+  while not last_post.can_close(plan, rival) {
+    expect game.play(plan.move_now())
+    rival.answer(edit game)
+    plan = DayPlan(game, last: plan.handover())
+  }
+
+  tab = open_game()
+  resume_game(tab, day, game.moves, against: rival)
+  tab
+}
+
+// The page's words, and where each trace, bag and cross is drawn.
+fn reading(tab: BrowserTab) -> List<Text> {
+  var seen: List<Text> = [tab.screen()]
+  for contents in Contents.all {
+    bag = ".diagram [data-bag={contents.name}]"
+    seen.push(tab.attribute(css("{bag} .travelled"), "d") else panic("it has a trace"))
+    seen.push(tab.attribute(css("{bag} .token"), "transform") else panic("it has a spot"))
+    seen.push("{tab.count(css("{bag} .miss"))} crosses, {tab.count(css("{bag} .lost"))} lost")
+  }
+
+  seen
+}
+
+test "each side's bag that's still out is given up and shows as lost, but not as impossible" {
+  set_time_limit(300s)
+  tab = resume_closable(226, :thackeray)
+  tab.click(each("Your bags", "Day plan"))
+  tab.click(button)
+  expect result(tab) == ("10:50", "Mrs Thackeray wins, 15 to 14")
+  for (bag, name, at) in [
+    ("Banknotes", "banknotes", "Barrow"), ("Postcards", "postcards", "Denholm"),
+  ] {
+    expect outcome(tab, bag) == "Given up at 10:50"
+    expect read_off(tab, "[data-bag={name}] .miss:last-child", "transform") == ["{at} 10:50"]
+    expect tab.count(css(":is(.diagram, .map) [data-bag={name}] .lost")) == 2
+    tab.click(css(".tray .lost[aria-label={bag}]"))
+    expect tab.texts(css(".story li")).last() == "10:50 given up at {at}, when the day closed"
+
+    // It could still have got there, but the day is over, so no way is offered or drawn.
+    expect tab.count(css(".stamp.void")) == 1
+    expect tab.count(css(".journeys, .jobs, .planned, .route")) == 0
+  }
+
+  expect outcome(tab, "Contracts") == "Abandoned at 9:10"
+  tab.type("Time", "28")
+  expect tab.count(css(".map :is([data-bag=banknotes], [data-bag=postcards]) .lost")) == 0
+}
+
+test "a reload or a second tab shows the same close, whether it was later or at once" {
+  set_time_limit(300s)
+  (day, pressed, closed) = each((226, "10:20", "10:50"), (254, "10:40", "10:40"))
+  tab = resume_closable(day, :thackeray)
+  other = open_game()
+  expect time_shown(tab) == pressed
+  tab.click(button)
+  wait(2s)
+  expect time_shown(tab) == closed and tab.has_text(css(".ledger"), "Given up at {closed}")
+  before = reading(tab)
+  expect reading(other) == before
+  tab.reload()
+  wait(2s)
+  expect reading(tab) == before
+
+  tab.click("Play this day again")
+  tab.reload()
+  expect time_shown(tab) == "6:00" and tab.is_visible("Your turn")
+}
+
+test "the player waits even where a job would have turned up, for the same points as waiting" {
+  set_time_limit(300s)
+  tab = resume_closable(207, :thackeray)
+  before = tab.stored(:local, "game") else panic("it was resumed")
+  var has_gone = false
+  while tab.is_visible("Wait") {
+    if not tab.is_visible(button) { has_gone = true }
+    wait_turns(tab, 1)
+  }
+
+  expect has_gone
+  waited = (scores(tab), tab.texts(css(".ledger tbody td:last-child")))
+  tab.store(:local, "game", before)
+  tab.reload()
+  tab.click(button)
+  expect (scores(tab), tab.texts(css(".ledger tbody td:last-child"))) == waited
+}
+
+test "with no room to save, the day can still be closed" {
+  set_time_limit(120s)
+  tab = resume_closable(1, :pennifold)
+  tab.set_storage_full(true)
+  tab.click(button)
+  expect result(tab) == ("11:10", "You win, 24 to 10")
+}
+
+test "a closed save with a move that isn't allowed is played as far as that, and goes on" {
+  tab = open_game()
+  tab.store(:local, "game", `{"is_closed":true,"moves":["wait","wait",{"work":[15,"cart"]}]}`)
+  tab.reload()
+  expect time_shown(tab) == "6:10"
+  tab.click(each("Wait", "Take back"))
+  tab.reload()
+  expect tab.is_visible("Your turn")
+}
+
+test "the button fits, and neither moves nor covers the other three, nor takes their double click" {
+  set_time_limit(300s)
+  tab = open_closable(40, "Mrs Thackeray", "9:10")
+  width = each(1280, 390)
+  tab.resize(width, 800)
+  others: List<Text> = [css(".follow"), "Wait", "Take back"]
+  (box, boxes) = (tab.bounding_box(button), others.map(other => tab.bounding_box(other)))
+  expect is_within(box, BoundingBox { x: 0.0, y: 0.0, width: F64(width), height: 800.0 })
+  expect is_within(box, tab.bounding_box(css(".desk")))
+    and not boxes.any(other => other.overlaps(box))
+  expect not tab.overflows_horizontally(css("html"))
+
+  // The first click brings the button, or takes it away. Only Follow the plan ignores the second.
+  for (other, time) in [(others[0], "9:10"), (others[1], "9:20")] {
+    while time_shown(tab) != "9:00" { tab.click("Take back") }
+    expect not tab.is_visible(button) and others.map(target => tab.bounding_box(target)) == boxes
+    wait(1s)
+    tab.double_click(other)
+    expect time_shown(tab) == time and tab.is_visible(button)
+    expect others.map(target => tab.bounding_box(target)) == boxes
+  }
+
+  wait(1s)
+  tab.double_click("Take back")
+  expect time_shown(tab) == "9:00" and tab.is_visible("Your turn")
 }

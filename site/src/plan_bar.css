@@ -24,11 +24,5 @@ p { margin: 0; }
 .total b { display: block; font: bold 1.25rem var(--font-heading); }
 small, .summary { color: var(--faint-ink); font-size: 0.75rem; }
 .foot { grid-column: 1 / -1; display: flex; align-items: center; gap: 0.5rem; }
-.close-day {
-  flex: none;
-  margin: 0.25rem 0 0 auto;
-  border-color: var(--side);
-  color: var(--side);
-  font-weight: bold;
-}
+.close-day { flex: none; margin: 0.25rem 0 0 auto; color: var(--side); font-weight: bold; }
 .lost { padding: 0.1rem 0.3rem; background: var(--highlight); color: #8a4b00; }
