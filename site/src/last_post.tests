@@ -3,7 +3,6 @@ import ./careless
 import ./days { Day }
 import ./fixtures { mail, train }
 import ./game as games { replay }
-import ./moves { Move }
 
 test "the day closes with its last delivery, and a bag that could still have gone is given up" {
   trains = [train(:main, :east, 1), train(:moor, :east, 20)]
