@@ -1,4 +1,4 @@
-.rules { width: 38rem; }
+.rules { width: 42rem; }
 h2 { font-size: 1.5rem; outline: none; }
 h3 { font-size: 1.15rem; }
 fieldset small { display: block; color: var(--faint-ink); }

@@ -90,7 +90,7 @@ pub view Rules(on.close) {
       <li>
         "Against a computer rival, once your plan has no job left, "
         <b>"Close the day"</b>
-        " waits for you until the last delivery, gives up any bag that's still out, and shows the result."
+        " skips to the last delivery as if you had waited, gives up any bag that's still out, and shows the result."
       </li>
     </ul>
     <h3>"Filling your rival's space"</h3>
