@@ -25,14 +25,14 @@ pub type Game {
       and any id, bag in @board.bags { bag.place is not :shelf(_, _) and not @abandoned.has(id) })
 
 pub fn Game.new(take board: Board) -> Game {
-  claim result.board == board
+  claim result.board == board and not result.is_closed
 
   Game { board }
 }
 
 // Plays the moves in order, as far as the first one that isn't allowed.
 pub fn replay(take board: Board, moves: [Move]) -> Game {
-  claim result.board.has_deal_of(board)
+  claim result.board.has_deal_of(board) and not result.is_closed
 
   var game = Game(board)
   for move in moves {
@@ -105,6 +105,9 @@ pub fn Game.play(edit self, move: Move) -> Bool {
   claim result == (not old @is_over() and old @board.allows(old @mover(), move))
   claim if result { @moves == old @moves + [move] } else { identical(self, old self) }
   claim @board.has_deal_of(old @board)
+
+  // No move gives a bag up. Only closing the day does.
+  claim @is_closed == old @is_closed
 
   // The trains run after blue's turn, and then no bag is left open that's hopeless or overdue.
   spec ends_tick = old @mover() == :blue
