@@ -93,7 +93,13 @@ other.
 arrive by its deadline** (hope.stet and game.stet). For every bag on the game's abandoned list, no
 chain of remaining trains and carts would be in time, even if every train were empty, and no way of
 playing on could make it score. After each tick, every bag that's still open does have such a chain.
-The player's bags are judged in the same way.
+The player's bags are judged in the same way. Closing the day adds no bag to that list except as
+waiting would, and no other move gives a bag up.
+
+**Closing the day gives both sides the same points as pressing Wait to the end** (last_post.stet and
+game.stet). The game is then over, with the moves and the board that some number of waits would give.
+That number is none, or else the last of them changed the score. The button's condition is proved
+too. That the page obeys it, and saves and reloads the close, is only tested.
 
 **A computer rival never waits when it has a saving job** (rescue.stet and rival.stet). That's a job
 with one of its open bags, where waiting would lose the bag in the coming tick, and the job would lose
@@ -139,6 +145,10 @@ tested. They stop short of the log of events and of the page.
 - That a followed plan changes only to total more, and all that's said above of picks and the notice.
 - The time that planning takes is only measured by hand. In 43,000 random positions, as JavaScript, it
   averaged 4 ms. The slowest took 58 ms, or 122 ms with most bags picked.
+- A day that's closed has the log that waiting would give, up to its last delivery. Whenever it's
+  closed, each bag that isn't delivered is lost just once, at a point on its trace.
+- The time that closing takes is only measured by hand. The earliest close that was found, at 8:50 on
+  day 206 against Mrs Thackeray, took about 0.9 seconds in the tests' Chromium.
 - In random games, every delivery and missed connection is logged and lies on its bag's trace, the
   game is rebuilt from its moves, and it ends by noon.
 - Each rival gets through random play without a panic, and they get stronger in order.
@@ -169,11 +179,16 @@ tested. They stop short of the log of events and of the page.
   goes back to its best journey. Taking back the move that ended it restores it.
 - A journey that was picked when full is marked "Was full" in the plan. It only steers the bag's row.
 - A "net" marker on the map is beside its station's nameboard, clear of the trains.
-- A save is the day's number, the moves, the journeys that were picked and the plan at each move. So a
-  day's deal must never change, and since the planner helps to deal, a change there has to keep the
-  deals too. A save from before there were plans gets a new one, and its picks bind if they still work.
+- A bag that's given up looks like an abandoned one, but its story and the ledger say "given up". One
+  that wasn't yet posted is drawn at its first station, at the time of the close.
+- A bag that's shelved too late isn't a delivery, so the close doesn't wait for it.
+- A save is the day's number, the moves, the journeys that were picked, the plan at each move and
+  whether the day was closed. So a day's deal must never change, and since the planner helps to deal,
+  a change there has to keep the deals too. A save from before there were plans gets a new one, and
+  its picks bind if they still work.
 - If the save can't be read, the page opens day 1 and says so, until the player moves or starts a game.
   One that can be read is played as far as its first move that isn't allowed, with no notice.
+  If it's cut short like that, it's no longer closed.
 - The buttons that start another day wait two seconds after the close, so that a press that was meant
   for the desk doesn't lose the result.
 
@@ -186,6 +201,7 @@ It's all in site/src.
 | The rules | clock, railway, mail, moves, board, hope, events, game, days |
 | Planning and the rivals | forecast, journey, planner, agenda, rescue, rival |
 | The day plan | rehearsal, booking, fitting, picks, day_plan |
+| Closing the day | last_post |
 | The page's state | session, plans |
 | The map | atlas, scenery, map, markers, sack, pan |
 | The graph | traces, grid, diagram, timetable |
