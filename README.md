@@ -69,64 +69,64 @@ on any remaining turn. It goes straight to the result.
 
 ## The rules that it keeps
 
-These are proved for any play, for calls that return. That nothing hangs or panics is only tested.
-No rule is left to a check at run time.
+These are proved for any play, except where it says otherwise. They all share four gaps, which are
+only tested:
 
-**Each bag is on exactly one hook, cart, train or destination shelf** (board.stet). A bag has one
-place, by its type. No turn or tick adds, loses or relabels a bag. A tick moves a bag only from a hook
-to a passing train, from a train into its net, or from a cart to the shelf at that station. A shelf is
-always at the bag's own destination, and the bag is put on it in the very tick that a cart or a net
-brings it there. It scores just if that's by its deadline (mail.stet). Adding up a side's score is
-only tested.
+- that nothing hangs or panics;
+- where the stations are, and when a train passes each (railway.stet);
+- adding up the bags' points into a score or a plan's total;
+- the log of events, the save, and all that the page shows or does with a press.
+
+**Each bag is on exactly one hook, cart, train or destination shelf** (board.stet and mail.stet). No
+turn or tick adds, loses or relabels a bag. A tick moves a bag only from a hook to a passing train,
+from a train into its net, or from a cart to the shelf at that station. A bag is shelved only at its
+own destination, in the very tick that it gets there, and scores just if that's by its deadline.
 
 **A turn does one job, with one of the mover's own bags** (moves.stet, board.stet and game.stet). Until
-the game is over, every job that `can_do` lists is accepted, and no other. A refused move changes
+the game is over, every job that the rules allow is accepted, and no other. A refused move changes
 nothing. The trains run after blue's turn.
 
 **A full train leaves the bag hanging** (board.stet and days.stet). No train ever holds more than it
-has room for. When one passes a hook, each bag there either boards it, or stays just as it was and the
-train is full. No bag boards ahead of one that was hung there before it. This covers every train if no
-two pass one hook in the same tick. That's proved of every day's timetable, and the page plays on no
-other.
+has room for. On every day's timetable, when a train passes a hook, each bag there either boards it,
+or stays just as it was and the train is full. No bag boards ahead of one that was hung there before
+it.
 
 **The opponent abandons a delivery as impossible only when no sequence of remaining trains could
-arrive by its deadline** (hope.stet and game.stet). For every bag on the game's abandoned list, no
-chain of remaining trains and carts would be in time, even if every train were empty, and no way of
-playing on could make it score. After each tick, every bag that's still open does have such a chain.
-The player's bags are judged in the same way. Closing the day adds no bag to that list except as
-waiting would, and no other move gives a bag up.
+arrive by its deadline** (hope.stet and game.stet). An abandoned bag couldn't be in time by any trains
+and carts, even if every train were empty, so no way of playing on could make it score. After each
+tick, every bag that's still open could be in time, given room. The player's bags are judged in the
+same way. Closing the day can *give up* a bag that could still have arrived, but doesn't abandon it.
+Nothing else gives a bag up.
 
 **Closing the day gives both sides the same points as pressing Wait to the end** (last_post.stet and
-game.stet). The game is then over, with the moves and the board that some number of waits would give.
-That number is none, or else the last of them changed the score. The button's condition is proved
-too. That the page obeys it, and saves and reloads the close, is only tested.
+game.stet). That can be less than the plan's total, or than playing on would earn. The game ends at
+once or just after the last score, with the moves and the board that waiting until then would give.
+The day can be closed just when the rival is a computer and the plan has no job left.
 
 **A computer rival never waits when it has a saving job** (rescue.stet and rival.stet). That's a job
-with one of its open bags, where waiting would lose the bag in the coming tick, and the job would lose
-neither it nor another of the rival's that waiting would keep. It counts even if a later train looks
-full. In place of a wait, the rival saves the bag with the most points, then the earliest deadline,
-then the first in the ledger. It departs from its usual move in no other way, so it may still lose a
-bag by spending its turn on another job. The claims share `is_saving` and `rank` with the code. That
-those two agree with what the game abandons, and with that order, is only tested.
+that keeps one of its bags from being abandoned in the coming tick, and loses no other of its bags
+that waiting would keep. It counts even if a later train looks full. It's proved that the rival does
+such a job in place of a wait if it finds one, and otherwise makes its usual move. So it may still
+lose a bag by spending its turn on another job. Finding the saving jobs is only tested. So is choosing
+which bag to save: the one with the most points, then the earliest deadline, then the first in the
+ledger.
 
-**Each computer rival always answers with a legal move** (rival.stet and planner.stet). Any job that
-the planner gives for this turn is legal too. Whether it's a good move is only tested.
+**Each computer rival always answers with a legal move** (rival.stet and planner.stet). Any job that a
+bag's journey offers for this turn is legal too. Whether either is a good move is only tested.
 
 **The day plan comes true if it's done as listed and the other side waits** (rehearsal.stet,
-day_plan.stet and game.stet). Each job is allowed on its turn, on the board that the game would then
-have. Each of the mover's open bags is booked or left out, and it's booked for a time just if those
-jobs shelve it then, by its deadline. Planning only reads the game, so it abandons nothing. That the
-game doesn't end before the last job is only tested.
+day_plan.stet and game.stet). Every plan is played through by the real rules as it's made. Each job is
+allowed on its turn. Each of the mover's open bags is booked or left out, and it's booked for a time
+just if those jobs deliver it then. Leaving a bag out doesn't abandon it. How many bags get booked,
+why one is left out, and that the game doesn't end before the last job are only tested.
 
-**Following a plan that has no picks never lowers its total** (rehearsal.stet and day_plan.stet). After
-its first turn, the rest of a plan comes to the same end, and the next plan totals at least what the
-turns that it's handed would. Handing them on, and following a plan with picks, are only tested.
+**While the other side waits, following the plan never lowers its total** (rehearsal.stet and
+day_plan.stet). A rival's job can lower it. The proof is for a plan with no picks: its remaining turns
+still earn the same total, and a new plan that starts from those turns earns at least as much. That
+each new plan does start from them, and the rule for a plan with picks, are only tested.
 
 **No two bags are given the same spot on the diagram** (traces.stet), and each stays on its own
-station's row. That they're drawn there, and clear of the crosses, is only tested.
-
-The proofs take from railway.stet where the stations are and when a train passes each, which is only
-tested. They stop short of the log of events and of the page.
+station's row. That they're clear of the crosses is only tested.
 
 ## What's only tested
 
