@@ -56,3 +56,56 @@ the plan again. It's 6:20.
   9:20, and take back twice. The job at 9:10 was to hang Exam papers, and is now to hang Hatbox.
 - **Should a save that's cut short get a notice?** One with a move that isn't allowed opens at that
   move without a word, as README.md says. Only a save that was edited by hand was seen to do this.
+
+## 2027-01-08, a second look, at 257fb00
+
+Two small bugs, both of which hide a bag on the map. Neither breaks a proved rule or a rule of SPEC.md.
+No code has changed since the review above, so its two bugs are still open, and they matter more.
+
+### What was tried
+
+- The built site in Chromium, against a separate model of the rules, in 236 games that mix the plan
+  with stray moves. At each turn, the score, the telegraph, where the rows said their bags were, and
+  the selected bag's moves and "Crowds out" warnings all agreed. So did every story, ledger row, trace
+  and cross at the close, and every bag's place at each time in 179 replays.
+- Whether each bag can be seen and pressed, on the map, in the replay and on the closing diagram.
+- The plan's three promises about left-out bags, in about 45,000 positions against Mr Pennifold and
+  Miss Quill. No bag with "no room" could have been delivered by its own jobs alone.
+- About 1,650 picks, up to two at a time. None was dropped while their jobs could all still be done.
+- In 730 games, neither of those two rivals did a job that lost its own bag on the spot, or that
+  spoiled one that would have arrived unaided.
+- Playing by keyboard and by touch, sorting and filtering the ledger, dark mode, short windows, and
+  double clicks on the dialogs and on about 3,500 job buttons.
+
+### Bugs
+
+**1. The "cart" marker hides a delivered bag, and takes its click.** Start day 8 against Mr Pennifold,
+in a window of 1280 by 800. Press only Follow the plan, until 8:40.
+
+- Right: Fruitcake has just been delivered, so it shows on Elmstead's shelf, and a click selects it.
+  The day plan's ticket had the "net" marker moved for hiding a bag in the same way.
+- Seen: the marker covers Fruitcake, and part of the bag beside it. A click there spends the turn on
+  carting Banknotes, and the total falls from 24 to 18. Take back is the only way to undo it.
+- A marker covers a shelved bag's letter on 5 of the first 12 days, played like this. It was seen on
+  all five roads.
+
+**2. When both sides cart along one road, red's bag vanishes.** Start day 17 against Mrs Thackeray.
+Press only Follow the plan to the end, and wind the replay to 7:20.
+
+- Right: Contracts and Serum both show on the road from Barrow to Ravenscar, as their stories say.
+- Seen: only Serum shows. Contracts is drawn exactly under it, so it's nowhere on the map, and can't be
+  pressed there.
+- Following the plan against Miss Quill, both sides cart the same way at once on 74 of the 365 days.
+
+### For the owner to decide
+
+- **Should the desk say when your own parcel is about to cost you an urgent bag?** Follow the plan on
+  day 113 against Miss Quill, until 8:50. Antitoxin's row says "All set, due in at 9:10", and also "no
+  room" and that the 9:00 is full. It doesn't say "last chance", but Antitoxin is abandoned at 9:00,
+  and Miss Quill wins 17 to 12. Netting your own Gumboots at Denholm delivers it, and draws 17 all.
+  The plan needn't be the best, and this turn isn't free, so it's within the rules. On 7 of the 365
+  days against her, a bag with "no room" had such a last turn, when a job with another would keep it.
+- **Should "Crowded out by" count what happens after a bag is lost?** Follow the plan to the end of
+  day 1 against Mrs Thackeray. The ledger has Kippers "Abandoned at 7:20" and crowded out by "Gumboots
+  and Newspapers", and the result counts them as left hanging. That reads as the cause, but those
+  trains passed at 8:10 and 8:30. No train had left Kippers hanging when they were abandoned.
