@@ -1,10 +1,10 @@
-import test_tabs { BrowserTab, css }
+import test_tabs { css }
 import ./day_plan { DayPlan }
 import ./days
 import ./game { Game }
 import ./moves { Move }
 import ./playing {
-  follow_advice, follow_plan, idle_day, open_game, open_idle, plan_bar, plan_rows, read_off,
+  follow_advice, follow_plan, idle_day, open_game, open_idle, pick, picked, plan_bar, plan_rows, read_off,
   resume_game, select_bag, start_game, time_shown, wait_turns,
 }
 
@@ -106,19 +106,6 @@ test "the plan needs no sideways scrolling on a phone" {
   for part in ["html", ".desk [role=tablist]", ".plan-bar", ".bookings", ".turns"] {
     expect not tab.overflows_horizontally(css(part))
   }
-}
-
-// Picks the journey, for one of red's bags, that arrives at this time.
-fn pick(tab: BrowserTab, bag: Str, time: Str) {
-  tab.click("Red's bags")
-  select_bag(tab, bag)
-  tab.click(css(".journeys b", text: "Arrive {time}"))
-}
-
-// The bags that the plan marks as picked.
-fn picked(tab: BrowserTab) -> List<Text> {
-  tab.click("Day plan")
-  tab.texts(css(".bookings tr:has(.pick b) td:first-child span"))
 }
 
 test "a pick is booked at a cost in points, outlasts a reload, and can be dropped" {

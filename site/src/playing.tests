@@ -40,6 +40,19 @@ pub fn plan_rows(tab: BrowserTab, kind: Str) -> List<Text> {
 
 pub fn select_bag(tab: BrowserTab, bag: Str) { tab.click(css(".bags [data-bag={bag}] .about")) }
 
+// Picks the journey, for one of red's bags, that arrives at this time.
+pub fn pick(tab: BrowserTab, bag: Str, time: Str) {
+  tab.click("Red's bags")
+  select_bag(tab, bag)
+  tab.click(css(".journeys b", text: "Arrive {time}"))
+}
+
+// The bags that the plan marks as picked.
+pub fn picked(tab: BrowserTab) -> List<Text> {
+  tab.click("Day plan")
+  tab.texts(css(".bookings tr:has(.pick b) td:first-child span"))
+}
+
 pub fn wait_turns(tab: BrowserTab, count: Int) {
   for _ in 0..count { tab.click("Wait") }
 }
