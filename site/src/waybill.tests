@@ -1,7 +1,9 @@
 import test_tabs { BrowserTab, css }
+import ./careless
+import ./rival { Rival }
 import ./playing {
-  follow_plan, open_idle, pick, picked, plan_bar, plan_rows, read_off, select_bag, time_shown,
-  wait_turns,
+  follow_plan, open_game, open_idle, pick, picked, plan_bar, plan_rows, read_off, resume_game,
+  select_bag, time_shown, wait_turns,
 }
 
 with test_tabs
@@ -44,4 +46,55 @@ test "a friend who looks at another journey leaves red's pick as it was" {
   wait_turns(tab, 1)
   expect tab.texts(css("[data-bag=hatbox] .standing")) == ["Booked for 11:10, as picked"]
   expect plan_bar(tab).1 == "Total 4"
+}
+
+fn select_row(tab: BrowserTab, row: Int) { tab.click(css(".bags li:nth-child({row + 1}) .about")) }
+
+fn journey_button(index: Int) -> Text { css(".journeys button:nth-child({index + 1})") }
+
+// Opens red's bags or blue's.
+fn open_drawer(tab: BrowserTab, number: Int) {
+  tab.click(css(".desk [role=tab]:nth-child({number + 1})"))
+}
+
+// The chosen journey of each of that side's bags, and its route on the map and the graph.
+fn routes_shown(tab: BrowserTab, drawer: Int) -> List<Text> {
+  open_drawer(tab, drawer)
+  List.filled_by(tab.count(css(".about")), row => {
+    select_row(tab, row)
+    if chosen_journeys(tab).is_empty() { return "" }
+    "{chosen_journeys(tab)[0]} {tab.count(css(".route"))} {read_off(tab, ".planned", "d").join(",")}"
+  })
+}
+
+test "pressing any of the other side's journeys shows it for the turn, and changes nothing else" {
+  set_time_limit(300s)
+  (day, turn, against) = each((2, 13, Rival.friend), (3, 30, Rival.friend), (4, 14, Rival.quill))
+  moves = careless.positions(day, 0)[turn].moves
+  theirs = 1 - turn % 2
+  tab = open_game()
+  resume_game(tab, day, moves, against: against)
+  for ending in ["Wait", "Take back"] {
+    (save, bar, usual) = (tab.stored(:local, "game"), plan_bar(tab), routes_shown(tab, theirs))
+    rows = tab.texts(css(".bags li"))
+    for row in 0..tab.count(css(".about")) {
+      select_row(tab, row)
+      for index in 0..tab.count(css(".journeys button")) {
+        tab.click(journey_button(index))
+        expect tab.attribute(journey_button(index), "aria-pressed") == "true"
+        expect tab.count(css(".route")) == tab.count(css(".legs li"))
+        expect tab.stored(:local, "game") == save
+        expect plan_bar(tab) == bar and tab.texts(css(".bags li")) == rows
+      }
+    }
+
+    expect routes_shown(tab, theirs) != usual
+    tab.click(ending)
+
+    // The save has no trace of the presses, so a reload shows what there'd have been without them.
+    shown = routes_shown(tab, theirs)
+    tab.reload()
+    expect routes_shown(tab, theirs) == shown
+    resume_game(tab, day, moves, against: against)
+  }
 }
