@@ -39,9 +39,12 @@ route in place of its own advice. The graph's key calls either one the "route".
   if a journey on its waybill would raise the total on free turns, or in place of one cheaper bag's
   jobs, or after a free turn now is spent on moving another bag out of the way.
 - While it's followed and the other side waits, it changes only to total more, or for a pick. A reload
-  shows the same plan, and Take back brings back the earlier one.
+  shows the same plan. A pick outlasts Take back, so that brings back the earlier plan only if the
+  picks are as they were.
 - Picking a journey that has room books the bag on it, even at a cost in points. Where picks clash,
   the older is dropped. A pick binds until it no longer works, and one picked when full never binds.
+- Pressing a journey of the other side's bag only shows it, on the waybill, the map and the graph,
+  until the next move, Take back or reload. It changes no pick, no plan and no row.
 - The desk names a bag that was booked on the mover's last turn and is now left out or abandoned,
   until they move, take back or reload.
 
@@ -185,7 +188,7 @@ station's row. That they're clear of the crosses is only tested.
 - A save is the day's number, the moves, the journeys that were picked, the plan at each move and
   whether the day was closed. So a day's deal must never change, and since the planner helps to deal,
   a change there has to keep the deals too. A save from before there were plans gets a new one, and
-  its picks bind if they still work.
+  its picks bind if they still work. Any that it has for a computer rival's bags are ignored.
 - If the save can't be read, the page opens day 1 and says so, until the player moves or starts a game.
   One that can be read is played as far as its first move that isn't allowed, with no notice.
   If it's cut short like that, it's no longer closed.

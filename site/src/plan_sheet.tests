@@ -4,8 +4,8 @@ import ./days
 import ./game { Game }
 import ./moves { Move }
 import ./playing {
-  follow_advice, follow_plan, idle_day, open_game, open_idle, pick, picked, plan_bar, plan_rows, read_off,
-  resume_game, select_bag, start_game, time_shown, wait_turns,
+  follow_advice, follow_plan, idle_day, open_game, open_idle, pick, picked, plan_bar, plan_rows,
+  read_off, resume_game, select_bag, start_game, time_shown, wait_turns,
 }
 
 with test_tabs

@@ -21,9 +21,12 @@ pub fn plan_for(id: Int) -> Journey? {
   if kept.full is none or choice.was_full { kept } else { best }
 }
 
+// The journey that the bag's waybill shows.
+pub fn shown_for(id: Int) -> Journey? { session.previews.get(id) else plan_for(id) }
+
 // The way that the map and the graph draw for the bag.
 pub fn route_for(id: Int) -> List<Leg>? {
-  if not session.shows_plan { return plan_for(id)?.legs }
+  if not session.shows_plan { return shown_for(id)?.legs }
   if session.plan.is_booked(id) { session.plan.day.legs(id) } else { none }
 }
 

@@ -40,13 +40,20 @@ pub var selected: Int? = @game.oldest_open(@game.mover())
 // It comes from the save alone, so a reload or a turn that's taken back shows the same one.
 pub live plan = DayPlan(@game, last: @last_plan, choices: @unlapsed)
 live last_plan = @saved.value.handovers.get(@game.moves.size - 2) else Handover {}
-live unlapsed = @saved.value.choices.filter((id, _) => not @saved.value.lapsed.has(id))
+live unlapsed = @saved.value.choices
+  .filter((id, _) => not @saved.value.lapsed.has(id) and not @rivals_bags.has(id))
+
+// A computer rival makes no picks, though an old save may have some for its bags.
+live rivals_bags: List<Int> = if @opponent == :friend { [] } else { @game.board.bags_of(:blue) }
 
 // The picks that this plan has found not to work. They're saved as lapsed with the next change.
 live lapsing = @unlapsed.keys()
   .filter(id => @plan.standings.has(id) and not @plan.is_bound(id) and not @unlapsed[id].was_full)
 
 pub live choices = @unlapsed.filter((id, _) => not @lapsing.has(id))
+
+// The journeys of the other side's bags that the mover has pressed on this turn, only to see them.
+pub var previews = Map<Int, Journey>()
 
 pub live can_close = last_post.can_close(@plan, @opponent)
 
@@ -79,6 +86,7 @@ fn load() {
   @wound_to = none
   @has_lost_save = false
   @has_just_moved = false
+  @previews.clear()
   @game = resume(@saved.value)
   @selected = @game.oldest_open(@game.mover())
   @shown_time = F64(@game.board.now)
@@ -133,6 +141,11 @@ pub fn look_at(side: Side) {
 }
 
 pub fn choose(id: Int, journey: Journey) {
+  if @game.board.bags[id].owner() != @game.mover() {
+    @previews[id] = journey
+    return
+  }
+
   var record = without_picks([id])
   record.choices[id] = journey.as_choice()
   @saved.set(record)
@@ -176,6 +189,7 @@ pub fn play(move: Move) {
   if not @game.play(move) { return }
   @has_lost_save = false
   @has_just_moved = true
+  @previews.clear()
   @opponent.answer(edit @game)
   @saved.set(Saved { ..record, moves: @game.moves, is_closed: false })
   turn_to_mover()

@@ -26,7 +26,7 @@ pub view Waybill(id: Int) {
         {words.points(@contents.rate.points)}
       </span>
     </header>
-    if plans.plan_for(id) is some(plan) {
+    if plans.shown_for(id) is some(plan) {
       <Journeys id={id} plan={plan}/>
     } else if session.game.is_open(id) {
       <p>"It can't get there in time from here."</p>

@@ -98,3 +98,14 @@ test "pressing any of the other side's journeys shows it for the turn, and chang
     resume_game(tab, day, moves, against: against)
   }
 }
+
+// Day 1 at 6:00, saved when pressing "Arrive 9:30" for Mr Pennifold's Love letters picked it.
+const old_pick: [u8] = embed "golden/pick.json"
+
+test "a pick that an old save has for a computer rival's bag is ignored" {
+  tab = open_game()
+  usual = routes_shown(tab, 1)
+  tab.store(:local, "game", old_pick.utf8_lossy())
+  tab.reload()
+  expect routes_shown(tab, 1) == usual and tab.count(css(".notice")) == 0
+}
