@@ -2,6 +2,7 @@ import random
 import ./board { Board }
 import ./careless
 import ./days { Day }
+import ./fixtures
 import ./game { replay }
 import ./journey { Chore, Journey, Stage }
 import ./mail { Contents }
@@ -276,6 +277,18 @@ test "of two picks that need one place on a train, the older is dropped" {
   plan = DayPlan(game, choices: choices)
   expect plan.is_bound(id(newer)) and plan.is_booked(id(newer))
   expect not plan.is_bound(id(older)) and not plan.is_booked(id(older))
+}
+
+test "a pick that rides away and comes back isn't kept by taking its last cart at once" {
+  trains = [fixtures.train(:main, :east, 0), fixtures.train(:main, :west, 6)]
+  board = Board(trains, [fixtures.mail(:antitoxin, :denholm, :tarn)])
+  game = replay(board, [Move.work(0, :hang(:east)), :wait, :wait, :wait])
+  free = DayPlan(game)
+  expect free.move_now() == :work(0, :cart) and free.standings[0] == :booked(3)
+
+  last = Handover { turns: free.day.turns }
+  plan = DayPlan(game, last: last, choices: picking(game, [(:antitoxin, 8)]))
+  expect plan.is_bound(0) and plan.standings[0] == :booked(8)
 }
 
 test "a journey that was picked when full doesn't bind, even once it has room" {

@@ -8,6 +8,7 @@ import json { Json }
 import test_tabs { BoundingBox, BrowserTab, css, open_tab }
 import ./days { Day }
 import ./game { Game }
+import ./mail { Side }
 import ./moves { Move }
 import ./rival { Rival }
 
@@ -23,6 +24,15 @@ pub fn follow_advice(tab: BrowserTab, bag: Str) {
 }
 
 pub fn follow_plan(tab: BrowserTab) { tab.click(css(".follow")) }
+
+pub fn follow_until(tab: BrowserTab, time: Str) {
+  while time_shown(tab) != time { follow_plan(tab) }
+}
+
+// What a bag's row has beside its name: its next job or its state, and the small print below that.
+pub fn next_step(tab: BrowserTab, bag: Str) -> List<Text> {
+  tab.texts(css(".bags [data-bag={bag}] .next > *"))
+}
 
 // This turn's job, and the total.
 pub fn plan_bar(tab: BrowserTab) -> (Text, Text) {
@@ -40,9 +50,14 @@ pub fn plan_rows(tab: BrowserTab, kind: Str) -> List<Text> {
 
 pub fn select_bag(tab: BrowserTab, bag: Str) { tab.click(css(".bags [data-bag={bag}] .about")) }
 
+// Opens red's bags or blue's.
+pub fn open_drawer(tab: BrowserTab, side: Side) {
+  tab.click(css(".desk [role=tab]:nth-child({Int(side) + 1})"))
+}
+
 // Picks the journey, for one of red's bags, that arrives at this time.
 pub fn pick(tab: BrowserTab, bag: Str, time: Str) {
-  tab.click("Red's bags")
+  open_drawer(tab, :red)
   select_bag(tab, bag)
   tab.click(css(".journeys b", text: "Arrive {time}"))
 }

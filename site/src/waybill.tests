@@ -1,9 +1,10 @@
 import test_tabs { BrowserTab, css }
 import ./careless
+import ./mail { Side }
 import ./rival { Rival }
 import ./playing {
-  follow_plan, open_game, open_idle, pick, picked, plan_bar, plan_rows, read_off, resume_game,
-  select_bag, time_shown, wait_turns,
+  follow_plan, follow_until, next_step, open_drawer, open_game, open_idle, pick, picked, plan_bar,
+  plan_rows, read_off, resume_game, select_bag, start_game, time_shown, wait_turns,
 }
 
 with test_tabs
@@ -52,14 +53,9 @@ fn select_row(tab: BrowserTab, row: Int) { tab.click(css(".bags li:nth-child({ro
 
 fn journey_button(index: Int) -> Text { css(".journeys button:nth-child({index + 1})") }
 
-// Opens red's bags or blue's.
-fn open_drawer(tab: BrowserTab, number: Int) {
-  tab.click(css(".desk [role=tab]:nth-child({number + 1})"))
-}
-
 // The chosen journey of each of that side's bags, and its route on the map and the graph.
-fn routes_shown(tab: BrowserTab, drawer: Int) -> List<Text> {
-  open_drawer(tab, drawer)
+fn routes_shown(tab: BrowserTab, side: Side) -> List<Text> {
+  open_drawer(tab, side)
   List.filled_by(tab.count(css(".about")), row => {
     select_row(tab, row)
     if chosen_journeys(tab).is_empty() { return "" }
@@ -70,8 +66,8 @@ fn routes_shown(tab: BrowserTab, drawer: Int) -> List<Text> {
 test "pressing any of the other side's journeys shows it for the turn, and changes nothing else" {
   set_time_limit(300s)
   (day, turn, against) = each((2, 13, Rival.friend), (3, 30, Rival.friend), (4, 14, Rival.quill))
-  moves = careless.positions(day, 0)[turn].moves
-  theirs = 1 - turn % 2
+  game = careless.positions(day, 0)[turn]
+  (moves, theirs) = (game.moves, game.mover().other())
   tab = open_game()
   resume_game(tab, day, moves, against: against)
   for ending in ["Wait", "Take back"] {
@@ -104,8 +100,52 @@ const old_pick: [u8] = embed "golden/pick.json"
 
 test "a pick that an old save has for a computer rival's bag is ignored" {
   tab = open_game()
-  usual = routes_shown(tab, 1)
+  usual = routes_shown(tab, :blue)
   tab.store(:local, "game", old_pick.utf8_lossy())
   tab.reload()
-  expect routes_shown(tab, 1) == usual and tab.count(css(".notice")) == 0
+  expect routes_shown(tab, :blue) == usual and tab.count(css(".notice")) == 0
+}
+
+test "a pick stays on its waybill and its row, though another journey has become as good" {
+  set_time_limit(120s)
+  tab = open_game()
+  start_game(tab, "Mr Pennifold", 12)
+  follow_plan(tab)
+  pick(tab, "fruitcake", "8:00")
+  follow_plan(tab)
+  for _ in 0..2 {
+    select_bag(tab, "fruitcake")
+    expect tab.texts(css("[data-bag=fruitcake] .standing")) == ["Booked for 8:00, as picked"]
+    expect next_step(tab, "fruitcake") == ["Cart to Saltby", "from 7:10"]
+    expect chosen_journeys(tab) == ["Arrive 8:00"]
+    expect tab.texts(css(".journeys b")).has("Arrive 6:50")
+    expect read_off(tab, ".planned", "d").has("Saltby 7:20")
+    expect read_off(tab, ".planned", "d").last() == "Marram 8:00"
+    expect tab.count(css(".route")) == 3 and tab.count(css(".target.best")) == 0
+    tab.reload()
+  }
+
+  select_bag(tab, "fruitcake")
+  tab.click(css(".jobs button", text: "Net at Crossley"))
+  expect time_shown(tab) == "6:30" and chosen_journeys(tab) == ["Arrive 8:00"]
+  expect tab.texts(css("[data-bag=fruitcake] .standing")) == ["Booked for 8:00, as picked"]
+  expect tab.texts(css("[data-bag=fruitcake] .advised")) == ["Net at Ashby"]
+  expect tab.attribute(css(".target.best"), "data-tip") == "Net at Ashby"
+
+  pick(tab, "fruitcake", "6:50")
+  expect tab.texts(css("[data-bag=fruitcake] .standing")) == ["Booked for 6:50, as picked"]
+}
+
+test "a pick's row gives each of its jobs in turn" {
+  set_time_limit(120s)
+  tab = open_game()
+  start_game(tab, "Mr Pennifold", 97)
+  follow_until(tab, "6:20")
+  pick(tab, "contracts", "9:10")
+  for (time, job) in [("7:10", "Cart to Barrow"), ("7:20", "Hang eastbound")] {
+    follow_until(tab, time)
+    select_bag(tab, "contracts")
+    expect chosen_journeys(tab) == ["Arrive 9:10"]
+    expect tab.texts(css("[data-bag=contracts] .advised")) == [job]
+  }
 }
