@@ -1,8 +1,10 @@
 // Random play on a real day, for the tests that need all sixteen bags and trains that fill up.
 import random { Rng }
+import ./day_plan { DayPlan, Handover }
 import ./days { Day }
 import ./forecast { Forecast }
 import ./game { Game }
+import ./journey { Choice }
 import ./moves { Move }
 import ./planner
 
@@ -40,4 +42,36 @@ pub fn finished(day: Day, seed: u32) -> Game {
   var rng = random.new(seed), game = Game(days.deal(day))
   while not game.is_over() { expect game.play(move_for(edit rng, game)) }
   game
+}
+
+// A turn, with the picks and the plans that the page would have saved by then.
+pub data Turn {
+  day: Day,
+  game: Game,
+  choices: Map<Int, Choice>,
+  handovers: Map<Int, Handover>,
+  plan: DayPlan,
+}
+
+// A whole game in which both sides keep picking journeys, and follow their plans more often than
+// not.
+pub fn turns_with_picks(day: Day, seed: u32) -> List<Turn> {
+  var rng = random.new(seed), game = Game(days.deal(day)), seen = List<Turn>()
+  var choices = Map<Int, Choice>(), handovers = Map<Int, Handover>()
+  while not game.is_over() {
+    if rng.choice(game.board.bags_of(game.mover())) is some(id)
+        and rng.choice(planner.on_offer(game, Forecast(game.board), id)) is some(journey) {
+      choices.retain((other, _) => other != id)
+      choices[id] = journey.as_choice()
+    }
+
+    last = handovers.get(game.moves.size - 2) else Handover {}
+    plan = DayPlan(game, last: last, choices: choices)
+    choices.retain((id, choice) => choice.was_full or plan.is_bound(id) or not plan.standings.has(id))
+    seen.push(Turn { day, game, choices, handovers, plan })
+    handovers[game.moves.size] = plan.handover()
+    expect game.play(if rng.chance(0.6) { plan.move_now() } else { move_for(edit rng, game) })
+  }
+
+  seen
 }

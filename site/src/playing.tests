@@ -6,8 +6,11 @@
 //   Moor line eastbound, from Highfell:  6:00, 7:00 and 8:10
 import json { Json }
 import test_tabs { BoundingBox, BrowserTab, css, open_tab }
+import ./careless { Turn }
+import ./day_plan { Handover }
 import ./days { Day }
 import ./game { Game }
+import ./journey { Choice }
 import ./mail { Side }
 import ./moves { Move }
 import ./rival { Rival }
@@ -113,9 +116,26 @@ pub fn start_game(tab: BrowserTab, opponent: Str, day: Int) {
 data Record { day: Int, opponent: Text, moves: List<Move> }
 Record is Json
 
+data RecordWithPicks {
+  day: Int,
+  opponent: Text = "friend",
+  moves: List<Move>,
+  choices: Map<Int, Choice>,
+  handovers: Map<Int, Handover>,
+}
+
+RecordWithPicks is Json
+
 // Loads a game, which is quicker than clicking through it.
 pub fn resume_game(tab: BrowserTab, day: Int, take moves: List<Move>, against: Rival = :friend) {
   tab.store(:local, "game", json.encode(Record { day, opponent: against.name, moves }))
+  tab.reload()
+}
+
+pub fn resume_turn(tab: BrowserTab, turn: Turn) {
+  Turn { day, game, choices, handovers, .. } = turn
+  record = RecordWithPicks { day, moves: game.moves, choices, handovers }
+  tab.store(:local, "game", json.encode(record))
   tab.reload()
 }
 

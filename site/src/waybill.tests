@@ -1,10 +1,13 @@
 import test_tabs { BrowserTab, css }
-import ./careless
+import ./careless { Turn }
+import ./forecast { Forecast }
+import ./journey { stages_of }
+import ./planner
 import ./mail { Side }
 import ./rival { Rival }
 import ./playing {
   follow_plan, follow_until, next_step, open_drawer, open_game, open_idle, pick, picked, plan_bar,
-  plan_rows, read_off, resume_game, select_bag, start_game, time_shown, wait_turns,
+  plan_rows, read_off, resume_game, resume_turn, select_bag, start_game, time_shown, wait_turns,
 }
 
 with test_tabs
@@ -147,5 +150,64 @@ test "a pick's row gives each of its jobs in turn" {
     select_bag(tab, "contracts")
     expect chosen_journeys(tab) == ["Arrive 9:10"]
     expect tab.texts(css("[data-bag=contracts] .advised")) == [job]
+  }
+}
+
+// The bound bags that are booked on a way which the planner leaves out, or else lists as full.
+fn awkward_picks(turn: Turn, is_listed: Bool) -> List<Int> {
+  turn.choices.keys().filter(id => turn.plan.is_bound(id)).filter(id => {
+    listed = planner.on_offer(turn.game, Forecast(turn.game.board), id)
+      .first_where(journey => stages_of(journey.legs) == stages_of(turn.plan.day.legs(id)))
+    if listed is some(journey) { is_listed and journey.full is not none } else { not is_listed }
+  })
+}
+
+// The plan was played through by the real rules, so it says what's left of each pick.
+fn expect_to_keep_to_the_plan(tab: BrowserTab, turn: Turn, id: Int) {
+  (day, contents) = (turn.plan.day, turn.game.board.bags[id].mail.contents)
+  arrives = clock.label(day.arrival(id) else panic("a bound bag is booked"))
+  select = css(".bags [data-bag={contents.name}] .about, .tray [aria-label='{contents.label}']")
+  resume_turn(tab, turn)
+  tab.click(select)
+
+  // Pressing the chosen journey changes nothing, even if it looks full.
+  for _ in 0..2 {
+    expect chosen_journeys(tab) == ["Arrive {arrives}"]
+    expect tab.texts(css(".legs .way")).map(way => Text(way.cut_text(" Holds").0))
+      == day.legs(id).map(leg => words.ride(leg))
+    expect tab.count(css(".route")) == day.legs(id).size
+    tab.click(css(".journeys [aria-pressed=true]"))
+  }
+
+  expect picked(tab).has(contents.label)
+  resume_turn(tab, turn)
+  tab.click(select)
+  if day.turns.find_where(move => move is :work(bag, _) and bag == id) is some(index)
+      and day.turns[index] is :work(_, job)
+      and next_step(tab, contents.name).first() is some(shown) {
+    board = day.boards[index]
+    expect shown == words.order(job, board.bags[id].last_seen_at(board.now))
+    expect tab.count(css(".target.best")) == tab.count(css(".chosen .advised"))
+    if index == 0 {
+      expect tab.attribute(css(".target.best"), "data-tip") == shown
+    }
+  }
+
+  // It's the same when the other side looks.
+  follow_plan(tab)
+  if day.arrival(id) == turn.game.board.now + 1 { return }
+  open_drawer(tab, contents.owner)
+  tab.click(select)
+  expect chosen_journeys(tab) == ["Arrive {arrives}"]
+}
+
+test "in random games, a pick that binds is the chosen journey, however awkward it has become" {
+  set_time_limit(300s)
+  turns = [1, 2, 3, 4, 5, 6].flat_map(day => careless.turns_with_picks(day, u32(day)))
+  tab = open_game()
+  for is_listed in [false, true] {
+    found = turns.flat_map(turn => awkward_picks(turn, is_listed).map(id => (turn, id)))
+    expect found.size >= 3
+    for (turn, id) in found[..min(found.size, 6)] { expect_to_keep_to_the_plan(tab, turn, id) }
   }
 }
