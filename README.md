@@ -43,6 +43,9 @@ route in place of its own advice. The graph's key calls either one the "route".
   picks are as they were.
 - Picking a journey that has room books the bag on it, even at a cost in points. Where picks clash,
   the older is dropped. A pick binds until it no longer works, and one picked when full never binds.
+- While a pick binds, its waybill lists what's left of it as the chosen journey, and the bag's row and
+  the drawings keep to it, even if its train is full until the plan clears it. The other journeys can
+  still be picked. On the other side's turn, it's shown as binding if it would bind after a wait.
 - Pressing a journey of the other side's bag only shows it, on the waybill, the map and the graph,
   until the next move, Take back or reload. It changes no pick, no plan and no row.
 - The desk names a bag that was booked on the mover's last turn and is now left out or abandoned,

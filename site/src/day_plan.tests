@@ -4,7 +4,7 @@ import ./careless
 import ./days { Day }
 import ./fixtures
 import ./game { replay }
-import ./journey { Chore, Journey, Stage }
+import ./journey { Chore, Journey, Stage, stages_of }
 import ./mail { Contents }
 import ./railway { Station }
 
@@ -359,4 +359,19 @@ test "a pick binds while its journey has room, though the player only waits, and
   }
 
   expect not plan.is_bound(bag)
+}
+
+test "in a random game, what's left of a pick that binds is the way that its bag is booked" (
+  day: Day,
+  seed: u32,
+) {
+  set_time_limit(300s)
+  for turn in careless.turns_with_picks(day, seed) {
+    (board, plan) = (turn.game.board, turn.plan)
+    for pick in plan.picks {
+      left = pick.remains(board, Forecast(board)) else panic("a pick that binds has a journey left")
+      expect plan.standings[pick.bag] == :booked(left.arrives)
+      expect stages_of(left.legs) == stages_of(plan.day.legs(pick.bag))
+    }
+  }
 }

@@ -91,8 +91,7 @@ view BagRow(id: Int) {
 
 view NextStep(id: Int, journey: Journey) {
   live now = session.game.board.now
-  live is_mine = session.game.board.bags[id].owner() == session.game.mover()
-  live next_job = if @is_mine { journey.job_now(@now) } else { none }
+  live next_job = if session.is_movers(id) { journey.job_now(@now) } else { none }
 
   <div class="next">
     if @next_job is some(job) {

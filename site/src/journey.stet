@@ -137,6 +137,11 @@ pub fn Journey.job_now(self, now: Int) -> Job? {
   if chore.earliest <= now { chore.job } else { none }
 }
 
+// Those with room come first, and then the soonest.
+pub fn Journey.rank(self) -> (Bool, Int, Int, Int) {
+  (@full is not none, @arrives, @chores.size, -@start_by())
+}
+
 pub fn Journey.is_as_good_as(self, other: Journey) -> Bool {
   (@full is none or other.full is not none)
     and @arrives <= other.arrives

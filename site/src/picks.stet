@@ -16,7 +16,8 @@ pub fn are_kept(picks: [Pick], day: Rehearsal) -> Bool {
 }
 
 // Whether the legs are all that's left of the journey. A last cart has to leave at once, or the bag
-// would arrive later than its waybill says.
+// would arrive later than its waybill says. A journey may come back through its first station, so
+// none of it is done while the bag can still set out on it.
 fn Pick.is_finished_by(self, legs: [Leg], board: Board) -> Bool {
   (bag, stages) = (board.bags[@bag], @choice.stages)
   (some(first), some(last)) = (legs.first(), legs.last()) else return false
@@ -25,26 +26,34 @@ fn Pick.is_finished_by(self, legs: [Leg], board: Board) -> Bool {
   done >= 0
     and stages[done..] == stages_of(legs)
     and (done == 0 or bag.place is :train(_, _) or stages[done - 1].to == first.from)
+    and (done == 0 or legs_along(stages, board, bag) is none)
     and (last.train is not none or last.begins == ready)
 }
 
-// What's left of the journey, or none if the bag can't go on with it. This isn't looked up on the
-// waybill, which leaves a journey out once another is as good.
-pub fn Pick.rest(self, board: Board) -> Journey? {
-  bag = board.bags[@bag]
-  for done in 0..@choice.stages.size {
-    legs = legs_along(@choice.stages[done..], board, bag) else continue
-    if not @is_finished_by(legs, board) { continue }
-    arrives = legs[legs.size - 1].arrives
-    var journey = Journey(board, Forecast(board), @bag, legs, arrives)
+// What's left of the journey, or none if the bag has left it. This isn't looked up among the
+// planner's journeys, which leave one out once another is as good.
+pub fn Pick.remains(self, board: Board, forecast: Forecast) -> Journey? {
+  claim if result is some(journey) { journey.is_fit_for(board.bags[@bag], board.now) }
 
-    // This only shortens the time for a last cart.
-    for edit chore in journey.chores { chore.latest = min(chore.latest, arrives - 1) }
-    is_workable = journey.chores.all(chore => chore.earliest <= chore.latest)
-    return if is_workable and arrives <= bag.mail.due { journey } else { none }
+  for done in 0..@choice.stages.size {
+    legs = legs_along(@choice.stages[done..], board, board.bags[@bag]) else continue
+    if @is_finished_by(legs, board) {
+      return Journey(board, forecast, @bag, legs, legs[legs.size - 1].arrives)
+    }
   }
 
   none
+}
+
+// The same, as a plan has to do it, or none if there's no time for that.
+pub fn Pick.rest(self, board: Board) -> Journey? {
+  var journey = try @remains(board, Forecast(board))
+
+  // This only shortens the time for a last cart.
+  arrives = journey.arrives
+  for edit chore in journey.chores { chore.latest = min(chore.latest, arrives - 1) }
+  is_workable = journey.chores.all(chore => chore.earliest <= chore.latest)
+  if is_workable and arrives <= board.bags[@bag].mail.due { journey } else { none }
 }
 
 // The stages with their times, if the bag can set out on them from where it is.

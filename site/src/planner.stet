@@ -6,8 +6,7 @@ import ./hope { Leg }
 import ./journey { Journey, is_set_for, ready_time, can_take, sets_out, stands_at }
 import ./railway { Heading, Station, Train, across_from }
 
-// Those with room come first, and then the soonest. One is left out if another is as good in every
-// way.
+// The best comes first. One is left out if another is as good in every way.
 pub fn journeys(board: Board, forecast: Forecast, id: Int) -> List<Journey> {
   claim 0 <= id < board.bags.size
   claim every journey in result { journey.is_fit_for(board.bags[id], board.now) }
@@ -21,9 +20,7 @@ pub fn journeys(board: Board, forecast: Forecast, id: Int) -> List<Journey> {
     :shelf(_, _) => return []
   }
 
-  search.found.sort_by(
-    journey => (journey.full is not none, journey.arrives, journey.chores.size, -journey.start_by())
-  )
+  search.found.sort_by(journey => journey.rank())
   var kept = List<Journey>()
   for journey in take search.found {
     if not kept.any(other => other.is_as_good_as(journey)) { kept.push(journey) }
@@ -32,15 +29,18 @@ pub fn journeys(board: Board, forecast: Forecast, id: Int) -> List<Journey> {
   kept
 }
 
-// The journeys that the page shows. While blue is choosing, red's turn in this tick has gone.
+// The journeys that the page offers.
 pub fn on_offer(game: Game, forecast: Forecast, id: Int) -> List<Journey> {
   claim every journey in result { journey.is_fit_for(game.board.bags[id], game.board.now) }
 
   if game.is_closed { return [] }
-  board = game.board
-  has_moved = board.bags[id].owner() == :red and game.mover() == :blue
-  found = journeys(board, forecast, id)
-  if has_moved { found.filter_map(journey => journey.without_turn(board.now)) } else { found }
+  journeys(game.board, forecast, id).filter_map(journey => from_next_turn(game, id, journey))
+}
+
+// While blue is choosing, red's turn in this tick has gone.
+pub fn from_next_turn(game: Game, id: Int, journey: Journey) -> Journey? {
+  has_moved = game.board.bags[id].owner() == :red and game.mover() == :blue
+  if has_moved { journey.without_turn(game.board.now) } else { journey }
 }
 
 // A depth-first search, in which `legs` is the way that it has come.

@@ -8,10 +8,30 @@ import ./session
 
 pub live outlook = Forecast(session.game.board)
 
-pub live options = session.game.board.ids().map(id => planner.on_offer(session.game, @outlook, id))
+// What's left of each bag's pick, for as long as that binds.
+live bound = session.game.board.ids().map(id => {
+  journey = try session.binding_pick(id)?.remains(session.game.board, @outlook)
+  planner.from_next_turn(session.game, id, journey)
+})
 
-// It's the chosen journey for as long as that has room, and otherwise the best one.
+// The journeys on each bag's waybill.
+pub live options = session.game.board.ids().map(id => {
+  offered = planner.on_offer(session.game, @outlook, id)
+  picked = @bound[id] else return offered
+  if offered.has(picked) { offered } else { (offered + [picked]).sorted_by(other => other.rank()) }
+})
+
+// A pick that binds may look full until the plan clears its train, and picking it then would end
+// that.
+pub fn press(id: Int, journey: Journey) {
+  is_kept = session.is_movers(id) and @bound[id] == journey and journey.full is not none
+  if not is_kept { session.choose(id, journey) }
+}
+
+// A pick that doesn't bind is kept to while it's on offer, unless it has become full. Otherwise
+// it's the best journey.
 pub fn plan_for(id: Int) -> Journey? {
+  if @bound[id] is some(picked) { return picked }
   best = try @options[id].first()
   choice = session.choices.get(id) else return best
 

@@ -8,6 +8,7 @@ import ./journey { Choice, Journey }
 import ./last_post
 import ./mail { Side }
 import ./moves { Job, Move }
+import ./picks { Pick }
 import ./rival { Rival }
 
 const ticks_a_second = 1.1
@@ -52,6 +53,9 @@ live lapsing = @unlapsed.keys()
 
 pub live choices = @unlapsed.filter((id, _) => not @lapsing.has(id))
 
+// The other side's plan, as it will be if the mover waits.
+live next_plan = plan_after_wait()
+
 // The journeys of the other side's bags that the mover has pressed on this turn, only to see them.
 pub var previews = Map<Int, Journey>()
 
@@ -80,6 +84,22 @@ fn resume(record: Saved) -> Game {
   record.opponent.answer(edit resumed)
   resumed
 }
+
+fn plan_after_wait() -> DayPlan {
+  var next = copy @game
+  _ = next.play(:wait)
+  last = @saved.value.handovers.get(@game.moves.size - 1) else Handover {}
+  DayPlan(next, last: last, choices: @unlapsed)
+}
+
+// The bag's pick, if that binds its owner's plan.
+pub fn binding_pick(id: Int) -> Pick? {
+  choice = try @choices.get(id)
+  binds = if is_movers(id) { @plan.is_bound(id) } else { @next_plan.is_bound(id) }
+  if binds { Pick { bag: id, choice } } else { none }
+}
+
+pub fn is_movers(id: Int) -> Bool { @game.board.bags[id].owner() == @game.mover() }
 
 fn load() {
   watch.stop()
@@ -141,7 +161,7 @@ pub fn look_at(side: Side) {
 }
 
 pub fn choose(id: Int, journey: Journey) {
-  if @game.board.bags[id].owner() != @game.mover() {
+  if not is_movers(id) {
     @previews[id] = journey
     return
   }
@@ -206,12 +226,8 @@ pub fn close_day(click: PointerEvent) {
 
 // The desk goes back to the mover's own bags, and stays on the selected one if that's still open.
 fn turn_to_mover() {
-  mover = @game.mover()
-  if @selected is some(id) and @game.is_open(id) and @game.board.bags[id].owner() == mover {
-    return
-  }
-
-  @selected = @game.oldest_open(mover)
+  if @selected is some(id) and @game.is_open(id) and is_movers(id) { return }
+  @selected = @game.oldest_open(@game.mover())
 }
 
 pub fn wind_to(time: Int) {

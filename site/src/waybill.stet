@@ -64,7 +64,7 @@ view Story(id: Int) {
 view Journeys(id: Int, plan: Journey) {
   <div class="journeys" role="group" aria-label="Journeys">
     for index, journey in plans.options[id] key index {
-      <button class="plain" aria-pressed={journey == plan} on.click={session.choose(id, journey)}>
+      <button class="plain" aria-pressed={journey == plan} on.click={plans.press(id, journey)}>
         <b>"Arrive {clock.label(journey.arrives)} "</b>
         <small>
           {words.turns(journey.chores.size)}

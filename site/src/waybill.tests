@@ -1,4 +1,4 @@
-import test_tabs { BrowserTab, css }
+import test_tabs { BrowserTab, css, wait }
 import ./careless { Turn }
 import ./forecast { Forecast }
 import ./journey { stages_of }
@@ -62,7 +62,8 @@ fn routes_shown(tab: BrowserTab, side: Side) -> List<Text> {
   List.filled_by(tab.count(css(".about")), row => {
     select_row(tab, row)
     if chosen_journeys(tab).is_empty() { return "" }
-    "{chosen_journeys(tab)[0]} {tab.count(css(".route"))} {read_off(tab, ".planned", "d").join(",")}"
+    course = tab.attribute(css(".diagram .planned"), "d") else ""
+    "{chosen_journeys(tab)[0]} {tab.count(css(".route"))} {course}"
   })
 }
 
@@ -116,15 +117,16 @@ test "a pick stays on its waybill and its row, though another journey has become
   follow_plan(tab)
   pick(tab, "fruitcake", "8:00")
   follow_plan(tab)
+  wait(3s)
   for _ in 0..2 {
     select_bag(tab, "fruitcake")
     expect tab.texts(css("[data-bag=fruitcake] .standing")) == ["Booked for 8:00, as picked"]
     expect next_step(tab, "fruitcake") == ["Cart to Saltby", "from 7:10"]
     expect chosen_journeys(tab) == ["Arrive 8:00"]
     expect tab.texts(css(".journeys b")).has("Arrive 6:50")
-    expect read_off(tab, ".planned", "d").has("Saltby 7:20")
-    expect read_off(tab, ".planned", "d").last() == "Marram 8:00"
-    expect tab.count(css(".route")) == 3 and tab.count(css(".target.best")) == 0
+    expect read_off(tab, ".planned", "d").map(call => Text(call.cut(' ').0))
+      == ["Elmstead", "Elmstead", "Ashby", "Saltby", "Saltby", "Marram", "Crossley"]
+    expect tab.count(css(".route")) == 4 and tab.count(css(".target.best")) == 0
     tab.reload()
   }
 
@@ -133,6 +135,7 @@ test "a pick stays on its waybill and its row, though another journey has become
   expect time_shown(tab) == "6:30" and chosen_journeys(tab) == ["Arrive 8:00"]
   expect tab.texts(css("[data-bag=fruitcake] .standing")) == ["Booked for 8:00, as picked"]
   expect tab.texts(css("[data-bag=fruitcake] .advised")) == ["Net at Ashby"]
+  wait(3s)
   expect tab.attribute(css(".target.best"), "data-tip") == "Net at Ashby"
 
   pick(tab, "fruitcake", "6:50")
@@ -203,7 +206,7 @@ fn expect_to_keep_to_the_plan(tab: BrowserTab, turn: Turn, id: Int) {
 
 test "in random games, a pick that binds is the chosen journey, however awkward it has become" {
   set_time_limit(300s)
-  turns = [1, 2, 3, 4, 5, 6].flat_map(day => careless.turns_with_picks(day, u32(day)))
+  turns = List.filled_by(12, seed => careless.turns_with_picks(seed + 1, u32(seed + 1))).flatten()
   tab = open_game()
   for is_listed in [false, true] {
     found = turns.flat_map(turn => awkward_picks(turn, is_listed).map(id => (turn, id)))
