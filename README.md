@@ -51,6 +51,18 @@ route in place of its own advice. The graph's key calls either one the "route".
 - The desk names a bag that was booked on the mover's last turn and is now left out or abandoned,
   until they move, take back or reload.
 
+## A bag's row
+
+A row gives the next job of the bag's pick, or else of its best journey. If that has no job left, it
+says one of these:
+
+- **All set**, with the time that it's due in, only if it's delivered then when nobody does another job.
+- **Train full**, if a train on the journey is full as things stand. A note names that train. Under
+  it, the row says "last chance" just when the bag will be abandoned after this tick, unless someone
+  does a job first. The plan needn't find that job.
+- **Not set yet**, if an earlier train than the picked one would take it as things stand, and the plan
+  has still to fill that one. A note names the train.
+
 ## Closing the day
 
 Against a computer rival, the desk has a **Close the day** button while the player's plan has no job

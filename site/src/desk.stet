@@ -1,5 +1,6 @@
 // The postmaster's desk, which lists the bags and offers the next job for each.
 import widgets/tabs
+import ./clock
 import ./hope { is_last_chance }
 import ./journey { Journey }
 import ./mail { Side }
@@ -92,23 +93,38 @@ view BagRow(id: Int) {
 view NextStep(id: Int, journey: Journey) {
   live now = session.game.board.now
   live next_job = if session.is_movers(id) { journey.job_now(@now) } else { none }
+  live is_last = is_last_chance(session.game.board, id)
 
   <div class="next">
-    if @next_job is some(job) {
-      <JobButton id={id} job={job} class="advised"/>
-    } else if journey.chores.first() is some(chore) {
-      <span>{words.order(chore.job, chore.at)}</span>
-    } else {
+    if journey.chores.first() is some(chore) {
+      if @next_job is some(job) {
+        <JobButton id={id} job={job} class="advised"/>
+      } else {
+        <span>{words.order(chore.job, chore.at)}</span>
+      }
+      <small class.pressing={journey.start_by() == @now}>
+        {words.timing(journey, chore, @now, @is_last)}
+      </small>
+    } else if plans.is_all_set(id, journey) {
       <span>"All set"</span>
+      <small>"due in at {clock.label(journey.arrives)}"</small>
+    } else {
+      <span>
+        if journey.full is none { "Not set yet" } else { "Train full" }
+      </span>
+      if @is_last { <small class="pressing">"last chance"</small> }
     }
-    <small class.pressing={journey.start_by() == @now}>
-      {words.timing(journey, @now, is_last_chance(session.game.board, id))}
-    </small>
   </div>
   if plans.outlook.left_hanging.first_where(event => event.bag == id) is some(miss) {
     <p class="note">{words.full_train(miss.time, miss.at)}</p>
   } else if journey.full is some(leg) {
     <p class="note">{words.full_train(leg.departs(), leg.from)}</p>
+  }
+  if journey.chores.is_empty()
+      and journey.legs.first() is some(leg)
+      and plans.outlook.boarding_time(id) is some(time)
+      and time < leg.departs() {
+    <p class="note">{words.early_train(time, leg.from)}</p>
   }
   if @next_job is some(job) and crowding_note(id, job) is some(note) { <p class="note">{note}</p> }
 }

@@ -4,9 +4,16 @@ import ./hope { Leg }
 import ./journey { Journey }
 import ./moves { Job }
 import ./planner
+import ./rehearsal { Rehearsal }
 import ./session
 
 pub live outlook = Forecast(session.game.board)
+
+// The rest of the day, if nobody does another job.
+live unaided = Rehearsal(session.game.board, session.game.mover(), [])
+
+// Whether the bag would be delivered just when the journey says, with no job by anyone.
+pub fn is_all_set(id: Int, journey: Journey) -> Bool { @unaided.arrival(id) == journey.arrives }
 
 // What's left of each bag's pick, for as long as that binds.
 live bound = session.game.board.ids().map(id => {

@@ -4,7 +4,7 @@ import ./clock
 import ./day_plan { Standing }
 import ./events { Event }
 import ./hope { Leg }
-import ./journey { Journey }
+import ./journey { Chore, Journey }
 import ./mail { Bag, Mail }
 import ./moves { Job }
 import ./railway { Station, across_from }
@@ -49,9 +49,8 @@ pub fn whereabouts(bag: Bag, now: Int) -> Text {
   }
 }
 
-// When a journey's first job has to be done.
-pub fn timing(journey: Journey, now: Int, is_last_chance: Bool) -> Text {
-  chore = journey.chores.first() else return "due in at {clock.label(journey.arrives)}"
+// When `chore`, the journey's first job, has to be done.
+pub fn timing(journey: Journey, chore: Chore, now: Int, is_last_chance: Bool) -> Text {
   if chore.earliest > now { return "from {clock.label(chore.earliest)}" }
   if chore.latest <= now {
     return if is_last_chance { "last chance" } else { "this turn" }
@@ -81,6 +80,10 @@ pub fn crowding(board: Board, misses: [Event]) -> Text {
 
 pub fn full_train(time: Int, at: Station) -> Text {
   "As things stand, the {clock.label(time)} at {at.label} is full"
+}
+
+pub fn early_train(time: Int, at: Station) -> Text {
+  "As things stand, the {clock.label(time)} at {at.label} takes it first"
 }
 
 // This follows the bag's name, or the time.
