@@ -1,9 +1,10 @@
 import test_tabs { BrowserTab, css, wait }
 import ./careless
+import ./mail { Contents }
 import ./moves { Move }
 import ./playing {
-  follow_advice, idle_day, is_within, open_game, open_idle_close, resume_game, select_bag,
-  time_shown, wait_turns,
+  follow_advice, follow_plan, idle_day, is_within, open_game, open_idle_close, resume_game,
+  select_bag, start_game, time_shown, wait_turns,
 }
 
 with test_tabs
@@ -107,5 +108,36 @@ test "in a random game, no net marker covers a bag" {
     select_bag(tab, game.board.bags[id].mail.contents.name)
     expect tab.count(css(net_markers)) > 0
     expect_no_bag_under_a_net_marker(tab)
+  }
+}
+
+fn letter_of(contents: Contents) -> Text { css(".map [data-bag={contents.name}] text") }
+
+// No other bag and no marker reaches its letter, and a click there selects it.
+fn expect_to_show(tab: BrowserTab, contents: Contents) {
+  letter = tab.bounding_box(letter_of(contents))
+  expect is_within(letter, tab.bounding_box(css(".map")))
+  expect tab.bounding_boxes(css(".map :is(.sack, .target)")).count(box => box.overlaps(letter)) == 1
+
+  // Once the day is over, a click on the selected bag would put it down.
+  if not tab.has_text(css(".waybill h3"), contents.label) { tab.click(letter_of(contents)) }
+  expect tab.has_text(css(".waybill h3"), contents.label)
+}
+
+test "two bags that are carted the same way along one road both show" {
+  set_time_limit(300s)
+  tab = open_game()
+  start_game(tab, "Mrs Thackeray", 17)
+  while tab.is_visible("Your turn") { follow_plan(tab) }
+  tab.type("Time", "8")
+  expect tab.texts(css(".replay b")) == ["7:20"]
+  for contents in [Contents.contracts, Contents.serum] {
+    expect_to_show(tab, contents)
+
+    // It's between the two stations.
+    letter = tab.bounding_box(letter_of(contents))
+    north = tab.bounding_box(css("[data-station=ravenscar] .nameboard"))
+    south = tab.bounding_box(css("[data-station=barrow] .nameboard"))
+    expect south.x < letter.x < north.x + north.width and north.y < letter.y < south.y
   }
 }
