@@ -5,8 +5,9 @@ import ./days { Day }
 import ./forecast { Forecast }
 import ./game { Game }
 import ./journey { Choice }
-import ./moves { Move }
+import ./moves { Job, Move }
 import ./planner
+import ./railway { Heading }
 
 // Half of the moves follow some journey, so that bags get far enough to meet at the junctions.
 pub fn move_for(edit rng: Rng, game: Game) -> Move {
@@ -74,4 +75,22 @@ pub fn turns_with_picks(day: Day, seed: u32) -> List<Turn> {
   }
 
   seen
+}
+
+// A whole game in which both sides send every bag that they can along the main line, to pile up on
+// its hooks and at its end.
+pub fn huddled(day: Day, heading: Heading) -> Game {
+  var game = Game(days.deal(day))
+  while not game.is_over() {
+    moves = game.board.bags_of(game.mover()).filter_map(id => {
+      :cart(at, _) = game.board.bags[id].place else return none
+      wanted: List<Job> =
+        if at.line == :main { [:hang(heading)] } else { [:cart, :hang(:east), :hang(:west)] }
+      wanted.first_where(job => game.jobs_for(id).has(job)).map(job => Move.work(id, job))
+    })
+
+    expect game.play(moves.first() else :wait)
+  }
+
+  game
 }

@@ -1,6 +1,8 @@
 import test_tabs { BrowserTab, css, wait }
+import ./board { train_at_hook }
 import ./careless
-import ./mail { Contents }
+import ./game { Game }
+import ./mail { Bag, Contents }
 import ./moves { Move }
 import ./playing {
   follow_advice, follow_plan, idle_day, is_within, open_game, open_idle_close, resume_game,
@@ -120,7 +122,7 @@ fn expect_to_show(tab: BrowserTab, contents: Contents) {
   expect tab.bounding_boxes(css(".map :is(.sack, .target)")).count(box => box.overlaps(letter)) == 1
 
   // Once the day is over, a click on the selected bag would put it down.
-  if not tab.has_text(css(".waybill h3"), contents.label) { tab.click(letter_of(contents)) }
+  if tab.count(css(".waybill h3"), showing: contents.label) == 0 { tab.click(letter_of(contents)) }
   expect tab.has_text(css(".waybill h3"), contents.label)
 }
 
@@ -139,5 +141,71 @@ test "two bags that are carted the same way along one road both show" {
     north = tab.bounding_box(css("[data-station=ravenscar] .nameboard"))
     south = tab.bounding_box(css("[data-station=barrow] .nameboard"))
     expect south.x < letter.x < north.x + north.width and north.y < letter.y < south.y
+  }
+}
+
+// The ways in which a part of the map gets busy.
+type Crowd = road | road_by_shelf | hook_by_train | trains_meeting | hook | yard | shelf
+
+fn is_in_crowd(crowd: Crowd, board: Board, bag: Bag, other: Bag) -> Bool {
+  now = board.now
+  match (crowd, bag.place, other.place) {
+    (:road, _, _) => bag.is_on_road(now) and other.is_on_road(now) and other.place == bag.place
+    (:road_by_shelf, :cart(to, _), :shelf(at, _)) => bag.is_on_road(now) and across_from(to) == at
+    (:hook_by_train, _, _) => train_at_hook(board.trains, bag.place, now) is not none
+      and is_in_crowd(:hook, board, bag, other)
+    // The stations on the coast are so close that a long train's engine reaches the next van.
+    (:trains_meeting, :train(train, _), _) => board.trains.any(long => {
+      (train.line, train.heading, long.line, long.heading) == (:coast, :east, :coast, :west)
+        and long.room == 2
+        and 2 * now + 1 == train.starts + long.starts + long.line.length
+    })
+    (:hook, :hook(at, way, _, _), :hook(other_at, other_way, _, _)) =>
+      (at, way) == (other_at, other_way)
+    (:yard, :cart(at, _), :cart(other_at, ready)) => at == other_at and ready <= now
+    (:shelf, :shelf(at, _), :shelf(other_at, _)) => at == other_at
+    else => false
+  }
+}
+
+fn size_of(crowd: Crowd, board: Board) -> Int {
+  board.bags.map(bag => board.bags.count(other => is_in_crowd(crowd, board, bag, other))).max()
+    else 0
+}
+
+// Random games and huddled ones, each with its day.
+fn busy_games() -> List<(Int, Game)> {
+  List.filled_by(60, index => {
+    day = index + 1
+    heading = Heading.all[index % 2]
+    (
+      Int(day),
+      if index % 3 == 0 { careless.huddled(day, heading) } else { careless.finished(day, 0) },
+    )
+  })
+}
+
+// The pointer reaches each corner of the letter, so nothing is drawn over it.
+fn expect_on_top(tab: BrowserTab, contents: Contents) {
+  letter = tab.bounding_box(letter_of(contents))
+  for (across, down) in [(0.15, 0.25), (0.85, 0.25), (0.15, 0.75), (0.85, 0.75)] {
+    tab.point_at(letter_of(contents), letter.width * across, letter.height * down)
+  }
+}
+
+test "at the busiest times of a replay, every bag's letter shows, and a click on it selects the bag" {
+  set_time_limit(300s)
+  crowd = each(Crowd.all)
+  times = busy_games().flat_map(((day, game)) => game.past.map(board => (day, game.moves, board)))
+  (day, moves, board) = times.max_by(time => size_of(crowd, time.2)) else panic("games have ticks")
+  expect size_of(crowd, board) >= 2
+  tab = open_game()
+  resume_game(tab, day, moves)
+  tab.type("Time", "{board.now}")
+  wait(1s)
+  for bag in board.bags {
+    if bag.mail.posted > board.now { continue }
+    expect_on_top(tab, bag.mail.contents)
+    expect_to_show(tab, bag.mail.contents)
   }
 }
