@@ -188,6 +188,8 @@ station's row. That they're clear of the crosses is only tested.
 - Among one bag's saving jobs, a rival takes the planner's advice.
 - On the map, an abandoned bag is grey and crossed, with its letter and outline in its side's color.
   In the replay, it looks so only from the time when it was abandoned.
+- On the map, a cart that would hide a bag, a net or a station's name is shown further along its road.
+  Any other bag that would lie on another is moved to the nearest clear spot.
 - On the diagram, a bag that would hide another or a cross is moved along its station's row, and a
   dotted line ties it to where its trace ends.
 - From 1280 pixels up, the ledger shows all seven columns. Where they won't fit, each row becomes a
@@ -221,7 +223,7 @@ It's all in site/src.
 | The day plan | rehearsal, booking, fitting, picks, day_plan |
 | Closing the day | last_post |
 | The page's state | session, plans |
-| The map | atlas, scenery, map, markers, sack, pan |
+| The map | atlas, layout, scenery, map, markers, sack, pan |
 | The graph | traces, grid, diagram, timetable |
 | The other views | app, desk, plan_bar, plan_sheet, waybill, telegraph, closing, ledger, dialogs, words |
 

@@ -1,6 +1,7 @@
 // Where things lie on the map.
 import math { pi }
 import ./railway { Heading, Line, Station, Train }
+import ./sack { sack_width }
 
 pub const width = 1000
 pub const height = 420
@@ -77,15 +78,31 @@ pub fn track_offset(heading: Heading) -> F64 {
   if heading == :east { -1.0 } else { 6.0 }
 }
 
-// The transform that sets a train on its rails, or none while it's off the map.
-pub fn train_placement(train: Train, time: F64) -> Text? {
+// Where a train's tail is on its rails, and their slope there, in radians.
+fn pose(train: Train, time: F64) -> (Point, F64) {
   (run, length) = (time - F64(train.starts), F64(train.line.length))
-  if run <= -1.0 or run >= length + 1.0 { return none }
   post = if train.heading == :east { run } else { length - run }
   here = on_track(train.line, post)
   nose = on_track(train.line, post + facing(train.heading) * length / 16.0)
-  degrees = ((nose.y - here.y) / (nose.x - here.x)).atan() * 180.0 / pi
-  "translate({here.moved(0.0, track_offset(train.heading)).text()}) rotate({degrees.to_fixed(1)})"
+  (here.moved(0.0, track_offset(train.heading)), ((nose.y - here.y) / (nose.x - here.x)).atan())
+}
+
+// The transform that sets a train on its rails, or none while it's off the map.
+pub fn train_placement(train: Train, time: F64) -> Text? {
+  if not (-1.0 < time - F64(train.starts) < F64(train.line.length) + 1.0) { return none }
+  (tail, slope) = pose(train, time)
+  "translate({tail.text()}) rotate({(slope * 180.0 / pi).to_fixed(1)})"
+}
+
+// Where one of a van's places is, from the train's tail.
+pub fn berth(heading: Heading, number: Int) -> Point {
+  Point { x: facing(heading) * (15.5 + F64(number) * sack_width), y: -17.0 }
+}
+
+// The same place, on the map.
+pub fn in_van(train: Train, number: Int, time: F64) -> Point {
+  ((tail, slope), at) = (pose(train, time), berth(train.heading, number))
+  tail.moved(at.x * slope.cos() - at.y * slope.sin(), at.x * slope.sin() + at.y * slope.cos())
 }
 
 // Where a station's carts stand.

@@ -62,6 +62,20 @@ pub fn Board.aboard(self, train: Train) -> List<Int> {
   @ids().filter(id => @bags[id].is_aboard(train))
 }
 
+// The bags that stand on carts in a station's yard.
+pub fn Board.waiting(self, station: Station) -> List<Int> {
+  @ids().filter(id => @bags[id].place is :cart(at, ready) and at == station and ready <= @now)
+}
+
+pub fn Board.shelved(self, station: Station) -> List<Int> {
+  @ids().filter(id => @bags[id].place is :shelf(at, _) and at == station)
+}
+
+// The bags that have a net at the station.
+pub fn Board.awaited(self, station: Station) -> List<Int> {
+  @ids().filter(id => @bags[id].net() == station)
+}
+
 // The trains that pass a hook after this time, soonest first, each with the time that it passes.
 pub fn Board.departures(self, at: Station, heading: Heading, time: Int) -> List<(Int, Train)> {
   var found = List<(Int, Train)>()

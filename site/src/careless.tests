@@ -68,7 +68,9 @@ pub fn turns_with_picks(day: Day, seed: u32) -> List<Turn> {
 
     last = handovers.get(game.moves.size - 2) else Handover {}
     plan = DayPlan(game, last: last, choices: choices)
-    choices.retain((id, choice) => choice.was_full or plan.is_bound(id) or not plan.standings.has(id))
+    choices.retain(
+      (id, choice) => choice.was_full or plan.is_bound(id) or not plan.standings.has(id)
+    )
     seen.push(Turn { day, game, choices, handovers, plan })
     handovers[game.moves.size] = plan.handover()
     expect game.play(if rng.chance(0.6) { plan.move_now() } else { move_for(edit rng, game) })
@@ -84,8 +86,12 @@ pub fn huddled(day: Day, heading: Heading) -> Game {
   while not game.is_over() {
     moves = game.board.bags_of(game.mover()).filter_map(id => {
       :cart(at, _) = game.board.bags[id].place else return none
-      wanted: List<Job> =
-        if at.line == :main { [:hang(heading)] } else { [:cart, :hang(:east), :hang(:west)] }
+      wanted: List<Job> = if at.line == :main {
+        [:hang(heading)]
+      } else {
+        [:cart, :hang(:east), :hang(:west)]
+      }
+
       wanted.first_where(job => game.jobs_for(id).has(job)).map(job => Move.work(id, job))
     })
 

@@ -1,13 +1,20 @@
 // The railway, with every train and every bag in its place.
-import ./atlas { Point, facing }
-import ./board { Board }
+import ./atlas { facing }
+import ./layout { Layout, Load, net_width, sack_height, small_scale }
 import ./markers { Route, Targets }
 import ./pan { Pan }
-import ./railway { Heading, Station, Train, across_from, terminus }
+import ./railway { Heading, Station, Train, terminus }
 import ./sack { Sack, sack_width }
 import ./scenery { Scenery, Ways }
 import ./session
 import ./words
+
+// While the trains are running, the bags are where they were when the trains set off.
+live tick = session.shown_time.floor().to_int_clamped(0, session.game.board.now)
+live drawn = session.game.board_at(@tick)
+live places = Layout(@drawn)
+
+fn placement_of(id: Int) -> Text? { @places.placement(@drawn, id, session.shown_time) }
 
 pub view RailwayMap() {
   live board = session.game.board_at(session.wanted_time)
@@ -17,9 +24,7 @@ pub view RailwayMap() {
 }
 
 view Drawing() {
-  // While the trains are running, the bags are where they were when the trains set off.
-  live tick = session.shown_time.floor().to_int_clamped(0, session.game.board.now)
-  live board = session.game.board_at(@tick)
+  live carted = @drawn.ids().filter(id => @drawn.bags[id].is_on_road(@drawn.now))
 
   <svg
     class="map"
@@ -30,76 +35,74 @@ view Drawing() {
     <Scenery/>
     if session.selected is some(id) { <Route id={id}/> }
     <Ways/>
-    for station in Station.all { <Halt board={@board} station={station}/> }
-    for train in @board.trains {
+    for station in Station.all { <Halt station={station}/> }
+    for train in @drawn.trains {
       if atlas.train_placement(train, session.shown_time) is some(placement) {
         <g class="train on-{train.line.name}" transform={placement} data-train={train.number}>
-          <MailTrain board={@board} train={train}/>
+          <MailTrain train={train}/>
         </g>
       }
     }
-    for id, bag in @board.bags key id {
-      if bag.is_on_road(@board.now)
-          and bag.place is :cart(to, _)
-          and across_from(to) is some(from) {
-        share = 0.3 + (session.shown_time - F64(@tick)) * 0.7
-        <Cart board={@board} ids={[Int(id)]} at={atlas.on_road(from, to, share).moved(0.0, -12.0)}/>
-      }
+    for id in @carted { <Cart count={1} transform={placement_of(id)}/> }
+    if session.selected is some(id) and placement_of(id) is some(placement) {
+      <circle class="halo" transform={placement} r="17"/>
     }
+
+    // The bags come after all that holds them, so that nothing covers a letter or takes its click.
+    for station in Station.all {
+      <g data-station={station.name}>
+        for heading in Heading.all {
+          <Pieces ids={@drawn.hanging(station, heading)} class="hook" data-heading={heading.name}/>
+        }
+        <Pieces ids={@drawn.shelved(station)} class="shelf"/>
+        <Pieces ids={@drawn.waiting(station)} class="cart"/>
+      </g>
+    }
+    for train in @drawn.trains {
+      <Pieces ids={@drawn.aboard(train)} data-train={train.number}/>
+    }
+    <Pieces ids={@carted} class="cart"/>
     if @tick == session.game.board.now and session.selected is some(id) { <Targets id={id}/> }
   </svg>
 }
 
-view Halt(board: Board, station: Station) {
-  live waiting = board.ids()
-    .filter(id => board.bags[id].place is :cart(at, ready) and at == station and ready <= board.now)
-  live shelved = board.ids().filter(id => board.bags[id].place is :shelf(at, _) and at == station)
-  live awaited = board.ids().filter(id => board.bags[id].net() == station)
+view Halt(station: Station) {
+  live awaited = @drawn.awaited(station)
+  live shelved = @drawn.shelved(station).size
+  live waiting = @drawn.waiting(station).size
 
   <g class="on-{station.line.name}" data-station={station.name}>
     <g transform="translate({atlas.spot(station).text()})">
       for heading in Heading.all {
         if station != terminus(station.line, heading) {
-          <Hook board={board} station={station} heading={heading}/>
+          <Hook heading={heading} count={@drawn.hanging(station, heading).size}/>
         }
       }
       for place, id in @awaited key id {
-        <Net board={board} id={id} x={(F64(place) - F64(@awaited.size - 1) / 2.0) * 19.0}/>
+        <Net id={id} x={(F64(place) - F64(@awaited.size - 1) / 2.0) * net_width}/>
       }
       <path class="wall" d="M-13 -4V-19H13V-4Z"/>
       <path class="roof" d="M-17 -18L-11 -27H11L17 -18ZM-3 -4V-14H3V-4Z"/>
       <rect class="nameboard" x="-40" y="11" width="80" height="20" rx="10"/>
       <text class="name" y="25.5">{station.label}</text>
-      if not @shelved.is_empty() { <Shelf board={board} ids={@shelved}/> }
     </g>
-    if not @waiting.is_empty() {
-      <Cart board={board} ids={@waiting} at={atlas.yard(station)}/>
+    if @shelved > 0 { <Shelf station={station} count={@shelved}/> }
+    if @waiting > 0 {
+      <Cart count={@waiting} transform="translate({atlas.yard(station).text()})"/>
     }
   </g>
 }
 
-view Hook(board: Board, station: Station, heading: Heading) {
-  live ids = board.hanging(station, heading)
-
-  <g class="hook" data-heading={heading.name}>
-    <path
-      class="iron"
-      transform="scale({facing(heading)} 1)"
-      d="M30 -4V-52q0 -6 6 -6h{9.0 + F64(max(@ids.size, 1) - 1) * sack_width}v5M30 -47l9 -11"
-    />
-    for place, id in @ids key id {
-      <Piece
-        board={board}
-        id={id}
-        x={facing(heading) * (45.0 + F64(place) * sack_width)}
-        y={-43.0}
-      />
-    }
-  </g>
+view Hook(heading: Heading, count: Int) {
+  <path
+    class="iron"
+    transform="scale({facing(heading)} 1)"
+    d="M30 -4V-52q0 -6 6 -6h{9.0 + F64(max(count, 1) - 1) * sack_width}v5M30 -47l9 -11"
+  />
 }
 
-view Net(board: Board, id: Int, x: F64) {
-  live contents = board.bags[id].mail.contents
+view Net(id: Int, x: F64) {
+  live contents = @drawn.bags[id].mail.contents
 
   <g class="net of-{@contents.owner.name}" transform="translate({x} -46)">
     <path d="M-9 0H9Q8 16 0 16T-9 0ZM-4 0L6 11M3 0L8 6M-9 2L3 15M4 0L-6 11M-3 0L-8 6M9 2L-3 15"/>
@@ -107,35 +110,30 @@ view Net(board: Board, id: Int, x: F64) {
   </g>
 }
 
-view Shelf(board: Board, ids: [Int]) {
-  <g class="shelf" transform="translate({-F64(ids.size - 1) * sack_width * 0.35} 42) scale(0.7)">
-    <path class="plank" d="M-14 17v-4h{F64(ids.size) * sack_width + 7.0}v4"/>
-    for place, id in ids key id {
-      <Piece board={board} id={id} x={F64(place) * sack_width} y={0.0}/>
-    }
-  </g>
+view Shelf(station: Station, count: Int) {
+  <path
+    class="plank"
+    transform="translate({layout.shelf_origin(station, count).text()}) scale({small_scale})"
+    d="M-14 17v-4h{F64(count) * sack_width + 7.0}v4"
+  />
 }
 
-// A yard is three bags wide. More than that are stacked, and a tall load is drawn smaller.
-view Cart(board: Board, ids: [Int], at: Point) {
-  columns = if ids.size <= 6 { 3 } else { 4 }
-  length = F64(min(ids.size, columns)) * sack_width
-  bottom = F64((ids.size - 1) / columns) * sack_width
+// The first bag of its top row goes at the origin.
+view Cart(count: Int, ...g) {
+  load = Load(count)
+  (length, bottom) = (F64(load.columns) * sack_width, F64(load.rows - 1) * sack_height)
 
-  <g class="cart" transform="translate({at.text()}) scale({3.0 / F64(columns)})">
-    <path class="plank" d="M-12 {bottom + 13.0}h{length + 3.0}l7 -6"/>
-    <circle class="cartwheel" cx={(length - sack_width) / 2.0} cy={bottom + 17.0} r="4.5"/>
-    for place, id in ids key id {
-      (column, row) = (F64(place % columns), F64(place / columns))
-      <Piece board={board} id={id} x={column * sack_width} y={bottom - row * sack_width}/>
-    }
+  <g ...>
+    <g transform="scale({load.scale})">
+      <path class="plank" d="M-12 {bottom + 13.0}h{length + 3.0}l7 -6"/>
+      <circle class="cartwheel" cx={(length - sack_width) / 2.0} cy={bottom + 17.0} r="4.5"/>
+    </g>
   </g>
 }
 
 // The van's tail is at the origin, so two trains that cross at a station don't hide each other.
-view MailTrain(board: Board, train: Train) {
+view MailTrain(train: Train) {
   live length = F64(train.room) * sack_width + 6.0
-  live ids = board.aboard(train)
 
   <g transform="scale({facing(train.heading)} 1)">
     <rect class="van" x="2" y="-27" width={@length} height="22" rx="3"/>
@@ -152,29 +150,31 @@ view MailTrain(board: Board, train: Train) {
       <circle class="wheel" cx={x} cy="-4.5" r="3.5"/>
     }
   </g>
-  for berth in 0..train.room {
-    x = facing(train.heading) * (15.5 + F64(berth) * sack_width)
-    if @ids.get(berth) is some(id) {
-      <Piece board={board} id={id} x={x} y={-17.0}/>
-    } else {
-      <circle class="berth" cx={x} cy="-17" r="6"/>
-    }
+  for number in @drawn.aboard(train).size..train.room {
+    at = atlas.berth(train.heading, number)
+    <circle class="berth" cx={at.x} cy={at.y} r="6"/>
   }
 }
 
-view Piece(board: Board, id: Int, x: F64, y: F64) {
-  live bag = board.bags[id]
-  live is_lost = session.game.loss_of(id) is some(loss) and loss.time <= board.now
+view Pieces(ids: [Int], ...g) {
+  if ids.is_empty() { return }
+  <g ...>
+    for id in ids { <Piece id={id}/> }
+  </g>
+}
+
+view Piece(id: Int) {
+  live bag = @drawn.bags[id]
+  live is_lost = session.game.loss_of(id) is some(loss) and loss.time <= @drawn.now
 
   <g
     class="piece"
     role="presentation"
-    transform="translate({x} {y})"
+    transform={placement_of(id)}
     data-bag={@bag.mail.contents.name}
     data-tip="{@bag.mail.contents.label} {words.errand(@bag.mail)}"
     on.click={session.select(id)}
   >
-    if session.selected == id { <circle class="halo" r="17"/> }
     <g class="arrival">
       <Sack contents={@bag.mail.contents} is_lost={@is_lost}/>
       if @is_lost { <path class="cross" d="M-4.5 -14l9 9M4.5 -14l-9 9"/> }

@@ -1,9 +1,10 @@
 import test_tabs { BrowserTab, css, wait }
-import ./board { train_at_hook }
+import ./board { Board, train_at_hook }
 import ./careless
 import ./game { Game }
 import ./mail { Bag, Contents }
 import ./moves { Move }
+import ./railway { across_from }
 import ./playing {
   follow_advice, follow_plan, idle_day, is_within, open_game, open_idle_close, resume_game,
   select_bag, start_game, time_shown, wait_turns,

@@ -41,8 +41,10 @@ pub var selected: Int? = @game.oldest_open(@game.mover())
 // It comes from the save alone, so a reload or a turn that's taken back shows the same one.
 pub live plan = DayPlan(@game, last: @last_plan, choices: @unlapsed)
 live last_plan = @saved.value.handovers.get(@game.moves.size - 2) else Handover {}
-live unlapsed = @saved.value.choices
-  .filter((id, _) => not @saved.value.lapsed.has(id) and not @rivals_bags.has(id))
+
+live unlapsed = @saved.value.choices.filter(
+  (id, _) => not @saved.value.lapsed.has(id) and not @rivals_bags.has(id)
+)
 
 // A computer rival makes no picks, though an old save may have some for its bags.
 live rivals_bags: List<Int> = if @opponent == :friend { [] } else { @game.board.bags_of(:blue) }
