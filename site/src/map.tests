@@ -6,8 +6,8 @@ import ./mail { Bag, Contents }
 import ./moves { Move }
 import ./railway { across_from }
 import ./playing {
-  follow_advice, follow_plan, idle_day, is_within, open_game, open_idle_close, resume_game,
-  select_bag, start_game, time_shown, wait_turns,
+  follow_advice, follow_plan, follow_until, idle_day, is_within, open_game, open_idle_close,
+  plan_bar, resume_game, select_bag, start_game, time_shown, wait_turns,
 }
 
 with test_tabs
@@ -209,4 +209,20 @@ test "at the busiest times of a replay, every bag's letter shows, and a click on
     expect_on_top(tab, bag.mail.contents)
     expect_to_show(tab, bag.mail.contents)
   }
+}
+
+test "the cart marker leaves the bags on a shelf in view, and doesn't take their clicks" {
+  set_time_limit(300s)
+  tab = open_game()
+  tab.resize(each(1280, 390), 800)
+  start_game(tab, "Mr Pennifold", 8)
+  follow_until(tab, "8:40")
+  wait(5s)
+  expect letters(tab, "[data-station=elmstead] .shelf") == "FKS"
+  expect tab.has_text(css(".waybill h3"), "Banknotes")
+  marker = tab.bounding_box(css(".target", text: "cart"))
+  expect is_within(marker, tab.bounding_box(css(".scrolls#map")))
+  for contents in [Contents.serum, Contents.kippers] { expect_on_top(tab, contents) }
+  expect_to_show(tab, :fruitcake)
+  expect time_shown(tab) == "8:40" and plan_bar(tab).1 == "Total 24"
 }
