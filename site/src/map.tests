@@ -77,14 +77,12 @@ test "at every time in a replay, the bags that look abandoned are those that the
   }
 }
 
-// The "net" markers are the ones that name a station in this way.
-const net_markers = ".target[data-tip^='Net at']"
-
-fn expect_no_bag_under_a_net_marker(tab: BrowserTab) {
-  bags = tab.bounding_boxes(css(".map .sack"))
-  for marker in tab.bounding_boxes(css(net_markers)) {
+// Each marker is on the map, and clear of the bags, the nets' letters and the other markers.
+fn expect_nothing_under_a_marker(tab: BrowserTab) {
+  things = tab.bounding_boxes(css(".map :is(.sack, .net text, .target)"))
+  for marker in tab.bounding_boxes(css(".target")) {
     expect is_within(marker, tab.bounding_box(css(".map")))
-    expect not bags.any(bag => bag.overlaps(marker))
+    expect things.count(thing => thing.overlaps(marker)) == 1
   }
 }
 
@@ -95,7 +93,7 @@ test "a net marker and the bag on a train at its station can both be read" {
   select_bag(tab, "fruitcake")
   expect time_shown(tab) == "6:40" and letters(tab, "[data-train='11']") == "K"
   expect tab.is_visible(css(".target[data-tip='Net at Crossley']"))
-  expect_no_bag_under_a_net_marker(tab)
+  expect_nothing_under_a_marker(tab)
 }
 
 test "in a random game, no net marker covers a bag" {
@@ -109,8 +107,8 @@ test "in a random game, no net marker covers a bag" {
     if game.moves.size % 3 != 0 { continue }
     resume_game(tab, day, game.moves)
     select_bag(tab, game.board.bags[id].mail.contents.name)
-    expect tab.count(css(net_markers)) > 0
-    expect_no_bag_under_a_net_marker(tab)
+    expect tab.count(css(".target[data-tip^='Net at']")) > 0
+    expect_nothing_under_a_marker(tab)
   }
 }
 
@@ -225,4 +223,34 @@ test "the cart marker leaves the bags on a shelf in view, and doesn't take their
   for contents in [Contents.serum, Contents.kippers] { expect_on_top(tab, contents) }
   expect_to_show(tab, :fruitcake)
   expect time_shown(tab) == "8:40" and plan_bar(tab).1 == "Total 24"
+}
+
+// How many bags are at the station where this one is in hand, or at the far end of its road.
+fn neighbors(board: Board, id: Int) -> Int {
+  at = board.bags[id].in_hand_at(board.now) else return 0
+  board.bags.count(bag => {
+    seen = bag.last_seen_at(board.now)
+    bag.mail.posted <= board.now and (seen == at or seen == across_from(at))
+  })
+}
+
+test "at the busiest ends of each road, no marker covers a bag or another marker" {
+  set_time_limit(300s)
+  games =
+    List.filled_by(30, index => careless.positions(index + 1, 0).map(game => (index + 1, game)))
+  tab = open_game()
+  for station in Station.all.filter(other => across_from(other) is not none) {
+    turns = games.flatten().flat_map(((day, game)) => {
+      game.board.bags_of(game.mover())
+        .filter(id => game.board.bags[id].in_hand_at(game.board.now) == station)
+        .map(id => (day, game, id))
+    })
+
+    (day, game, id) =
+      turns.max_by(turn => neighbors(turn.1.board, turn.2)) else panic("a bag has stood there")
+    resume_game(tab, day, game.moves)
+    expect_to_show(tab, game.board.bags[id].mail.contents)
+    expect tab.count(css(".target")) == game.jobs_for(id).size
+    expect_nothing_under_a_marker(tab)
+  }
 }
