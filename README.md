@@ -198,7 +198,9 @@ station's row. That they're clear of the crosses is only tested.
 - A pick that has stopped working stays ended, even if its train is later emptied, and the bag's row
   goes back to its best journey. Taking back the move that ended it restores it.
 - A journey that was picked when full is marked "Was full" in the plan. It only steers the bag's row.
-- A "net" marker on the map is beside its station's nameboard, clear of the trains.
+- A "hang" marker on the map is at its hook, a "net" marker is beside its station's nameboard, and a
+  "cart" marker is on its road. One that would cover a bag, a net, a name or another marker is moved
+  along that road, or to the nearest clear spot.
 - A bag that's given up looks like an abandoned one, but its story and the ledger say "given up". One
   that wasn't yet posted is drawn at its first station, at the time of the close.
 - A bag that's shelved too late isn't a delivery, so the close doesn't wait for it.

@@ -1,6 +1,7 @@
-// Where each bag is drawn on the map, so that none of them hides another.
+// Where each bag and marker is drawn on the map, so that none of them hides another.
 import ./atlas { Point, facing }
 import ./board { Board }
+import ./moves { Job }
 import ./railway { Station, across_from }
 import ./sack { sack_width }
 
@@ -11,8 +12,13 @@ pub const sack_height = 25.0
 // A bag is drawn smaller on a shelf, or in a tall load.
 pub const small_scale = 15.0 / sack_width
 
-// How far along its road a cart may be shown. It's the first of these that's clear.
+pub const net_width = 19.0
+pub const marker_width = 38.0
+pub const marker_height = 22.0
+
+// How far along its road a cart or its marker may be shown. It's the first of these that's clear.
 const cart_shares: List<F64> = [0.3, 0.35, 0.4, 0.45, 0.5, 0.55, 0.6, 0.65, 0.7, 0.75]
+const marker_shares: List<F64> = [0.4, 0.45, 0.5, 0.55, 0.6, 0.65]
 
 // A rectangle on the map.
 pub data Patch { left: Int, top: Int, width: Int, height: Int }
@@ -43,7 +49,9 @@ fn Patch.is_on_map(self) -> Bool {
   0 <= @left <= atlas.width - @width and 0 <= @top <= atlas.height - @height
 }
 
-pub type Layout { patches: Map<Int, Patch> = Map() }
+type Thing = bag(Int) | marker(Job)
+
+pub type Layout { patches: Map<Thing, Patch> = Map() }
   // Everything is on the map, and nothing lies on anything else.
   claim every thing, patch in @patches {
     patch.is_on_map()
@@ -51,14 +59,68 @@ pub type Layout { patches: Map<Int, Patch> = Map() }
   }
 
 pub fn Layout.new(board: Board) -> Layout {
+  claim every id, bag in board.bags {
+    if bag.mail.posted <= board.now { result.patches.has(:bag(id)) }
+  }
+
   var layout = Layout {}
-  for id in board.ids().sorted_by(other => precedence(board, other)) {
+  order = board.ids().sorted_by(id => precedence(board, id))
+  for done, id in order {
+    invariant every placed in order[..done] {
+      if board.bags[placed].mail.posted <= board.now { layout.patches.has(:bag(placed)) }
+    }
+
     wishes = wishes_of(board, id)
     if wishes.is_empty() { continue }
-    layout.add(id, wishes, if board.bags[id].is_on_road(board.now) { signs(board) } else { [] })
+    layout.add(
+      :bag(id),
+      wishes,
+      if board.bags[id].is_on_road(board.now) { signs(board) } else { [] },
+    )
   }
 
   layout
+}
+
+// The same, with a marker for each of the jobs, of a bag that's at this station. No bag is moved.
+pub fn Layout.with_markers(self, board: Board, at: Station, jobs: [Job]) -> Layout {
+  claim every job in jobs { result.patches.has(:marker(job)) }
+  claim every id: Int { result.patches.get(:bag(id)) == @patches.get(:bag(id)) }
+
+  var layout = copy self
+  for job in jobs {
+    wishes =
+      marker_spots(board, at, job).map(spot => Patch.around(spot, marker_width, marker_height))
+    layout.add(:marker(job), wishes, signs(board))
+  }
+
+  layout
+}
+
+pub fn Layout.marker(self, job: Job) -> Point { @patches[:marker(job)].middle() }
+
+// Where the job's marker belongs, best first.
+fn marker_spots(board: Board, at: Station, job: Job) -> List<Point> {
+  match job {
+    :hang(heading) => {
+      // This is where the bag would go, behind those that are already hanging.
+      ahead = board.hanging(at, heading).size
+      [atlas.spot(at).moved(facing(heading) * (54.0 + F64(ahead) * sack_width), -42.0)]
+    }
+    // This is beside the nameboard, below the tracks, so it's clear of any train that's passing.
+    :net(station) => [atlas.spot(station).moved(-56.0, 21.0)]
+    :cart => {
+      // The road's northern end is clear of the hooks.
+      other = across_from(at) else panic("a cart needs a road")
+      (north, south) = if atlas.spot(at).y < atlas.spot(other).y {
+        (at, other)
+      } else {
+        (other, at)
+      }
+
+      marker_shares.map(share => atlas.on_road(north, south, share))
+    }
+  }
 }
 
 // The bags that have the least freedom to move are placed first.
@@ -72,7 +134,7 @@ fn precedence(board: Board, id: Int) -> Int {
 }
 
 // Takes the first wish that's free, or else the free patch that's nearest to the middle one.
-fn Layout.add(edit self, thing: Int, wishes: [Patch], avoided: [Patch]) {
+fn Layout.add(edit self, thing: Thing, wishes: [Patch], avoided: [Patch]) {
   taken = @patches.values() + avoided
   @patches[thing] = wishes.first_where(wish => is_free(wish, taken))
     else nearest_free(wishes[wishes.size / 2], taken)
@@ -107,8 +169,6 @@ fn signs(board: Board) -> List<Patch> {
     }
   })
 }
-
-pub const net_width = 19.0
 
 // Where the bag belongs, best first. One that isn't posted yet has no place on the map.
 fn wishes_of(board: Board, id: Int) -> List<Patch> {
@@ -173,7 +233,7 @@ fn travelling(board: Board, id: Int, share: F64) -> Point? {
 // The transform that draws the bag, or none if it isn't on the map. One that's travelling starts
 // from its patch, and is back on its way by the end of the tick.
 pub fn Layout.placement(self, board: Board, id: Int, time: F64) -> Text? {
-  patch = try @patches.get(id)
+  patch = try @patches.get(:bag(id))
   (scale, share) = (F64(patch.width) / sack_width, time - F64(board.now))
   var at = patch.middle().moved(0.0, sack_offset * scale)
   if (travelling(board, id, 0.0), travelling(board, id, share)) is (some(start), some(reached)) {

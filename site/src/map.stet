@@ -62,7 +62,9 @@ view Drawing() {
       <Pieces ids={@drawn.aboard(train)} data-train={train.number}/>
     }
     <Pieces ids={@carted} class="cart"/>
-    if @tick == session.game.board.now and session.selected is some(id) { <Targets id={id}/> }
+    if @tick == session.game.board.now and session.selected is some(id) {
+      <Targets id={id} bags={@places}/>
+    }
   </svg>
 }
 

@@ -1,10 +1,9 @@
 // What the map shows of the selected bag: its route, its destination and the jobs that it allows.
-import ./atlas { Point }
+import ./atlas
 import ./hope { Leg }
+import ./layout { Layout, marker_height, marker_width }
 import ./moves { Job }
 import ./plans
-import ./railway { Station, across_from }
-import ./sack { sack_width }
 import ./session
 import ./words
 
@@ -22,21 +21,23 @@ fn course(leg: Leg) -> Text {
 }
 
 // These are a shortcut for the pointer. The desk has a button for each of the same jobs.
-pub view Targets(id: Int) {
+pub view Targets(id: Int, bags: Layout) {
   live board = session.game.board
   live at = @board.bags[id].last_seen_at(@board.now)
   live advice = plans.job_for(id)
+  live jobs = session.game.jobs_for(id)
+  live places = bags.with_markers(@board, @at, @jobs)
 
-  for job in session.game.jobs_for(id) key words.order(job, @at) {
+  for job in @jobs key words.order(job, @at) {
     <g
       class="target of-{session.game.mover().name}"
       class.best={@advice == job}
       role="presentation"
-      transform="translate({position(job, @at).text()})"
+      transform="translate({@places.marker(job).text()})"
       data-tip={words.order(job, @at)}
       on.click={session.work(id, job, event)}
     >
-      <rect x="-19" y="-11" width="38" height="22" rx="11"/>
+      <rect x={-marker_width / 2.0} y={-marker_height / 2.0} width={marker_width} height={marker_height} rx="11"/>
       <text y="4">{verb(job)}</text>
     </g>
   }
@@ -46,21 +47,4 @@ table verb(job: Job) -> Str {
   :hang(_) => "hang"
   :net(_)  => "net"
   :cart    => "cart"
-}
-
-fn position(job: Job, at: Station) -> Point {
-  match job {
-    :hang(heading) => {
-      // This is where the bag would go, behind those that are already hanging.
-      ahead = session.game.board.hanging(at, heading).size
-      atlas.spot(at).moved(atlas.facing(heading) * (54.0 + F64(ahead) * sack_width), -42.0)
-    }
-    // This is beside the nameboard, below the tracks, so it's clear of any train that's passing.
-    :net(station) => atlas.spot(station).moved(-56.0, 21.0)
-    :cart => {
-      // This is near the road's northern end, which is clear of the hooks.
-      other = across_from(at) else panic("a cart needs a road")
-      atlas.on_road(at, other, if atlas.spot(at).y < atlas.spot(other).y { 0.4 } else { 0.6 })
-    }
-  }
 }
