@@ -66,7 +66,7 @@ says one of these:
 ## Closing the day
 
 Against a computer rival, the desk has a **Close the day** button while the player's plan has no job
-on any remaining turn. It goes straight to the result.
+on any remaining turn. It goes straight to the result, with no warning.
 
 - The player waits on each turn that's skipped, even if a job would have turned up, and the rival
   plays as usual. Those turns are in the diagram, the stories and the replay, like any others.
@@ -81,6 +81,8 @@ on any remaining turn. It goes straight to the result.
 - A missed connection is a bag left hanging, carried past its destination, abandoned or given up. One
   that stands on a cart while its train goes by, or overshoots its junction, gets no cross unless that
   loses it. The page doesn't guess at which journey was meant.
+- The ledger's "Crowded out by" counts every train that left the bag hanging, even after it was
+  abandoned.
 - Only one game is kept, and the move that ends it can't be taken back.
 - On nine days, a matched pair of bags takes red and blue different numbers of turns. They stay as
   they're dealt.
@@ -146,6 +148,11 @@ each new plan does start from them, and the rule for a plan with picks, are only
 **No two bags are given the same spot on the diagram** (traces.stet), and each stays on its own
 station's row. That they're clear of the crosses is only tested.
 
+**No bag or marker on the map is given space that another has** (layout.stet). Each posted bag, and
+each marker that's asked for, gets a rectangle that's inside the map and overlaps no other. Adding the
+markers moves no bag. Each rectangle is checked as it's chosen, so that there's always room is only
+tested. So is that each is near its own place, and that the page draws within them.
+
 ## What's only tested
 
 - The planner finds a journey whenever there is one. If nobody else moves, a journey with room arrives
@@ -161,6 +168,10 @@ station's row. That they're clear of the crosses is only tested.
 - How good the day plan is. In random games, it's compared with trying every job struck out, and every
   way of adding a left-out bag's journeys. At 6:00, red's totals average 23.1 over the 365 days.
 - That a followed plan changes only to total more, and all that's said above of picks and the notice.
+  In random games, a pick that binds is compared with the way that the plan books, on the waybill, the
+  row and the map. Pressing the other side's journeys leaves the save as it was.
+- "All set" is checked each time that it's shown, by playing the day out with no jobs. In random games,
+  it and "Train full" are compared with what waiting really does.
 - The time that planning takes is only measured by hand. In 43,000 random positions, as JavaScript, it
   averaged 4 ms. The slowest took 58 ms, or 122 ms with most bags picked.
 - A day that's closed has the log that waiting would give, up to its last delivery. Whenever it's
@@ -176,8 +187,9 @@ station's row. That they're clear of the crosses is only tested.
 - The warnings that a move crowds out another bag.
 - All that the page says and draws. The page tests mostly play day 1, and read back the desk, the map,
   the timetable, the diagram and the ledger. On the most crowded days, they check that every bag is in
-  view, and that its letter on the closing diagram is clear and picks it. They measure the ledger at
-  widths from 390 to 2560 pixels.
+  view, and that its letter on the closing diagram is clear and picks it. At the busiest times on the
+  map, they point at and click every letter, and measure the markers. They measure the ledger at widths
+  from 390 to 2560 pixels.
 
 ## Where the brief was silent
 
@@ -198,6 +210,7 @@ station's row. That they're clear of the crosses is only tested.
 - A pick that has stopped working stays ended, even if its train is later emptied, and the bag's row
   goes back to its best journey. Taking back the move that ended it restores it.
 - A journey that was picked when full is marked "Was full" in the plan. It only steers the bag's row.
+  Pressing a pick that binds doesn't end it, even while its train looks full.
 - A "hang" marker on the map is at its hook, a "net" marker is beside its station's nameboard, and a
   "cart" marker is on its road. One that would cover a bag, a net, a name or another marker is moved
   along that road, or to the nearest clear spot.
