@@ -37,7 +37,13 @@ pub view Targets(id: Int, bags: Layout) {
       data-tip={words.order(job, @at)}
       on.click={session.work(id, job, event)}
     >
-      <rect x={-marker_width / 2.0} y={-marker_height / 2.0} width={marker_width} height={marker_height} rx="11"/>
+      <rect
+        x={-marker_width / 2.0}
+        y={-marker_height / 2.0}
+        width={marker_width}
+        height={marker_height}
+        rx="11"
+      />
       <text y="4">{verb(job)}</text>
     </g>
   }

@@ -28,15 +28,15 @@ pub live options = session.game.board.ids().map(id => {
   if offered.has(picked) { offered } else { (offered + [picked]).sorted_by(other => other.rank()) }
 })
 
-// A pick that binds may look full until the plan clears its train, and picking it then would end
-// that.
+// A pick that binds may look full until the plan clears its train. It isn't picked again then,
+// since one that's picked when full never binds.
 pub fn press(id: Int, journey: Journey) {
   is_kept = session.is_movers(id) and @bound[id] == journey and journey.full is not none
   if not is_kept { session.choose(id, journey) }
 }
 
-// A pick that doesn't bind is kept to while it's on offer, unless it has become full. Otherwise
-// it's the best journey.
+// It's the pick that binds. Any other pick is kept to while it's on offer and hasn't become full,
+// and otherwise it's the best journey.
 pub fn plan_for(id: Int) -> Journey? {
   if @bound[id] is some(picked) { return picked }
   best = try @options[id].first()
