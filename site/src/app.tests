@@ -1,6 +1,7 @@
 import test_tabs { css, wait }
 import ./playing {
-  deliver_antitoxin, follow_advice, open_game, select_bag, start_game, time_shown, wait_turns,
+  deliver_antitoxin, follow_advice, open_game, press_job, select_bag, start_game, time_shown,
+  wait_turns,
 }
 
 with test_tabs
@@ -28,7 +29,7 @@ test "it isn't the last chance for a bag on the wrong hook, if a later train can
   start_game(tab, "A friend", 51)
   wait_turns(tab, 5)
   select_bag(tab, "kippers")
-  tab.click(css(".jobs button", text: "Hang westbound"))
+  press_job(tab, "Hang westbound")
   wait_turns(tab, 1)
   select_bag(tab, "kippers")
   expect time_shown(tab) == "6:30"
@@ -111,7 +112,7 @@ test "a neglected bag is abandoned, and can still be hung to take up room" {
   tab.click("Antitoxin")
   expect tab.texts(css(".story li"))
     == ["6:30 abandoned at Marram: no remaining train could arrive by 7:30"]
-  tab.click(css(".jobs button", text: "Hang westbound"))
+  press_job(tab, "Hang westbound")
   tab.click("Antitoxin")
   expect tab.is_visible("Urgent · On a train as far as Saltby")
 }

@@ -45,6 +45,13 @@ pub fn finished(day: Day, seed: u32) -> Game {
   game
 }
 
+// A finished game on each of the first `count` days, with the most crowded first.
+pub fn most_crowded(count: Int, seed: u32, crowding: fn(Game) -> Int) -> List<(Int, Game)> {
+  List
+    .filled_by(count, index => (index + 1, finished(index + 1, seed)))
+    .sorted_by(((_, game)) => -crowding(game))
+}
+
 // A turn, with the picks and the plans that the page would have saved by then.
 pub data Turn {
   day: Day,

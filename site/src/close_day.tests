@@ -7,8 +7,8 @@ import ./grid
 import ./last_post
 import ./mail { Contents }
 import ./playing {
-  follow_plan, is_within, open_game, open_idle, plan_bar, plan_rows, read_off, resume_game,
-  start_game, time_shown, wait_turns,
+  follow_plan, follow_until, is_within, load_save, open_game, open_idle, plan_bar, plan_rows,
+  read_off, resume_game, start_game, time_shown, wait_turns,
 }
 import ./rival { Rival }
 
@@ -16,18 +16,13 @@ with test_tabs
 
 const button = "Close the day"
 
-fn follow_until(tab: BrowserTab, time: Str) {
-  while time_shown(tab) != time {
-    expect not tab.is_visible(button)
-    follow_plan(tab)
-  }
-}
+fn expect_no_button(tab: BrowserTab) { expect not tab.is_visible(button) }
 
 // Follows the plan, and checks that the button first comes at this time.
 fn open_closable(day: Int, rival: Str, time: Str) -> BrowserTab {
   tab = open_game()
   start_game(tab, rival, day)
-  follow_until(tab, time)
+  follow_until(tab, time, before_turn: () => expect_no_button(tab))
   expect tab.is_visible(button)
   tab
 }
@@ -53,7 +48,7 @@ fn outcome(tab: BrowserTab, bag: Str) -> Text {
 test "the button comes after the plan's last job, and goes if that's taken back" {
   set_time_limit(300s)
   tab = open_game()
-  follow_until(tab, "10:40")
+  follow_until(tab, "10:40", before_turn: () => expect_no_button(tab))
   expect plan_bar(tab).0 == "Hang Exam papers westbound at Ravenscar" and not tab.is_visible(button)
   follow_plan(tab)
   expect time_shown(tab) == "10:50" and tab.is_visible(button)
@@ -86,7 +81,7 @@ test "a free turn isn't enough for the button, and the replay takes in the skipp
   set_time_limit(300s)
   tab = open_game()
   start_game(tab, "Mrs Thackeray", 40)
-  follow_until(tab, "9:00")
+  follow_until(tab, "9:00", before_turn: () => expect_no_button(tab))
   expect plan_bar(tab).0 == "Wait, since this turn is free" and not tab.is_visible(button)
   follow_plan(tab)
   expect time_shown(tab) == "9:10" and scores(tab) == ["5", "7"]
@@ -227,8 +222,7 @@ test "the player waits even where a job would have turned up, for the same point
 
   expect has_gone
   waited = (scores(tab), tab.texts(css(".ledger tbody td:last-child")))
-  tab.store(:local, "game", before)
-  tab.reload()
+  load_save(tab, before)
   tab.click(button)
   expect (scores(tab), tab.texts(css(".ledger tbody td:last-child"))) == waited
 }
@@ -243,8 +237,7 @@ test "with no room to save, the day can still be closed" {
 
 test "a closed save with a move that isn't allowed is played as far as that, and goes on" {
   tab = open_game()
-  tab.store(:local, "game", `{"is_closed":true,"moves":["wait","wait",{"work":[15,"cart"]}]}`)
-  tab.reload()
+  load_save(tab, `{"is_closed":true,"moves":["wait","wait",{"work":[15,"cart"]}]}`)
   expect time_shown(tab) == "6:10"
   tab.click(each("Wait", "Take back"))
   tab.reload()

@@ -169,9 +169,7 @@ test "the map shows every bag, even on the day that piles the most at each stati
 
 test "the diagram shows every bag and every miss, even in the games that run closest to noon" {
   set_time_limit(300s)
-  games = List
-    .filled_by(40, index => (index + 1, careless.finished(index + 1, 2)))
-    .sorted_by(((_, game)) => -game.log.count(event => event.time == clock.noon))
+  games = careless.most_crowded(40, 2, game => game.log.count(event => event.time == clock.noon))
   tab = open_game()
   for (day, game) in games[..5] {
     resume_game(tab, day, game.moves)

@@ -5,8 +5,8 @@ import ./forecast { Forecast }
 import ./game { Game }
 import ./planner
 import ./playing {
-  follow_plan, follow_until, next_step, open_drawer, open_game, resume_turn, select_bag, start_game,
-  time_shown,
+  follow_plan, follow_to_end, follow_until, next_step, open_drawer, open_game, press_job,
+  resume_turn, select_bag, start_game, time_shown,
 }
 
 with test_tabs
@@ -26,9 +26,9 @@ test "a bag whose train is full isn't all set, and its row gives the last chance
   expect notes(tab, "antitoxin") == ["As things stand, the 9:00 at Denholm is full"]
 
   select_bag(tab, "gumboots")
-  tab.click(css(".jobs button", text: "Net at Denholm"))
+  press_job(tab, "Net at Denholm")
   expect next_step(tab, "antitoxin") == ["All set", "due in at 9:10"]
-  while tab.is_visible("Your turn") { follow_plan(tab) }
+  follow_to_end(tab)
   expect tab.is_visible("A draw, 17 all")
 }
 

@@ -110,9 +110,7 @@ fn near_ends(game: Game) -> Int {
 
 test "at the most crowded closes, no bag lies on another or on a cross, and a letter picks its bag" {
   set_time_limit(300s)
-  games = List
-    .filled_by(100, index => (index + 1, careless.finished(index + 1, 1)))
-    .sorted_by(((_, game)) => -near_ends(game))
+  games = careless.most_crowded(100, 1, near_ends)
   tab = open_game()
   for (day, game) in games[..4] {
     resume_game(tab, day, game.moves)

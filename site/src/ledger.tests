@@ -28,10 +28,7 @@ fn longest_crowding(game: Game) -> Int {
 
 test "the wordiest ledger shows every name and score at any width, and every cell from 1280 up" {
   set_time_limit(300s)
-  (day, game) = List
-      .filled_by(100, index => (index + 1, careless.finished(index + 1, 0)))
-      .max_by(((_, played)) => longest_crowding(played))
-    else panic("there are games")
+  (day, game) = careless.most_crowded(100, 0, longest_crowding)[0]
   tab = open_game()
   resume_game(tab, day, game.moves, against: :thackeray)
 

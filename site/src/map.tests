@@ -6,7 +6,7 @@ import ./mail { Bag, Contents }
 import ./moves { Move }
 import ./railway { across_from }
 import ./playing {
-  follow_advice, follow_plan, follow_until, idle_day, is_within, open_game, open_idle_close,
+  follow_advice, follow_to_end, follow_until, idle_day, is_within, open_game, open_idle_close,
   plan_bar, resume_game, select_bag, start_game, time_shown, wait_turns,
 }
 
@@ -129,7 +129,7 @@ test "two bags that are carted the same way along one road both show" {
   set_time_limit(300s)
   tab = open_game()
   start_game(tab, "Mrs Thackeray", 17)
-  while tab.is_visible("Your turn") { follow_plan(tab) }
+  follow_to_end(tab)
   tab.type("Time", "8")
   expect tab.texts(css(".replay b")) == ["7:20"]
   for contents in [Contents.contracts, Contents.serum] {

@@ -1,7 +1,7 @@
 import test_tabs { BrowserTab, css }
 import ./playing {
-  follow_advice, follow_plan, idle_day, is_within, open_game, open_idle, plan_bar, resume_game,
-  select_bag, start_game, time_shown, wait_turns,
+  follow_advice, follow_plan, follow_to_end, idle_day, is_within, open_game, open_idle, plan_bar,
+  press_job, resume_game, select_bag, start_game, time_shown, wait_turns,
 }
 
 with test_tabs
@@ -13,11 +13,9 @@ test "following the plan earns the total that it showed" {
   tab = open_idle(4, 0)
   expect tab.texts(css(".total")) == ["Total 24 if Blue only waits"]
   expect tab.has_text(css(".summary"), "8 booked · 0 left out")
-  while tab.is_visible("Red's turn") {
+  follow_to_end(tab, before_turn: () => {
     expect plan_bar(tab).1 == "Total 24" and notices(tab).is_empty()
-    follow_plan(tab)
-    if tab.is_visible("Blue's turn") { wait_turns(tab, 1) }
-  }
+  })
 
   expect tab.is_visible("Red wins, 24 to 0")
 }
@@ -56,10 +54,10 @@ test "blue has its own plan, and red is told when blue's bag takes its place" {
 test "the button waits on a free turn, and an old save gets a plan" {
   tab = open_idle(90, 22)
   tab.click("Banknotes")
-  tab.click(css(".jobs button", text: "Hang westbound"))
+  press_job(tab, "Hang westbound")
   wait_turns(tab, 1)
   select_bag(tab, "hatbox")
-  tab.click(css(".jobs button", text: "Hang westbound"))
+  press_job(tab, "Hang westbound")
   wait_turns(tab, 1)
   expect plan_bar(tab).0 is "Cart Banknotes to Marram" | "Hang Banknotes eastbound at Crossley"
   follow_plan(tab)

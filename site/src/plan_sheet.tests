@@ -4,8 +4,8 @@ import ./days
 import ./game { Game }
 import ./moves { Move }
 import ./playing {
-  follow_advice, follow_plan, idle_day, open_game, open_idle, pick, picked, plan_bar, plan_rows,
-  read_off, resume_game, select_bag, start_game, time_shown, wait_turns,
+  follow_advice, follow_plan, follow_to_end, idle_day, open_game, open_idle, pick, picked, plan_bar,
+  plan_rows, press_job, read_off, resume_game, select_bag, start_game, time_shown, wait_turns,
 }
 
 with test_tabs
@@ -16,17 +16,15 @@ test "each bag arrives when the plan said at 6:00, and a reload changes nothing 
   (bookings, turns) = (plan_rows(tab, "bookings"), plan_rows(tab, "turns"))
   expect bookings.size == 8 and turns.size == 36
   var done = 0
-  while tab.is_visible("Red's turn") {
+  follow_to_end(tab, before_turn: () => {
     if time_shown(tab) == "8:00" {
       before = plan_rows(tab, "bookings")
       tab.reload()
       expect plan_rows(tab, "bookings") == before and plan_rows(tab, "turns") == turns[done..]
     }
 
-    follow_plan(tab)
-    if tab.is_visible("Blue's turn") { wait_turns(tab, 1) }
     done += 1
-  }
+  })
 
   expect tab.is_visible("Red wins, 24 to 0")
   for booking in bookings {
@@ -162,7 +160,7 @@ test "a pick that a full train has ended stays ended, though the train is then e
   wait_turns(tab, 1)
   tab.click("Red's bags")
   select_bag(tab, "fruitcake")
-  tab.click(css(".jobs button", text: "Cart to Lantern"))
+  press_job(tab, "Cart to Lantern")
   expect picked(tab).is_empty()
   expect plan_rows(tab, "bookings").any(row => row.starts_with("Serum Booked"))
 }

@@ -1,5 +1,7 @@
-// Steps that the page tests share. They play day 1, and their answers were worked out by hand from
-// its timetable. These are the trains that matter, each with its time at its first station:
+// Steps that the page tests share, on any day.
+//
+// A test that starts no other game plays day 1, and its answers were worked out by hand from that
+// timetable. These are the trains that matter, each with its time at its first station:
 //
 //   Main line eastbound, from Ashby:     6:20 and 7:10, with room for two, and 8:00
 //   Main line westbound, from Elmstead:  6:30 with room for one, 7:20, 8:00 and 8:50
@@ -26,10 +28,28 @@ pub fn follow_advice(tab: BrowserTab, bag: Str) {
   tab.click(css(".bags [data-bag={bag}] .advised"))
 }
 
+// Presses one of the selected bag's jobs, on its waybill.
+pub fn press_job(tab: BrowserTab, order: Str) { tab.click(css(".jobs button", text: order)) }
+
 pub fn follow_plan(tab: BrowserTab) { tab.click(css(".follow")) }
 
-pub fn follow_until(tab: BrowserTab, time: Str) {
-  while time_shown(tab) != time { follow_plan(tab) }
+pub fn do_nothing() {}
+
+// Follows the plan until this time, and calls `before_turn` before each press.
+pub fn follow_until(tab: BrowserTab, time: Str, before_turn: fn() = do_nothing) {
+  while time_shown(tab) != time {
+    before_turn()
+    follow_plan(tab)
+  }
+}
+
+// Red follows the plan until the day is over. If a friend plays blue, they only wait.
+pub fn follow_to_end(tab: BrowserTab, before_turn: fn() = do_nothing) {
+  while tab.is_visible("Red's turn") or tab.is_visible("Your turn") {
+    before_turn()
+    follow_plan(tab)
+    if tab.is_visible("Blue's turn") { wait_turns(tab, 1) }
+  }
 }
 
 // What a bag's row has beside its name: its next job or its state, and the small print below that.
@@ -77,7 +97,7 @@ pub fn wait_turns(tab: BrowserTab, count: Int) {
 
 pub fn time_shown(tab: BrowserTab) -> Text { tab.texts(css(".clock")).join("") }
 
-// Carts the antitoxin, hangs it, nets it at 6:50 and carts it on to Tarn for 7:00.
+// On day 1, carts the antitoxin, hangs it, nets it at 6:50 and carts it on to Tarn for 7:00.
 pub fn deliver_antitoxin(tab: BrowserTab) {
   for _ in 0..3 { follow_advice(tab, "antitoxin") }
   while time_shown(tab) != "6:50" { tab.click("Wait") }
@@ -113,30 +133,31 @@ pub fn start_game(tab: BrowserTab, opponent: Str, day: Int) {
   tab.click("Start")
 }
 
-data Record { day: Int, opponent: Text, moves: List<Move> }
-Record is Json
-
-data RecordWithPicks {
+// A save, which is spelled out here so that the tests notice if the page's own changes. A field
+// that's none is left out, as it was before there were picks and plans.
+data Record {
   day: Int,
   opponent: Text = "friend",
   moves: List<Move>,
-  choices: Map<Int, Choice>,
-  handovers: Map<Int, Handover>,
+  choices: Map<Int, Choice>? = none,
+  handovers: Map<Int, Handover>? = none,
 }
 
-RecordWithPicks is Json
+Record is Json
 
-// Loads a game, which is quicker than clicking through it.
-pub fn resume_game(tab: BrowserTab, day: Int, take moves: List<Move>, against: Rival = :friend) {
-  tab.store(:local, "game", json.encode(Record { day, opponent: against.name, moves }))
+// Loads a save, which is quicker than clicking through its game.
+pub fn load_save(tab: BrowserTab, text: Str) {
+  tab.store(:local, "game", text)
   tab.reload()
+}
+
+pub fn resume_game(tab: BrowserTab, day: Int, take moves: List<Move>, against: Rival = :friend) {
+  load_save(tab, json.encode(Record { day, opponent: against.name, moves }))
 }
 
 pub fn resume_turn(tab: BrowserTab, turn: Turn) {
   Turn { day, game, choices, handovers, .. } = turn
-  record = RecordWithPicks { day, moves: game.moves, choices, handovers }
-  tab.store(:local, "game", json.encode(record))
-  tab.reload()
+  load_save(tab, json.encode(Record { day, moves: game.moves, choices, handovers }))
 }
 
 // Opens red's turn at this tick, in a game between friends who have only waited.

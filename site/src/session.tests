@@ -1,6 +1,8 @@
 import random
 import test_tabs { BrowserTab, css, wait }
-import ./playing { follow_advice, open_game, select_bag, start_game, time_shown, wait_turns }
+import ./playing {
+  follow_advice, load_save, open_game, press_job, select_bag, start_game, time_shown, wait_turns,
+}
 
 with test_tabs
 
@@ -17,8 +19,7 @@ test "a game survives a reload, and is the same in a second tab" {
 test "a save that can't be read gives a new game" {
   tab = open_game()
   wait_turns(tab, 1)
-  tab.store(:local, "game", each("nonsense", `{"day":0}`))
-  tab.reload()
+  load_save(tab, each("nonsense", `{"day":0}`))
   expect time_shown(tab) == "6:00"
 }
 
@@ -27,8 +28,7 @@ const notice = "The saved game couldn't be read, so this is a new one."
 test "the page says that a save couldn't be read, until the player moves" {
   tab = open_game()
   expect not tab.is_visible(notice)
-  tab.store(:local, "game", "nonsense")
-  tab.reload()
+  load_save(tab, "nonsense")
   expect tab.is_visible("Moor, Vale & Coast Railway · Day 1") and time_shown(tab) == "6:00"
   expect tab.is_visible(notice)
   wait_turns(tab, 1)
@@ -52,8 +52,7 @@ test "any kind of unreadable save gets the notice, just when it costs the player
 test "the notice outlasts picking a journey, but not a move or a new game, saved or not" {
   set_time_limit(120s)
   tab = open_game()
-  tab.store(:local, "game", "nonsense")
-  tab.reload()
+  load_save(tab, "nonsense")
   tab.set_storage_full(each(false, true))
   select_bag(tab, "contracts")
   tab.click(css(".journeys button:last-child"))
@@ -176,7 +175,7 @@ test "a move that would crowd out a friend's bag says so" {
 
   // The first eastbound train on the coast holds one bag, and passes Marram before Gullwick.
   select_bag(tab, "love_letters")
-  tab.click(css(".jobs button", text: "Hang eastbound"))
+  press_job(tab, "Hang eastbound")
   expect tab.texts(css(".jobs > div"))
     == ["Hang westbound", "Hang eastbound Crowds out Love letters", "Cart to Crossley"]
 }
@@ -186,8 +185,7 @@ const old_save: [u8] = embed "golden/save.json"
 
 test "an old save plays out as it did when it was made" {
   tab = open_game()
-  tab.store(:local, "game", old_save.utf8_lossy())
-  tab.reload()
+  load_save(tab, old_save.utf8_lossy())
   expect tab.is_visible("Mrs Thackeray wins, 15 to 12") and time_shown(tab) == "11:00"
   expect tab.texts(css(".tally p")) == [
     "You delivered 6 of 8. Full trains left 2 hanging.",
@@ -200,8 +198,7 @@ const old_tea: [u8] = embed "golden/tea.json"
 
 test "a rival's wait in an old save stands, though it would now save the bag" {
   tab = open_game()
-  tab.store(:local, "game", old_tea.utf8_lossy())
-  tab.reload()
+  load_save(tab, old_tea.utf8_lossy())
   expect time_shown(tab) == "6:50" and tab.has_text(css(".telegraph"), "Serum abandoned")
   tab.click("Take back")
   wait_turns(tab, 1)

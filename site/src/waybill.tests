@@ -6,8 +6,9 @@ import ./planner
 import ./mail { Side }
 import ./rival { Rival }
 import ./playing {
-  follow_plan, follow_until, next_step, open_drawer, open_game, open_idle, pick, picked, plan_bar,
-  plan_rows, read_off, resume_game, resume_turn, select_bag, start_game, time_shown, wait_turns,
+  follow_plan, follow_to_end, follow_until, load_save, next_step, open_drawer, open_game, open_idle,
+  pick, picked, plan_bar, plan_rows, press_job, read_off, resume_game, resume_turn, select_bag,
+  start_game, time_shown, wait_turns,
 }
 
 with test_tabs
@@ -34,11 +35,7 @@ test "a friend who looks at red's journeys sees each one, and leaves red's plan 
     tab.reload()
   }
 
-  while tab.is_visible("Red's turn") {
-    follow_plan(tab)
-    if tab.is_visible("Blue's turn") { wait_turns(tab, 1) }
-  }
-
+  follow_to_end(tab)
   expect tab.is_visible("Red wins, 4 to 0")
 }
 
@@ -105,8 +102,7 @@ const old_pick: [u8] = embed "golden/pick.json"
 test "a pick that an old save has for a computer rival's bag is ignored" {
   tab = open_game()
   usual = routes_shown(tab, :blue)
-  tab.store(:local, "game", old_pick.utf8_lossy())
-  tab.reload()
+  load_save(tab, old_pick.utf8_lossy())
   expect routes_shown(tab, :blue) == usual and tab.count(css(".notice")) == 0
 }
 
@@ -131,7 +127,7 @@ test "a pick stays on its waybill and its row, though another journey has become
   }
 
   select_bag(tab, "fruitcake")
-  tab.click(css(".jobs button", text: "Net at Crossley"))
+  press_job(tab, "Net at Crossley")
   expect time_shown(tab) == "6:30" and chosen_journeys(tab) == ["Arrive 8:00"]
   expect tab.texts(css("[data-bag=fruitcake] .standing")) == ["Booked for 8:00, as picked"]
   expect tab.texts(css("[data-bag=fruitcake] .advised")) == ["Net at Ashby"]
