@@ -7,8 +7,8 @@ import ./grid
 import ./last_post
 import ./mail { Contents }
 import ./playing {
-  follow_plan, follow_until, is_within, load_save, open_game, open_idle, plan_bar, plan_rows,
-  read_off, resume_game, start_game, time_shown, wait_turns,
+  follow_plan, follow_to_end, follow_until, is_within, load_save, open_game, open_idle, outcome,
+  plan_bar, plan_rows, read_off, result, resume_game, start_game, story, time_shown, wait_turns,
 }
 import ./rival { Rival }
 
@@ -28,22 +28,6 @@ fn open_closable(day: Int, rival: Str, time: Str) -> BrowserTab {
 }
 
 fn scores(tab: BrowserTab) -> List<Text> { tab.texts(css(".score b")) }
-
-fn result(tab: BrowserTab) -> (Text, Text) {
-  (time_shown(tab), tab.texts(css(".result h2")).join(""))
-}
-
-fn story(tab: BrowserTab, bag: Str) -> List<Text> {
-  tab.click(css(".tray [aria-label='{bag}']"))
-  lines = tab.texts(css(".story li"))
-  tab.click(css(".tray [aria-label='{bag}']"))
-  lines
-}
-
-// What the ledger says became of the bag.
-fn outcome(tab: BrowserTab, bag: Str) -> Text {
-  tab.texts(css(".ledger tr:has([aria-label='{bag}']) > :nth-child(5)")).join("")
-}
 
 test "the button comes after the plan's last job, and goes if that's taken back" {
   set_time_limit(300s)
@@ -129,6 +113,18 @@ test "there's no button against a friend" {
   follow_plan(tab)
   expect time_shown(tab) == "10:10" and tab.has_text(css(".summary"), "No longer booked")
   expect plan_rows(tab, "turns").all(row => row.ends_with(" Free")) and not tab.is_visible(button)
+}
+
+test "closing gives no warning, even where following on would have earned more" {
+  set_time_limit(300s)
+  tab = open_closable(193, "Miss Quill", "9:40")
+  expect plan_bar(tab).1 == "Total 12"
+  before = tab.stored(:local, "game") else panic("it was played")
+  tab.click(button)
+  expect result(tab) == ("10:40", "Miss Quill wins, 15 to 12")
+  load_save(tab, before)
+  follow_to_end(tab)
+  expect result(tab) == ("11:00", "A draw, 15 all")
 }
 
 test "the rules explain the button" {

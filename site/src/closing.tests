@@ -3,8 +3,8 @@ import ./careless
 import ./moves { Move }
 import ./railway { Station }
 import ./playing {
-  deliver_antitoxin, follow_advice, idle_day, is_within, open_game, read_off, resume_game,
-  start_game, time_shown,
+  deliver_antitoxin, follow_advice, idle_day, is_within, open_game, open_idle_close, read_off,
+  resume_game, start_game, time_shown,
 }
 
 with test_tabs
@@ -71,6 +71,21 @@ test "the day can be wound back and watched, and a new one stops the replay" {
   six_o_clock = tab.attribute(css(".diagram .time", text: "6:00"), "x") else panic("it has an x")
   expect tab.attribute(css(".diagram .now"), "d") is some(line)
     and line.starts_with("M{six_o_clock} ")
+}
+
+test "a replay that's paused stays where it is, and then goes on from there" {
+  set_time_limit(120s)
+  tab = open_idle_close(7, :quill)
+  tab.type("Time", "8")
+  expect tab.texts(css(".replay b")) == ["7:20"]
+  tab.click("Watch again")
+  wait(2s)
+  tab.click("Pause")
+  expect tab.texts(css(".replay b")) == ["7:50"]
+  wait(5s)
+  expect tab.texts(css(".replay b")) == ["7:50"]
+  tab.click("Watch again")
+  expect tab.texts(css(".replay b")) == ["8:00"]
 }
 
 test "a rival wins against one delivery, and the day can be played again" {

@@ -5,13 +5,11 @@ import ./forecast { Forecast }
 import ./game { Game }
 import ./planner
 import ./playing {
-  follow_plan, follow_to_end, follow_until, next_step, open_drawer, open_game, press_job,
-  resume_turn, select_bag, start_game, time_shown,
+  follow_plan, follow_to_end, follow_until, next_step, notes, open_drawer, open_game, press_job,
+  resume_turn, select_bag, standing, start_game, time_shown,
 }
 
 with test_tabs
-
-fn notes(tab: BrowserTab, bag: Str) -> List<Text> { tab.texts(css(".bags [data-bag={bag}] .note")) }
 
 test "a bag whose train is full isn't all set, and its row gives the last chance to save it" {
   set_time_limit(120s)
@@ -38,7 +36,7 @@ test "a booked bag isn't all set until the plan has cleared its train" {
   start_game(tab, "Miss Quill", 18)
   for time in ["7:40", "7:50"] {
     follow_until(tab, time)
-    expect tab.texts(css("[data-bag=antitoxin] .standing")) == ["Booked for 8:40"]
+    expect standing(tab, "antitoxin") == "Booked for 8:40"
     expect next_step(tab, "antitoxin") == ["Train full"]
     expect notes(tab, "antitoxin") == ["As things stand, the 8:20 at Ravenscar is full"]
   }
@@ -105,7 +103,7 @@ test "in random games, a row that says \"All set\" or \"Train full\" tells what 
 test "a picked bag isn't all set while it takes another job to keep it off an earlier train" {
   tab = open_game()
   resume_turn(tab, careless.turns_with_picks(45, 45)[9])
-  expect tab.texts(css("[data-bag=kippers] .standing")) == ["Booked for 8:10, as picked"]
+  expect standing(tab, "kippers") == "Booked for 8:10, as picked"
   expect next_step(tab, "kippers") == ["Not set yet"]
   expect notes(tab, "kippers") == ["As things stand, the 7:00 at Barrow takes it first"]
   follow_plan(tab)

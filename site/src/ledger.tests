@@ -1,6 +1,9 @@
 import test_tabs { BrowserTab, css }
 import ./careless
-import ./playing { is_within, open_game, open_idle_close, resume_game }
+import ./playing {
+  follow_to_end, is_within, ledger_cell, open_game, open_idle_close, outcome, press_job,
+  resume_game, start_game, story, time_shown, wait_turns,
+}
 
 with test_tabs
 
@@ -20,6 +23,46 @@ test "all seven columns show at 1280 pixels, and a bag's name and points at 390"
   tab.resize(390, 800)
   serum = "tbody tr:nth-child(9) :is(b, td:last-child)"
   expect tab.texts(css(serum)) == ["Serum", "6"] and count_shown(tab, serum) == 2
+}
+
+test "an abandoned bag that's shelved too late scores nothing, and stays abandoned in the ledger" {
+  set_time_limit(120s)
+  tab = open_game()
+  start_game(tab, "A friend", 1)
+  wait_turns(tab, 16)
+  expect time_shown(tab) == "7:20" and tab.has_text(css(".telegraph"), "Fruitcake abandoned")
+  for job in ["Hang westbound", "Net at Denholm"] {
+    tab.click("Fruitcake")
+    press_job(tab, job)
+    wait_turns(tab, 1)
+  }
+
+  wait_turns(tab, 6)
+  expect time_shown(tab) == "8:10" and tab.is_visible("Fruitcake shelved at Denholm, too late")
+  tab.click("Fruitcake")
+  expect tab.is_visible("Parcel · Came too late, at 8:10")
+  expect tab.texts(css(".score.of-red")) == ["Red 0"]
+  while tab.is_visible("Wait") { wait_turns(tab, 1) }
+  expect outcome(tab, "Fruitcake") == "Abandoned at 7:20"
+    and ledger_cell(tab, "Fruitcake", 7) == "0"
+}
+
+test "the ledger counts the trains that were full after a bag was abandoned, and sorts by points" {
+  set_time_limit(300s)
+  tab = open_game()
+  start_game(tab, "Mrs Thackeray", 1)
+  follow_to_end(tab)
+  expect tab.is_visible("You win, 21 to 6")
+  expect outcome(tab, "Kippers") == "Abandoned at 7:20"
+  expect ledger_cell(tab, "Kippers", 6) == "Gumboots and Newspapers"
+  full_trains = story(tab, "Kippers").filter(line => line.contains("left hanging"))
+  expect full_trains.map(line => Text(line.cut(' ').0)) == ["8:10", "8:30"]
+
+  rising = [0, 0, 0, 0, 0, 0, 0, 0, 1, 1, 1, 3, 3, 6, 6, 6].map(points => "{points}")
+  for order in [rising, rising.reversed()] {
+    tab.click(css(".ledger th button", text: "Points"))
+    expect tab.texts(css(".ledger tbody td:last-child")) == order
+  }
 }
 
 fn longest_crowding(game: Game) -> Int {

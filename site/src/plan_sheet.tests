@@ -5,7 +5,8 @@ import ./game { Game }
 import ./moves { Move }
 import ./playing {
   follow_advice, follow_plan, follow_to_end, idle_day, open_game, open_idle, pick, picked, plan_bar,
-  plan_rows, press_job, read_off, resume_game, select_bag, start_game, time_shown, wait_turns,
+  plan_rows, press_job, read_off, resume_game, select_bag, standing, start_game, time_shown,
+  wait_turns,
 }
 
 with test_tabs
@@ -36,8 +37,8 @@ test "each bag arrives when the plan said at 6:00, and a reload changes nothing 
 
 test "a bag that doesn't fit has no job in the plan, and keeps its own advice" {
   tab = open_idle(7, 21)
-  expect tab.texts(css("[data-bag=hatbox] .standing")) == ["Left out: doesn't fit"]
-  expect tab.texts(css("[data-bag=exam_papers] .standing")) == ["Booked for 11:10"]
+  expect standing(tab, "hatbox") == "Left out: doesn't fit"
+  expect standing(tab, "exam_papers") == "Booked for 11:10"
   expect tab.count(css("[data-bag=hatbox] .advised")) == 1
   expect plan_rows(tab, "bookings")
     == ["Hatbox Left out: doesn't fit", "Exam papers Booked for 11:10"]
@@ -114,7 +115,7 @@ test "a pick is booked at a cost in points, outlasts a reload, and can be droppe
   expect plan_bar(tab) == ("Hang Exam papers eastbound at Gullwick", "Total 4")
   expect plan_rows(tab, "bookings").has("Hatbox Booked for 11:10") and picked(tab).is_empty()
   pick(tab, "hatbox", "10:10")
-  expect tab.texts(css("[data-bag=hatbox] .standing")) == ["Booked for 10:10, as picked"]
+  expect standing(tab, "hatbox") == "Booked for 10:10, as picked"
   for _ in 0..2 {
     expect plan_bar(tab) == ("Hang Hatbox westbound at Tarn", "Total 1")
     expect plan_rows(tab, "bookings").has("Exam papers Left out: doesn't fit")

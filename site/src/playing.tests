@@ -57,6 +57,15 @@ pub fn next_step(tab: BrowserTab, bag: Str) -> List<Text> {
   tab.texts(css(".bags [data-bag={bag}] .next > *"))
 }
 
+pub fn notes(tab: BrowserTab, bag: Str) -> List<Text> {
+  tab.texts(css(".bags [data-bag={bag}] .note"))
+}
+
+// What a bag's row says of its place in the day plan.
+pub fn standing(tab: BrowserTab, bag: Str) -> Text {
+  tab.texts(css(".bags [data-bag={bag}] .standing")).join("")
+}
+
 // This turn's job, and the total.
 pub fn plan_bar(tab: BrowserTab) -> (Text, Text) {
   (tab.texts(css(".follow span")).join(""), tab.texts(css(".total b")).join(""))
@@ -96,6 +105,26 @@ pub fn wait_turns(tab: BrowserTab, count: Int) {
 }
 
 pub fn time_shown(tab: BrowserTab) -> Text { tab.texts(css(".clock")).join("") }
+
+// When the day ended, and who won.
+pub fn result(tab: BrowserTab) -> (Text, Text) {
+  (time_shown(tab), tab.texts(css(".result h2")).join(""))
+}
+
+pub fn story(tab: BrowserTab, bag: Str) -> List<Text> {
+  tab.click(css(".tray [aria-label='{bag}']"))
+  lines = tab.texts(css(".story li"))
+  tab.click(css(".tray [aria-label='{bag}']"))
+  lines
+}
+
+// A cell of the bag's row in the ledger, whose first column is 1.
+pub fn ledger_cell(tab: BrowserTab, bag: Str, column: Int) -> Text {
+  tab.texts(css(".ledger tr:has([aria-label='{bag}']) > :nth-child({column})")).join("")
+}
+
+// What the ledger says became of the bag.
+pub fn outcome(tab: BrowserTab, bag: Str) -> Text { ledger_cell(tab, bag, 5) }
 
 // On day 1, carts the antitoxin, hangs it, nets it at 6:50 and carts it on to Tarn for 7:00.
 pub fn deliver_antitoxin(tab: BrowserTab) {

@@ -8,7 +8,7 @@ import ./rival { Rival }
 import ./playing {
   follow_plan, follow_to_end, follow_until, load_save, next_step, open_drawer, open_game, open_idle,
   pick, picked, plan_bar, plan_rows, press_job, read_off, resume_game, resume_turn, select_bag,
-  start_game, time_shown, wait_turns,
+  standing, start_game, time_shown, wait_turns,
 }
 
 with test_tabs
@@ -45,7 +45,7 @@ test "a friend who looks at another journey leaves red's pick as it was" {
   wait_turns(tab, 1)
   for arrives in ["11:10", "10:10"] { pick(tab, "hatbox", arrives) }
   wait_turns(tab, 1)
-  expect tab.texts(css("[data-bag=hatbox] .standing")) == ["Booked for 11:10, as picked"]
+  expect standing(tab, "hatbox") == "Booked for 11:10, as picked"
   expect plan_bar(tab).1 == "Total 4"
 }
 
@@ -116,7 +116,7 @@ test "a pick stays on its waybill and its row, though another journey has become
   wait(3s)
   for _ in 0..2 {
     select_bag(tab, "fruitcake")
-    expect tab.texts(css("[data-bag=fruitcake] .standing")) == ["Booked for 8:00, as picked"]
+    expect standing(tab, "fruitcake") == "Booked for 8:00, as picked"
     expect next_step(tab, "fruitcake") == ["Cart to Saltby", "from 7:10"]
     expect chosen_journeys(tab) == ["Arrive 8:00"]
     expect tab.texts(css(".journeys b")).has("Arrive 6:50")
@@ -129,13 +129,13 @@ test "a pick stays on its waybill and its row, though another journey has become
   select_bag(tab, "fruitcake")
   press_job(tab, "Net at Crossley")
   expect time_shown(tab) == "6:30" and chosen_journeys(tab) == ["Arrive 8:00"]
-  expect tab.texts(css("[data-bag=fruitcake] .standing")) == ["Booked for 8:00, as picked"]
+  expect standing(tab, "fruitcake") == "Booked for 8:00, as picked"
   expect tab.texts(css("[data-bag=fruitcake] .advised")) == ["Net at Ashby"]
   wait(3s)
   expect tab.attribute(css(".target.best"), "data-tip") == "Net at Ashby"
 
   pick(tab, "fruitcake", "6:50")
-  expect tab.texts(css("[data-bag=fruitcake] .standing")) == ["Booked for 6:50, as picked"]
+  expect standing(tab, "fruitcake") == "Booked for 6:50, as picked"
 }
 
 test "a pick's row gives each of its jobs in turn" {
