@@ -1,5 +1,7 @@
 // Chooses a journey for as many points' worth of bags as will share the turns and the trains.
 import ./agenda { Entry, schedule }
+import ./board { Board }
+import ./forecast { Forecast }
 import ./journey { Journey }
 import ./picks { Pick, are_kept }
 import ./rehearsal { Rehearsal }
@@ -12,12 +14,12 @@ const most_tries = 400
 pub data Request { bag: Int, points: Int, journeys: List<Journey> }
 
 // Looks for a day that totals more than this one, starting again from just the picks' jobs.
-pub fn rebook(take known: Rehearsal, requests: [Request], picks: [Pick]) -> Rehearsal {
+pub fn rebook(take known: Rehearsal, requests: [Request], picks: Map<Int, Pick>) -> Rehearsal {
   claim result.starts_like(known) and (result == known or result.total() > known.total())
   claim if are_kept(picks, known) { are_kept(picks, result) }
 
   (day, entries) = book_picks(known, picks) else return known
-  picked = picks.map(pick => pick.bag)
+  picked = picks.keys()
   rest = requests.filter(request => not picked.has(request.bag))
   var search = Search { picks, best: known }
   search.book(day, entries, picked, rest.sorted_by(request => -request.points))
@@ -25,16 +27,22 @@ pub fn rebook(take known: Rehearsal, requests: [Request], picks: [Pick]) -> Rehe
 }
 
 // The same day with no jobs but the picks', and those jobs. It's none if the picks clash.
-pub fn book_picks(known: Rehearsal, picks: [Pick]) -> (Rehearsal, List<Entry>)? {
+pub fn book_picks(known: Rehearsal, picks: Map<Int, Pick>) -> (Rehearsal, List<Entry>)? {
   claim if result is some((day, _)) { day.starts_like(known) and are_kept(picks, day) }
 
   var entries = List<Entry>()
-  for pick in picks {
-    entries.append(entries_for(pick.bag, try pick.rest(known.start())))
+  for id, pick in picks {
+    entries.append(entries_for(id, try journey_to_book(pick, known.start(), id)))
   }
 
   day = try scheduled(known, entries)
   if are_kept(picks, day) { (day, entries) } else { none }
+}
+
+// A picked bag is booked for the time on its waybill, or not at all.
+pub fn journey_to_book(pick: Pick, board: Board, id: Int) -> Journey? {
+  journey = try pick.remains(board, Forecast(board), id)
+  if journey.arrives <= board.bags[id].mail.due { journey.without_delay() } else { none }
 }
 
 fn entries_for(bag: Int, journey: Journey) -> List<Entry> {
@@ -48,7 +56,7 @@ fn scheduled(day: Rehearsal, entries: [Entry]) -> Rehearsal? {
 }
 
 // A depth-first search, which gives up on any branch that couldn't beat `best`.
-type Search { picks: List<Pick>, best: Rehearsal, tries: Int = 0 }
+type Search { picks: Map<Int, Pick>, best: Rehearsal, tries: Int = 0 }
 
 // `day` does the entries, keeps the picks, and delivers the bags that are `booked`.
 fn Search.book(edit self, day: Rehearsal, entries: [Entry], booked: [Int], rest: [Request]) {

@@ -4,8 +4,8 @@ import ./day_plan { DayPlan, Handover }
 import ./days { Day }
 import ./forecast { Forecast }
 import ./game { Game }
-import ./journey { Choice }
 import ./moves { Job, Move }
+import ./picks { Pick }
 import ./planner
 import ./railway { Heading }
 
@@ -56,7 +56,7 @@ pub fn most_crowded(count: Int, seed: u32, crowding: fn(Game) -> Int) -> List<(I
 pub data Turn {
   day: Day,
   game: Game,
-  choices: Map<Int, Choice>,
+  picks: Map<Int, Pick>,
   handovers: Map<Int, Handover>,
   plan: DayPlan,
 }
@@ -65,20 +65,18 @@ pub data Turn {
 // not.
 pub fn turns_with_picks(day: Day, seed: u32) -> List<Turn> {
   var rng = random.new(seed), game = Game(days.deal(day)), seen = List<Turn>()
-  var choices = Map<Int, Choice>(), handovers = Map<Int, Handover>()
+  var picks = Map<Int, Pick>(), handovers = Map<Int, Handover>()
   while not game.is_over() {
     if rng.choice(game.board.bags_of(game.mover())) is some(id)
         and rng.choice(planner.on_offer(game, Forecast(game.board), id)) is some(journey) {
-      choices.retain((other, _) => other != id)
-      choices[id] = journey.as_choice()
+      picks.retain((other, _) => other != id)
+      picks[id] = Pick(journey)
     }
 
     last = handovers.get(game.moves.size - 2) else Handover {}
-    plan = DayPlan(game, last: last, choices: choices)
-    choices.retain(
-      (id, choice) => choice.was_full or plan.is_bound(id) or not plan.standings.has(id)
-    )
-    seen.push(Turn { day, game, choices, handovers, plan })
+    plan = DayPlan(game, last: last, picks: picks)
+    picks.retain((id, pick) => pick.was_full or plan.is_bound(id) or not plan.standings.has(id))
+    seen.push(Turn { day, game, picks, handovers, plan })
     handovers[game.moves.size] = plan.handover()
     expect game.play(if rng.chance(0.6) { plan.move_now() } else { move_for(edit rng, game) })
   }

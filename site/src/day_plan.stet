@@ -3,7 +3,6 @@ import ./booking { Request }
 import ./fitting
 import ./forecast { Forecast }
 import ./game { Game }
-import ./journey { Choice }
 import ./moves { Move }
 import ./picks { Pick, are_kept }
 import ./planner
@@ -15,20 +14,20 @@ pub type Standing = booked(arrives: Int) | no_room | does_not_fit
 pub data Handover { turns: List<Move> = [], booked: List<Int> = [] }
 
 // `standings` has each of the mover's open bags. `lost` has those that were booked on the mover's
-// last turn, and are now left out or abandoned. `picks` has those that bind.
+// last turn, and are now left out or abandoned. `binding` has the picks that it keeps to.
 pub type DayPlan {
   pub readonly day: Rehearsal,
   pub readonly standings: Map<Int, Standing>,
   pub readonly lost: List<Int>,
-  picks: List<Pick>,
+  binding: Map<Int, Pick>,
 }
 
 // It carries on with the last plan, unless a pick rules that out or it finds a better one.
-// `choices` has the journey that was picked for each bag, oldest first.
+// `picks` has the oldest first.
 pub fn DayPlan.new(
   game: Game,
   last: Handover = Handover {},
-  choices: Map<Int, Choice> = Map(),
+  picks: Map<Int, Pick> = Map(),
 ) -> DayPlan {
   // It's a rehearsal of this game, so each job is allowed on its turn.
   claim result.day.start() == game.board and result.day.side == game.mover()
@@ -41,52 +40,49 @@ pub fn DayPlan.new(
   claim every id, standing in result.standings { is_true_of(result.day, id, standing) }
 
   // Every pick that binds is kept, and none of them was picked when full.
-  claim result.picks.is_empty() or are_kept(result.picks, result.day)
-  claim every pick in result.picks {
-    choices.get(pick.bag) == pick.choice and not pick.choice.was_full
-  }
+  claim result.binding.is_empty() or are_kept(result.binding, result.day)
+  claim every id, pick in result.binding { picks.get(id) == pick and not pick.was_full }
 
   // With no picks, it totals no less than the last plan's remaining turns would.
   spec carried = Rehearsal(game.board, game.mover(), last.turns)
-  claim if result.picks.is_empty() { result.total() >= carried.total() }
+  claim if result.binding.is_empty() { result.total() >= carried.total() }
 
   requests = requests_in(game)
-  (bound, picks) = bind(Rehearsal(game.board, game.mover(), last.turns), requests, choices)
-  day = fitting.polish(booking.rebook(bound, requests, picks), requests, picks)
-  DayPlan { day, picks, standings: standings_in(day, requests), lost: lost_in(day, last) }
+  (bound, binding) = bind(Rehearsal(game.board, game.mover(), last.turns), requests, picks)
+  day = fitting.polish(booking.rebook(bound, requests, binding), requests, binding)
+  DayPlan { day, binding, standings: standings_in(day, requests), lost: lost_in(day, last) }
 }
 
 // Works each pick into the day, newest first, and gives those that could be.
 fn bind(
   carried: Rehearsal,
   requests: [Request],
-  choices: Map<Int, Choice>,
-) -> (Rehearsal, List<Pick>) {
+  picks: Map<Int, Pick>,
+) -> (Rehearsal, Map<Int, Pick>) {
   claim result.0.starts_like(carried)
   claim if result.1.is_empty() { result.0 == carried } else { are_kept(result.1, result.0) }
-  claim every pick in result.1 {
-    choices.get(pick.bag) == pick.choice and not pick.choice.was_full
+  claim every id, pick in result.1 { picks.get(id) == pick and not pick.was_full }
+
+  var day = copy carried, binding = Map<Int, Pick>()
+  for id in picks.keys().reversed() {
+    request = requests.first_where(other => other.bag == id) else continue
+    if picks[id].was_full { continue }
+    var wanted = copy binding
+    wanted[id] = picks[id]
+    day = with_pick(day, request, wanted) else continue
+    binding = wanted
   }
 
-  var day = copy carried, picks = List<Pick>()
-  for bag in choices.keys().reversed() {
-    request = requests.first_where(other => other.bag == bag) else continue
-    if choices[bag].was_full { continue }
-    pick = Pick { bag, choice: choices[bag] }
-    day = with_pick(day, request, pick, picks) else continue
-    picks.push(pick)
-  }
-
-  (day, picks)
+  (day, binding)
 }
 
-// The day, changed as little as will keep the pick as well as the newer ones, if anything will.
-fn with_pick(day: Rehearsal, request: Request, pick: Pick, newer: [Pick]) -> Rehearsal? {
-  claim if result is some(kept) { kept.starts_like(day) and are_kept(newer + [pick], kept) }
+// The day, changed as little as will keep this bag's pick as well as the others, if anything will.
+fn with_pick(day: Rehearsal, request: Request, picks: Map<Int, Pick>) -> Rehearsal? {
+  claim if result is some(kept) { kept.starts_like(day) and are_kept(picks, kept) }
 
-  picks = newer + [pick]
   if are_kept(picks, day) { return copy day }
-  only_way = Request { ..request, journeys: [try pick.rest(day.start())] }
+  journey = try booking.journey_to_book(picks[request.bag], day.start(), request.bag)
+  only_way = Request { ..request, journeys: [journey] }
   fitting.fit(day, only_way, picks, 0) else booking.book_picks(day, picks)?.0
 }
 
@@ -133,7 +129,7 @@ pub fn DayPlan.move_now(self) -> Move { @day.turns.first() else :wait }
 
 pub fn DayPlan.is_booked(self, id: Int) -> Bool { @standings.get(id) is some(:booked(_)) }
 
-pub fn DayPlan.is_bound(self, id: Int) -> Bool { @picks.any(pick => pick.bag == id) }
+pub fn DayPlan.is_bound(self, id: Int) -> Bool { @binding.has(id) }
 
 pub fn DayPlan.handover(self) -> Handover {
   Handover {

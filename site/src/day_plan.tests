@@ -4,8 +4,9 @@ import ./careless
 import ./days { Day }
 import ./fixtures
 import ./game { replay }
-import ./journey { Chore, Journey, Stage, stages_of }
+import ./journey { Chore, Journey }
 import ./mail { Contents }
+import ./picks { Stage, stages_of }
 import ./railway { Station }
 
 // Red's turn at this tick, when both sides have only waited.
@@ -188,14 +189,14 @@ test "a bag is fitted in though the plan's own net has a train carry it to anoth
 }
 
 // Presses "Follow the plan" to the end of the day, while the other side waits.
-fn expect_following_to_pay(start: Game, first: DayPlan, choices: Map<Int, Choice>) {
+fn expect_following_to_pay(start: Game, first: DayPlan, picks: Map<Int, Pick>) {
   var game = copy start, plan = copy first
   loop {
     expect game.play(plan.move_now())
     _ = game.play(:wait)
     if game.is_over() { break }
-    next = DayPlan(game, last: plan.handover(), choices: choices)
-    expect choices.all((bag, _) => next.is_bound(bag) == game.is_open(bag))
+    next = DayPlan(game, last: plan.handover(), picks: picks)
+    expect picks.all((bag, _) => next.is_bound(bag) == game.is_open(bag))
     expect next.total() > plan.total() or next.day.turns == plan.day.turns[1..]
     plan = next
   }
@@ -248,11 +249,11 @@ fn waybill(game: Game, bag: Int) -> List<Journey> {
 }
 
 // Picks each bag's journey that arrives at that time, in this order.
-fn picking(game: Game, wanted: [(Contents, Int)]) -> Map<Int, Choice> {
+fn picking(game: Game, wanted: [(Contents, Int)]) -> Map<Int, Pick> {
   Map.of(wanted, ((contents, arrives)) => {
     journey = waybill(game, id(contents)).first_where(other => other.arrives == arrives)
       else panic("it's not on the waybill")
-    (id(contents), journey.as_choice())
+    (id(contents), Pick(journey))
   })
 }
 
@@ -262,7 +263,7 @@ test "a pick is booked even at a cost in points" {
   expect free.total() == 4 and free.move_now() == :work(id(:exam_papers), :hang(:east))
   expect free.standings[id(:hatbox)] == :booked(31)
 
-  plan = DayPlan(game, choices: picking(game, [(:hatbox, 25)]))
+  plan = DayPlan(game, picks: picking(game, [(:hatbox, 25)]))
   expect plan.total() == 1 and plan.move_now() == :work(id(:hatbox), :hang(:west))
   expect plan.standings[id(:hatbox)] == :booked(25) and plan.is_bound(id(:hatbox))
   expect plan.standings[id(:exam_papers)] == :does_not_fit
@@ -272,9 +273,8 @@ test "of two picks that need one place on a train, the older is dropped" {
   game = idle_until(7, 21)
   (older, newer) =
     each((Contents.exam_papers, Contents.hatbox), (Contents.hatbox, Contents.exam_papers))
-  choices =
-    Map.of([older, newer], contents => (id(contents), waybill(game, id(contents))[0].as_choice()))
-  plan = DayPlan(game, choices: choices)
+  picks = Map.of([older, newer], contents => (id(contents), Pick(waybill(game, id(contents))[0])))
+  plan = DayPlan(game, picks: picks)
   expect plan.is_bound(id(newer)) and plan.is_booked(id(newer))
   expect not plan.is_bound(id(older)) and not plan.is_booked(id(older))
 }
@@ -287,15 +287,15 @@ test "a pick that rides away and comes back isn't kept by taking its last cart a
   expect free.move_now() == :work(0, :cart) and free.standings[0] == :booked(3)
 
   last = Handover { turns: free.day.turns }
-  plan = DayPlan(game, last: last, choices: picking(game, [(:antitoxin, 8)]))
+  plan = DayPlan(game, last: last, picks: picking(game, [(:antitoxin, 8)]))
   expect plan.is_bound(0) and plan.standings[0] == :booked(8)
 }
 
 test "a journey that was picked when full doesn't bind, even once it has room" {
   game = idle_until(17, 20)
-  var choices = picking(game, [(:hatbox, 25)])
-  choices[id(:hatbox)].was_full = true
-  expect DayPlan(game, choices: choices) == DayPlan(game)
+  var picks = picking(game, [(:hatbox, 25)])
+  picks[id(:hatbox)].was_full = true
+  expect DayPlan(game, picks: picks) == DayPlan(game)
 }
 
 test "the newest pick is booked for the time on its waybill, and binds while the plan is followed" (
@@ -304,15 +304,15 @@ test "the newest pick is booked for the time on its waybill, and binds while the
 ) {
   set_time_limit(300s)
   games = careless.positions(day, seed)
-  var rng = random.new(seed), choices = Map<Int, Choice>()
+  var rng = random.new(seed), picks = Map<Int, Pick>()
   game = games[rng.below(games.size)]
   var plan = DayPlan(game), bags = plan.standings.keys()
   last = Handover { turns: plan.day.turns }
   rng.shuffle(edit bags)
   for bag in bags {
     journey = rng.choice(waybill(game, bag).filter(other => other.full is none)) else continue
-    choices[bag] = journey.as_choice()
-    plan = DayPlan(game, last: last, choices: choices)
+    picks[bag] = Pick(journey)
+    plan = DayPlan(game, last: last, picks: picks)
     expect plan.is_bound(bag) and plan.standings[bag] == :booked(journey.arrives)
     expect plan.day.legs(bag).map(leg => (leg.to, leg.train))
       == journey.legs.map(leg => (leg.to, leg.train))
@@ -320,11 +320,11 @@ test "the newest pick is booked for the time on its waybill, and binds while the
     expect_every_job_to_count(game, plan.day.turns)
 
     // A pick that was dropped leaves no mark on the plan.
-    choices.retain((other, _) => plan.is_bound(other))
-    expect DayPlan(game, last: last, choices: choices) == plan
+    picks.retain((other, _) => plan.is_bound(other))
+    expect DayPlan(game, last: last, picks: picks) == plan
   }
 
-  expect_following_to_pay(game, plan, choices)
+  expect_following_to_pay(game, plan, picks)
 }
 
 test "no saved pick, however it was made up, gives a plan that doesn't come true" (
@@ -332,12 +332,12 @@ test "no saved pick, however it was made up, gives a plan that doesn't come true
   stages: List<(Station, u8?)>,
 ) {
   game = idle_until(1, 6)
-  choice = Choice {
+  pick = Pick {
     stages: stages.map(((to, train)) => Stage { to, train: train.map(number => Int(number) % 40) }),
     was_full: false,
   }
 
-  expect_to_come_true(game, DayPlan(game, choices: Map.of([bag], key => (Int(key) % 20, choice))))
+  expect_to_come_true(game, DayPlan(game, picks: Map.of([bag], key => (Int(key) % 20, pick))))
 }
 
 test "a pick binds while its journey has room, though the player only waits, and no longer" (
@@ -349,13 +349,13 @@ test "a pick binds while its journey has room, though the player only waits, and
   var rng = random.new(seed), game = copy games[rng.below(games.size)], plan = DayPlan(game)
   bag = rng.choice(plan.standings.keys()) else return
   journey = rng.choice(waybill(game, bag).filter(other => other.full is none)) else return
-  choices = Map.of([journey], picked => (bag, picked.as_choice()))
-  plan = DayPlan(game, choices: choices)
+  picks = Map.of([journey], picked => (bag, Pick(picked)))
+  plan = DayPlan(game, picks: picks)
   while game.is_open(bag) and game.board.now <= journey.start_by() {
     expect plan.is_bound(bag) and game.play(:wait)
     _ = game.play(:wait)
     if game.is_over() { return }
-    plan = DayPlan(game, last: plan.handover(), choices: choices)
+    plan = DayPlan(game, last: plan.handover(), picks: picks)
   }
 
   expect not plan.is_bound(bag)
@@ -368,10 +368,11 @@ test "in a random game, what's left of a pick that binds is the way that its bag
   set_time_limit(300s)
   for turn in careless.turns_with_picks(day, seed) {
     (board, plan) = (turn.game.board, turn.plan)
-    for pick in plan.picks {
-      left = pick.remains(board, Forecast(board)) else panic("a pick that binds has a journey left")
-      expect plan.standings[pick.bag] == :booked(left.arrives)
-      expect stages_of(left.legs) == stages_of(plan.day.legs(pick.bag))
+    for bag, pick in plan.binding {
+      left =
+        pick.remains(board, Forecast(board), bag) else panic("a pick that binds has a journey left")
+      expect plan.standings[bag] == :booked(left.arrives)
+      expect stages_of(left.legs) == stages_of(plan.day.legs(bag))
     }
   }
 }

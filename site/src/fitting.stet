@@ -10,7 +10,7 @@ import ./railway { Station }
 import ./rehearsal { Rehearsal }
 
 // Makes such changes until there are none left that would keep the picks.
-pub fn polish(rough: Rehearsal, requests: [Request], picks: [Pick]) -> Rehearsal {
+pub fn polish(rough: Rehearsal, requests: [Request], picks: Map<Int, Pick>) -> Rehearsal {
   claim result.starts_like(rough) and result.total() >= rough.total()
   claim if are_kept(picks, rough) { are_kept(picks, result) }
 
@@ -24,7 +24,7 @@ pub fn polish(rough: Rehearsal, requests: [Request], picks: [Pick]) -> Rehearsal
   }
 }
 
-fn with_a_job_less(day: Rehearsal, picks: [Pick]) -> Rehearsal? {
+fn with_a_job_less(day: Rehearsal, picks: Map<Int, Pick>) -> Rehearsal? {
   claim if result is some(less) {
     less.starts_like(day) and less.total() >= day.total() and are_kept(picks, less)
   }
@@ -40,13 +40,13 @@ fn with_a_job_less(day: Rehearsal, picks: [Pick]) -> Rehearsal? {
   none
 }
 
-fn is_needless(day: Rehearsal, turn: Int, picks: [Pick]) -> Bool {
+fn is_needless(day: Rehearsal, turn: Int, picks: Map<Int, Pick>) -> Bool {
   if day.turns[turn] is :wait { return false }
   trial = day.with_move(turn, :wait)
   trial.total() >= day.total() and are_kept(picks, trial)
 }
 
-fn with_a_bag_more(day: Rehearsal, requests: [Request], picks: [Pick]) -> Rehearsal? {
+fn with_a_bag_more(day: Rehearsal, requests: [Request], picks: Map<Int, Pick>) -> Rehearsal? {
   claim if result is some(more) {
     more.starts_like(day) and more.total() > day.total() and are_kept(picks, more)
   }
@@ -61,7 +61,7 @@ fn with_a_bag_more(day: Rehearsal, requests: [Request], picks: [Pick]) -> Rehear
 
 // The day with one of the bag's journeys added, so that it keeps the picks and totals `least` or
 // more.
-pub fn fit(day: Rehearsal, request: Request, picks: [Pick], least: Int) -> Rehearsal? {
+pub fn fit(day: Rehearsal, request: Request, picks: Map<Int, Pick>, least: Int) -> Rehearsal? {
   claim if result is some(fitted) {
     fitted.starts_like(day) and fitted.total() >= least and are_kept(picks, fitted)
   }

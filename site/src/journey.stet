@@ -137,6 +137,16 @@ pub fn Journey.job_now(self, now: Int) -> Job? {
   if chore.earliest <= now { chore.job } else { none }
 }
 
+// The same journey with no slack for a last cart, or none if a job then has no turn.
+pub fn Journey.without_delay(self) -> Journey? {
+  chores = @chores.map(chore => Chore { ..chore, latest: min(chore.latest, @arrives - 1) })
+  if chores.all(chore => chore.earliest <= chore.latest) {
+    Journey { ..self, chores }
+  } else {
+    none
+  }
+}
+
 // Those with room come first, and then the soonest.
 pub fn Journey.rank(self) -> (Bool, Int, Int, Int) {
   (@full is not none, @arrives, @chores.size, -@start_by())
@@ -147,24 +157,4 @@ pub fn Journey.is_as_good_as(self, other: Journey) -> Bool {
     and @arrives <= other.arrives
     and @chores.size <= other.chores.size
     and (@chores.is_empty() or @start_by() >= other.start_by())
-}
-
-// A leg, as it's saved. `train` is the train's number, or none for a cart.
-pub data Stage { to: Station, train: Int? }
-
-// A journey that the player picked, as it was then.
-pub data Choice { stages: List<Stage>, was_full: Bool }
-
-pub fn Journey.as_choice(self) -> Choice {
-  Choice { stages: stages_of(@legs), was_full: @full is not none }
-}
-
-pub fn stages_of(legs: [Leg]) -> List<Stage> {
-  legs.map(leg => Stage { to: leg.to, train: leg.train?.number })
-}
-
-// Whether this is what remains of a journey that was picked earlier.
-pub fn Journey.is_rest_of(self, choice: Choice) -> Bool {
-  done = choice.stages.size - @legs.size
-  done >= 0 and choice.stages[done..] == stages_of(@legs)
 }

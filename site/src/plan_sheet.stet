@@ -50,10 +50,10 @@ view Bookings() {
 }
 
 view PickMark(id: Int, name: Str) {
-  choice = session.choices.get(id) else return
+  pick = session.picks.get(id) else return
 
   <div class="pick">
-    if choice.was_full {
+    if pick.was_full {
       <small data-tip="It was full when it was picked, so it doesn't bind">"Was full"</small>
     } else {
       <b>"Picked"</b>

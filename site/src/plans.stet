@@ -17,7 +17,7 @@ pub fn is_all_set(id: Int, journey: Journey) -> Bool { @unaided.arrival(id) == j
 
 // What's left of each bag's pick, for as long as that binds.
 live bound = session.game.board.ids().map(id => {
-  journey = try session.binding_pick(id)?.remains(session.game.board, @outlook)
+  journey = try session.binding_pick(id)?.remains(session.game.board, @outlook, id)
   planner.from_next_turn(session.game, id, journey)
 })
 
@@ -39,13 +39,7 @@ pub fn press(id: Int, journey: Journey) {
 // and otherwise it's the best journey.
 pub fn plan_for(id: Int) -> Journey? {
   if @bound[id] is some(picked) { return picked }
-  best = try @options[id].first()
-  choice = session.choices.get(id) else return best
-
-  // A short journey may end as the chosen one does, so take the longest that matches.
-  rests = @options[id].filter(journey => journey.is_rest_of(choice))
-  kept = rests.max_by(journey => journey.legs.size) else return best
-  if kept.full is none or choice.was_full { kept } else { best }
+  session.picks.get(id)?.steers_to(@options[id]) else @options[id].first()
 }
 
 // The journey that the bag's waybill shows.

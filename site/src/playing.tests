@@ -12,9 +12,9 @@ import ./careless { Turn }
 import ./day_plan { Handover }
 import ./days { Day }
 import ./game { Game }
-import ./journey { Choice }
 import ./mail { Side }
 import ./moves { Move }
+import ./picks { Pick }
 import ./rival { Rival }
 
 pub fn open_game() -> BrowserTab {
@@ -168,7 +168,7 @@ data Record {
   day: Int,
   opponent: Text = "friend",
   moves: List<Move>,
-  choices: Map<Int, Choice>? = none,
+  choices: Map<Int, Pick>? = none,
   handovers: Map<Int, Handover>? = none,
 }
 
@@ -185,8 +185,8 @@ pub fn resume_game(tab: BrowserTab, day: Int, take moves: List<Move>, against: R
 }
 
 pub fn resume_turn(tab: BrowserTab, turn: Turn) {
-  Turn { day, game, choices, handovers, .. } = turn
-  load_save(tab, json.encode(Record { day, moves: game.moves, choices, handovers }))
+  Turn { day, game, picks, handovers, .. } = turn
+  load_save(tab, json.encode(Record { day, moves: game.moves, choices: picks, handovers }))
 }
 
 // Opens red's turn at this tick, in a game between friends who have only waited.

@@ -4,7 +4,7 @@ import storage
 import ./day_plan { DayPlan, Handover }
 import ./days { Day }
 import ./game { Game, replay }
-import ./journey { Choice, Journey }
+import ./journey { Journey }
 import ./last_post
 import ./mail { Side }
 import ./moves { Job, Move }
@@ -14,7 +14,7 @@ import ./rival { Rival }
 const ticks_a_second = 1.1
 
 // The board isn't saved. The moves are played again by the rules, so no save can break one.
-// `choices` has the journey that the player picked for each bag, oldest first. `lapsed` has the
+// `picks` has the journey that the player picked for each bag, oldest first. `lapsed` has the
 // picks that no longer work, each with how many moves had been made by then, for Take back.
 // `handovers` has what the plan was as each move was made, by that move's position in `moves`.
 // `is_closed` says that the player closed the day, and then `moves` has the turns that were
@@ -23,13 +23,13 @@ data Saved {
   day: Day = 1,
   opponent: Rival = :pennifold,
   moves: List<Move> = [],
-  choices: Map<Int, Choice> = Map(),
+  picks: Map<Int, Pick> = Map(),
   lapsed: Map<Int, Int> = Map(),
   handovers: Map<Int, Handover> = Map(),
   is_closed: Bool = false,
 }
 
-Saved is Json
+Saved is Json { picks as "choices" }
 
 live saved = storage.slot("game", Saved {}, on.outside_change: load())
 
@@ -39,12 +39,11 @@ pub var game = resume(@saved.value)
 pub var selected: Int? = @game.oldest_open(@game.mover())
 
 // It comes from the save alone, so a reload or a turn that's taken back shows the same one.
-pub live plan = DayPlan(@game, last: @last_plan, choices: @unlapsed)
+pub live plan = DayPlan(@game, last: @last_plan, picks: @unlapsed)
 live last_plan = @saved.value.handovers.get(@game.moves.size - 2) else Handover {}
 
-live unlapsed = @saved.value.choices.filter(
-  (id, _) => not @saved.value.lapsed.has(id) and not @rivals_bags.has(id)
-)
+live unlapsed =
+  @saved.value.picks.filter((id, _) => not @saved.value.lapsed.has(id) and not @rivals_bags.has(id))
 
 // A computer rival makes no picks, though an old save may have some for its bags.
 live rivals_bags: List<Int> = if @opponent == :friend { [] } else { @game.board.bags_of(:blue) }
@@ -53,7 +52,7 @@ live rivals_bags: List<Int> = if @opponent == :friend { [] } else { @game.board.
 live lapsing = @unlapsed.keys()
   .filter(id => @plan.standings.has(id) and not @plan.is_bound(id) and not @unlapsed[id].was_full)
 
-pub live choices = @unlapsed.filter((id, _) => not @lapsing.has(id))
+pub live picks = @unlapsed.filter((id, _) => not @lapsing.has(id))
 
 // The other side's plan, as it will be if the mover waits.
 live next_plan = plan_after_wait()
@@ -91,14 +90,14 @@ fn plan_after_wait() -> DayPlan {
   var next = copy @game
   _ = next.play(:wait)
   last = @saved.value.handovers.get(@game.moves.size - 1) else Handover {}
-  DayPlan(next, last: last, choices: @unlapsed)
+  DayPlan(next, last: last, picks: @unlapsed)
 }
 
 // The bag's pick, if that binds its owner's plan.
 pub fn binding_pick(id: Int) -> Pick? {
-  choice = try @choices.get(id)
+  pick = try @picks.get(id)
   binds = if is_movers(id) { @plan.is_bound(id) } else { @next_plan.is_bound(id) }
-  if binds { Pick { bag: id, choice } } else { none }
+  if binds { pick } else { none }
 }
 
 pub fn is_movers(id: Int) -> Bool { @game.board.bags[id].owner() == @game.mover() }
@@ -169,7 +168,7 @@ pub fn choose(id: Int, journey: Journey) {
   }
 
   var record = without_picks([id])
-  record.choices[id] = journey.as_choice()
+  record.picks[id] = Pick(journey)
   @saved.set(record)
 
   // Those that it clashes with are dropped, and Take back won't bring them back.
@@ -180,7 +179,7 @@ pub fn drop_pick(id: Int) { @saved.set(without_picks([id])) }
 
 fn without_picks(ids: [Int]) -> Saved {
   var record = with_lapses()
-  record.choices.retain((id, _) => not ids.has(id))
+  record.picks.retain((id, _) => not ids.has(id))
   record.lapsed.retain((id, _) => not ids.has(id))
   record
 }

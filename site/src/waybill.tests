@@ -1,7 +1,7 @@
 import test_tabs { BrowserTab, css, wait }
 import ./careless { Turn }
 import ./forecast { Forecast }
-import ./journey { stages_of }
+import ./picks { stages_of }
 import ./planner
 import ./mail { Side }
 import ./rival { Rival }
@@ -154,7 +154,7 @@ test "a pick's row gives each of its jobs in turn" {
 
 // The bound bags that are booked on a way which the planner leaves out, or else lists as full.
 fn awkward_picks(turn: Turn, is_listed: Bool) -> List<Int> {
-  turn.choices.keys().filter(id => turn.plan.is_bound(id)).filter(id => {
+  turn.picks.keys().filter(id => turn.plan.is_bound(id)).filter(id => {
     listed = planner.on_offer(turn.game, Forecast(turn.game.board), id)
       .first_where(journey => stages_of(journey.legs) == stages_of(turn.plan.day.legs(id)))
     if listed is some(journey) { is_listed and journey.full is not none } else { not is_listed }
