@@ -1,46 +1,27 @@
 // The game that's being played, and what the player is looking at.
-import json { Json }
 import storage
-import ./day_plan { DayPlan, Handover }
+import ./day_plan { DayPlan }
 import ./days { Day }
-import ./game { Game, replay }
+import ./game { Game }
 import ./journey { Journey }
 import ./last_post
 import ./mail { Side }
 import ./moves { Job, Move }
 import ./picks { Pick }
 import ./rival { Rival }
+import ./save { Saved }
 
 const ticks_a_second = 1.1
-
-// The board isn't saved. The moves are played again by the rules, so no save can break one.
-// `picks` has the journey that the player picked for each bag, oldest first. `lapsed` has the
-// picks that no longer work, each with how many moves had been made by then, for Take back.
-// `handovers` has what the plan was as each move was made, by that move's position in `moves`.
-// `is_closed` says that the player closed the day, and then `moves` has the turns that were
-// skipped.
-data Saved {
-  day: Day = 1,
-  opponent: Rival = :pennifold,
-  moves: List<Move> = [],
-  picks: Map<Int, Pick> = Map(),
-  lapsed: Map<Int, Int> = Map(),
-  handovers: Map<Int, Handover> = Map(),
-  is_closed: Bool = false,
-}
-
-Saved is Json { picks as "choices" }
 
 live saved = storage.slot("game", Saved {}, on.outside_change: load())
 
 pub live day = @saved.value.day
 pub live opponent = @saved.value.opponent
-pub var game = resume(@saved.value)
+pub var game = @saved.value.resume()
 pub var selected: Int? = @game.oldest_open(@game.mover())
 
 // It comes from the save alone, so a reload or a turn that's taken back shows the same one.
-pub live plan = DayPlan(@game, last: @last_plan, picks: @unlapsed)
-live last_plan = @saved.value.handovers.get(@game.moves.size - 2) else Handover {}
+pub live plan = plan_in(@game)
 
 live unlapsed =
   @saved.value.picks.filter((id, _) => not @saved.value.lapsed.has(id) and not @rivals_bags.has(id))
@@ -55,7 +36,7 @@ live lapsing = @unlapsed.keys()
 pub live picks = @unlapsed.filter((id, _) => not @lapsing.has(id))
 
 // The other side's plan, as it will be if the mover waits.
-live next_plan = plan_after_wait()
+live next_plan = plan_in(after_wait())
 
 // The journeys of the other side's bags that the mover has pressed on this turn, only to see them.
 pub var previews = Map<Int, Journey>()
@@ -79,18 +60,14 @@ var wound_to: Int? = none
 pub live wanted_time = @wound_to else @game.board.now
 pub var shown_time = F64(@game.board.now)
 
-fn resume(record: Saved) -> Game {
-  var resumed = replay(days.deal(record.day), record.moves)
-  if record.is_closed and resumed.moves == record.moves { resumed.close() }
-  record.opponent.answer(edit resumed)
-  resumed
+fn plan_in(position: Game) -> DayPlan {
+  DayPlan(position, last: @saved.value.last_plan(position), picks: @unlapsed)
 }
 
-fn plan_after_wait() -> DayPlan {
+fn after_wait() -> Game {
   var next = copy @game
   _ = next.play(:wait)
-  last = @saved.value.handovers.get(@game.moves.size - 1) else Handover {}
-  DayPlan(next, last: last, picks: @unlapsed)
+  next
 }
 
 // The bag's pick, if that binds its owner's plan.
@@ -108,7 +85,7 @@ fn load() {
   @has_lost_save = false
   @has_just_moved = false
   @previews.clear()
-  @game = resume(@saved.value)
+  @game = @saved.value.resume()
   @selected = @game.oldest_open(@game.mover())
   @shown_time = F64(@game.board.now)
 }
