@@ -1,12 +1,12 @@
 // The postmaster's desk, which lists the bags and offers the next job for each.
 import widgets/tabs
+import ./advice
 import ./clock
 import ./hope { is_last_chance }
 import ./journey { Journey }
 import ./mail { Side }
 import ./plan_bar { PlanBar }
 import ./plan_sheet { PlanSheet }
-import ./plans
 import ./sack { SackIcon }
 import ./session
 import ./waybill { JobButton, Waybill, crowding_note }
@@ -86,7 +86,7 @@ view BagRow(id: Int) {
         }
       </span>
     </button>
-    if plans.plan_for(id) is some(journey) { <NextStep id={id} journey={journey}/> }
+    if advice.by_bag[id].chosen is some(journey) { <NextStep id={id} journey={journey}/> }
   </li>
 }
 
@@ -105,7 +105,7 @@ view NextStep(id: Int, journey: Journey) {
       <small class.pressing={journey.start_by() == @now}>
         {words.timing(journey, chore, @now, @is_last)}
       </small>
-    } else if plans.is_all_set(id, journey) {
+    } else if advice.is_all_set(id, journey) {
       <span>"All set"</span>
       <small>"due in at {clock.label(journey.arrives)}"</small>
     } else {
@@ -115,14 +115,14 @@ view NextStep(id: Int, journey: Journey) {
       if @is_last { <small class="pressing">"last chance"</small> }
     }
   </div>
-  if plans.outlook.left_hanging.first_where(event => event.bag == id) is some(miss) {
+  if session.outlook.left_hanging.first_where(event => event.bag == id) is some(miss) {
     <p class="note">{words.full_train(miss.time, miss.at)}</p>
   } else if journey.full is some(leg) {
     <p class="note">{words.full_train(leg.departs(), leg.from)}</p>
   }
   if journey.chores.is_empty()
       and journey.legs.first() is some(leg)
-      and plans.outlook.boarding_time(id) is some(time)
+      and session.outlook.boarding_time(id) is some(time)
       and time < leg.departs() {
     <p class="note">{words.early_train(time, leg.from)}</p>
   }

@@ -1,9 +1,9 @@
 // Traces the bags over the timetable's graph. During play it also shows the selected bag's route.
+import ./advice
 import ./clock
 import ./events { Event }
 import ./grid { Grid, Scale }
 import ./mail { Side }
-import ./plans
 import ./sack { Sack }
 import ./session
 import ./traces { Call }
@@ -114,7 +114,7 @@ view Marks(scale: Scale, id: Int, on.hover: Int?) {
 view Plan(scale: Scale, id: Int) {
   live bag = session.game.board.bags[id]
 
-  if plans.route_for(id) is some(legs) {
+  if advice.route_for(id) is some(legs) {
     course = scale.path(traces.planned(@bag, legs, session.game.board.now))
     <path class="glow" d={course}/>
     <path class="planned" d={course}/>

@@ -1,16 +1,16 @@
 // What the map shows of the selected bag: its route, its destination and the jobs that it allows.
+import ./advice
 import ./atlas
 import ./hope { Leg }
 import ./layout { Layout, marker_height, marker_width }
 import ./moves { Job }
-import ./plans
 import ./session
 import ./words
 
 pub view Route(id: Int) {
   live mail = session.game.board.bags[id].mail
 
-  if plans.route_for(id) is some(legs) {
+  if advice.route_for(id) is some(legs) {
     for index, leg in legs key index { <path class="route" d={course(leg)}/> }
   }
   <circle class="goal" transform="translate({atlas.spot(@mail.to).text()})" cy="-4" r="44"/>
@@ -24,14 +24,14 @@ fn course(leg: Leg) -> Text {
 pub view Targets(id: Int, bags: Layout) {
   live board = session.game.board
   live at = @board.bags[id].last_seen_at(@board.now)
-  live advice = plans.job_for(id)
+  live advised = advice.job_for(id)
   live jobs = session.game.jobs_for(id)
   live places = bags.with_markers(@board, @at, @jobs)
 
   for job in @jobs key words.order(job, @at) {
     <g
       class="target of-{session.game.mover().name}"
-      class.best={@advice == job}
+      class.best={@advised == job}
       role="presentation"
       transform="translate({@places.marker(job).text()})"
       data-tip={words.order(job, @at)}

@@ -2,6 +2,7 @@
 import fields
 import extra/data_table { Query }
 import ./clock
+import ./picking
 import ./sack { SackIcon }
 import ./session
 import ./words
@@ -50,15 +51,17 @@ view Bookings() {
 }
 
 view PickMark(id: Int, name: Str) {
-  pick = session.picks.get(id) else return
+  status = picking.status(id) else return
+
+  if status is :lapsed { return }
 
   <div class="pick">
-    if pick.was_full {
+    if status is :steers(pick) and pick.was_full {
       <small data-tip="It was full when it was picked, so it doesn't bind">"Was full"</small>
     } else {
       <b>"Picked"</b>
     }
-    <button class="link" aria-label="Drop the pick for {name}" on.click={session.drop_pick(id)}>
+    <button class="link" aria-label="Drop the pick for {name}" on.click={picking.drop(id)}>
       "Drop"
     </button>
   </div>

@@ -2,41 +2,32 @@
 import storage
 import ./day_plan { DayPlan }
 import ./days { Day }
+import ./forecast { Forecast }
 import ./game { Game }
 import ./journey { Journey }
 import ./last_post
 import ./mail { Side }
 import ./moves { Job, Move }
-import ./picks { Pick }
+import ./picking
 import ./rival { Rival }
 import ./save { Saved }
 
 const ticks_a_second = 1.1
 
-live saved = storage.slot("game", Saved {}, on.outside_change: load())
+pub live saved = storage.slot("game", Saved {}, on.outside_change: load())
 
 pub live day = @saved.value.day
 pub live opponent = @saved.value.opponent
 pub var game = @saved.value.resume()
 pub var selected: Int? = @game.oldest_open(@game.mover())
 
+pub live outlook = Forecast(@game.board)
+
 // It comes from the save alone, so a reload or a turn that's taken back shows the same one.
 pub live plan = plan_in(@game)
 
-live unlapsed =
-  @saved.value.picks.filter((id, _) => not @saved.value.lapsed.has(id) and not @rivals_bags.has(id))
-
-// A computer rival makes no picks, though an old save may have some for its bags.
-live rivals_bags: List<Int> = if @opponent == :friend { [] } else { @game.board.bags_of(:blue) }
-
-// The picks that this plan has found not to work. They're saved as lapsed with the next change.
-live lapsing = @unlapsed.keys()
-  .filter(id => @plan.standings.has(id) and not @plan.is_bound(id) and not @unlapsed[id].was_full)
-
-pub live picks = @unlapsed.filter((id, _) => not @lapsing.has(id))
-
 // The other side's plan, as it will be if the mover waits.
-live next_plan = plan_in(after_wait())
+pub live next_plan = plan_in(after_wait())
 
 // The journeys of the other side's bags that the mover has pressed on this turn, only to see them.
 pub var previews = Map<Int, Journey>()
@@ -61,20 +52,13 @@ pub live wanted_time = @wound_to else @game.board.now
 pub var shown_time = F64(@game.board.now)
 
 fn plan_in(position: Game) -> DayPlan {
-  DayPlan(position, last: @saved.value.last_plan(position), picks: @unlapsed)
+  DayPlan(position, last: @saved.value.last_plan(position), picks: picking.in_force)
 }
 
 fn after_wait() -> Game {
   var next = copy @game
   _ = next.play(:wait)
   next
-}
-
-// The bag's pick, if that binds its owner's plan.
-pub fn binding_pick(id: Int) -> Pick? {
-  pick = try @picks.get(id)
-  binds = if is_movers(id) { @plan.is_bound(id) } else { @next_plan.is_bound(id) }
-  if binds { pick } else { none }
 }
 
 pub fn is_movers(id: Int) -> Bool { @game.board.bags[id].owner() == @game.mover() }
@@ -99,10 +83,9 @@ pub fn start(new_day: Day, against: Rival) {
 pub fn take_back() {
   kept = @game.moves.size - if @opponent == :friend { 1 } else { 2 }
   if kept < 0 { return }
-  handovers = @saved.value.handovers.filter((index, _) => index < kept)
-  lapsed = @saved.value.lapsed.filter((_, since) => since <= kept)
-  moves = @game.moves[..kept]
-  @saved.set(Saved { ..@saved.value, moves, lapsed, handovers, is_closed: false })
+  var record = picking.without_lapses_after(kept)
+  record.handovers.retain((index, _) => index < kept)
+  @saved.set(Saved { ..record, moves: @game.moves[..kept], is_closed: false })
   load()
 }
 
@@ -138,34 +121,7 @@ pub fn look_at(side: Side) {
   @selected = @game.oldest_open(side) else @game.board.bags_of(side).first()
 }
 
-pub fn choose(id: Int, journey: Journey) {
-  if not is_movers(id) {
-    @previews[id] = journey
-    return
-  }
-
-  var record = without_picks([id])
-  record.picks[id] = Pick(journey)
-  @saved.set(record)
-
-  // Those that it clashes with are dropped, and Take back won't bring them back.
-  if not @lapsing.is_empty() { @saved.set(without_picks(@lapsing)) }
-}
-
-pub fn drop_pick(id: Int) { @saved.set(without_picks([id])) }
-
-fn without_picks(ids: [Int]) -> Saved {
-  var record = with_lapses()
-  record.picks.retain((id, _) => not ids.has(id))
-  record.lapsed.retain((id, _) => not ids.has(id))
-  record
-}
-
-fn with_lapses() -> Saved {
-  var record = copy @saved.value
-  for id in @lapsing { record.lapsed[id] = @game.moves.size }
-  record
-}
+pub fn preview(id: Int, journey: Journey) { @previews[id] = journey }
 
 // A job's button gives way to the next job's, so the second half of a double click is ignored.
 pub fn work(id: Int, job: Job, click: PointerEvent) {
@@ -182,7 +138,7 @@ pub fn follow_plan(click: PointerEvent) {
 }
 
 pub fn play(move: Move) {
-  var record = with_lapses()
+  var record = picking.with_lapses()
   record.handovers[@game.moves.size] = @plan.handover()
   if not @game.play(move) { return }
   @has_lost_save = false

@@ -1,10 +1,11 @@
 // The selected bag's journeys, and every job that could be done with it.
+import ./advice
 import ./clock
 import ./forecast { crowded_out_by }
 import ./hope { Leg }
 import ./journey { Journey }
 import ./moves { Job }
-import ./plans
+import ./picking
 import ./sack { SackIcon }
 import ./session
 import ./words
@@ -26,7 +27,7 @@ pub view Waybill(id: Int) {
         {words.points(@contents.rate.points)}
       </span>
     </header>
-    if plans.shown_for(id) is some(plan) {
+    if advice.shown_for(id) is some(plan) {
       <Journeys id={id} plan={plan}/>
     } else if session.game.is_open(id) {
       <p>"It can't get there in time from here."</p>
@@ -63,8 +64,8 @@ view Story(id: Int) {
 
 view Journeys(id: Int, plan: Journey) {
   <div class="journeys" role="group" aria-label="Journeys">
-    for index, journey in plans.options[id] key index {
-      <button class="plain" aria-pressed={journey == plan} on.click={plans.press(id, journey)}>
+    for index, journey in advice.by_bag[id].journeys key index {
+      <button class="plain" aria-pressed={journey == plan} on.click={picking.press(id, journey)}>
         <b>"Arrive {clock.label(journey.arrives)} "</b>
         <small>
           {words.turns(journey.chores.size)}
@@ -84,7 +85,8 @@ view Ride(id: Int, leg: Leg) {
     <span class="way">
       {words.ride(leg)}
       if leg.train is some(train) {
-        others = plans.outlook.others_aboard(train, max(leg.departs(), session.game.board.now), id)
+        others =
+          session.outlook.others_aboard(train, max(leg.departs(), session.game.board.now), id)
         <small>
           " Holds {Int(train.room).with_noun("bag", "bags")}"
           if not others.is_empty() {
