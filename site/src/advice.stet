@@ -39,16 +39,16 @@ fn including(offered: [Journey], journey: Journey) -> List<Journey> {
 }
 
 // The journey that the bag's waybill shows.
-pub fn shown_for(id: Int) -> Journey? { session.previews.get(id) else @by_bag[id].chosen }
+pub fn shown_for(id: Int) -> Journey? { session.selection.previews.get(id) else @by_bag[id].chosen }
 
 // The way that the map and the graph draw for the bag.
 pub fn route_for(id: Int) -> List<Leg>? {
-  if not session.shows_plan { return shown_for(id)?.legs }
+  if not session.selection.shows_plan { return shown_for(id)?.legs }
   if session.plan.is_booked(id) { session.plan.day.legs(id) } else { none }
 }
 
 // The job that starts the bag on that way, if it's for this turn.
 pub fn job_for(id: Int) -> Job? {
-  if not session.shows_plan { return @by_bag[id].chosen?.job_now(session.game.board.now) }
+  if not session.selection.shows_plan { return @by_bag[id].chosen?.job_now(session.game.board.now) }
   if session.plan.move_now() is :work(bag, job) and bag == id { job } else { none }
 }

@@ -9,6 +9,7 @@ import ./dialogs { NewGame, Rules }
 import ./mail { Side }
 import ./map { RailwayMap }
 import ./session
+import ./sides
 import ./telegraph { Telegraph }
 import ./timetable { Timetable }
 
@@ -59,7 +60,7 @@ view Masthead() {
 
 view Score(side: Side) {
   <p class="score of-{side.name}">
-    <span>"{session.name(side)} "</span>
+    <span>"{sides.name(side)} "</span>
     <b>"{session.game.board.score(side)}"</b>
   </p>
 }

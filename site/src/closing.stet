@@ -10,6 +10,7 @@ import ./ledger { Ledger }
 import ./mail { Side }
 import ./map { RailwayMap }
 import ./session
+import ./sides
 import ./waybill { Waybill }
 
 const filters: List<Side?> = [none, Side.red, Side.blue]
@@ -20,11 +21,11 @@ pub view Closing() {
   live ids = if @filter is some(side) { @board.bags_of(side) } else { @board.ids() }
 
   // The selected bag is traced even if it's the other side's.
-  live traced = @board.ids().filter(id => @ids.has(id) or session.selected == id)
+  live traced = @board.ids().filter(id => @ids.has(id) or session.selection.bag == id)
 
   fn show(side: Side?) {
     @filter = side
-    session.select(none)
+    session.selection.select(none)
   }
 
   <section class="sheet closing" aria-label="The closing diagram">
@@ -37,7 +38,7 @@ pub view Closing() {
         on.select={show(value)}
       >
         view label(choice) {
-          if choice is some(side) { "{session.whose(side)} bags" } else { "Every bag" }
+          if choice is some(side) { "{sides.whose(side)} bags" } else { "Every bag" }
         }
       </tabs.Tabs>
       <Legend/>
@@ -55,19 +56,19 @@ pub view Closing() {
 view Replay() {
   <section class="sheet">
     <header class="sheet-top replay">
-      <button on.click={if session.watch.running { session.watch.stop() } else { session.watch() }}>
-        if session.watch.running { "Pause" } else { "Watch again" }
+      <button on.click={session.playback.watch_or_pause()}>
+        if session.playback.is_watching { "Pause" } else { "Watch again" }
       </button>
       <input
         type="range"
         aria-label="Time"
-        aria-valuetext={clock.label(session.wanted_time)}
+        aria-valuetext={clock.label(session.playback.wanted_time)}
         min="0"
         max={session.game.board.now}
-        value={session.wanted_time}
-        on.input={session.wind_to(value)}
+        value={session.playback.wanted_time}
+        on.input={session.playback.wind_to(value)}
       />
-      <b>{clock.label(session.wanted_time)}</b>
+      <b>{clock.label(session.playback.wanted_time)}</b>
     </header>
     <RailwayMap/>
   </section>
@@ -100,7 +101,7 @@ pub view Result() {
         "Play this day again"
       </button>
     </footer>
-    if session.selected is some(id) {
+    if session.selection.bag is some(id) {
       <Waybill id={id}/>
     } else {
       <p class="hint">"Pick a bag to read its story, and again to put it down."</p>
@@ -111,8 +112,8 @@ pub view Result() {
 fn verdict() -> Text {
   board = session.game.board
   winner = session.game.leader() else return "A draw, {board.score(:red)} all"
-  verb = if session.is_you(winner) { "win" } else { "wins" }
-  "{session.name(winner)} {verb}, {board.score(winner)} to {board.score(winner.other())}"
+  verb = if sides.is_you(winner) { "win" } else { "wins" }
+  "{sides.name(winner)} {verb}, {board.score(winner)} to {board.score(winner.other())}"
 }
 
 view Tally(side: Side) {
@@ -122,7 +123,7 @@ view Tally(side: Side) {
 
   <div class="tally of-{side.name}">
     <p>
-      <b>{session.name(side)}</b>
+      <b>{sides.name(side)}</b>
       " delivered {@delivered} of {@ids.size}."
       if @crowded > 0 { " Full trains left {@crowded} hanging." }
     </p>

@@ -9,6 +9,7 @@ import ./plan_bar { PlanBar }
 import ./plan_sheet { PlanSheet }
 import ./sack { SackIcon }
 import ./session
+import ./sides
 import ./waybill { JobButton, Waybill, crowding_note }
 import ./words
 
@@ -19,11 +20,11 @@ const drawers: List<Drawer> = [:bags(:red), :bags(:blue), :plan]
 pub view Desk() {
   live board = session.game.board
   live mover = session.game.mover()
-  live side = session.selected.map(id => @board.bags[id].owner()) else @mover
+  live side = session.selection.bag.map(id => @board.bags[id].owner()) else @mover
 
   <section class="desk sheet" aria-label="Desk" tabindex="-1">
     <header class="of-{@mover.name}">
-      <h2>"{session.whose(@mover)} turn"</h2>
+      <h2>"{sides.whose(@mover)} turn"</h2>
       <button class="ghost" disabled={session.game.moves.is_empty()} on.click={session.take_back()}>
         "Take back"
       </button>
@@ -34,17 +35,21 @@ pub view Desk() {
       id="sides"
       aria-label="Bags or plan"
       items={drawers}
-      selected={if session.shows_plan { Drawer.plan } else { Drawer.bags(@side) }}
+      selected={if session.selection.shows_plan { Drawer.plan } else { Drawer.bags(@side) }}
       on.select={
-        if value is :bags(owner) { session.look_at(owner) } else { session.look_at_plan() }
+        if value is :bags(owner) {
+          session.selection.look_at(owner)
+        } else {
+          session.selection.look_at_plan()
+        }
       }
     >
       view label(drawer) {
-        if drawer is :bags(owner) { "{session.whose(owner)} bags" } else { "Day plan" }
+        if drawer is :bags(owner) { "{sides.whose(owner)} bags" } else { "Day plan" }
       }
     </tabs.Tabs>
     <tabs.Panel id="sides" class="of-{@side.name}">
-      if session.shows_plan { <PlanSheet/> } else { <Bags side={@side}/> }
+      if session.selection.shows_plan { <PlanSheet/> } else { <Bags side={@side}/> }
     </tabs.Panel>
   </section>
 }
@@ -63,15 +68,19 @@ view Bags(side: Side) {
     <Tray label="To come" ids={@to_come}/>
     <Tray label="Finished" ids={@ids.filter(id => not session.game.is_open(id))}/>
   </div>
-  if session.selected is some(id) { <Waybill id={id}/> }
+  if session.selection.bag is some(id) { <Waybill id={id}/> }
 }
 
 view BagRow(id: Int) {
   live bag = session.game.board.bags[id]
   live contents = @bag.mail.contents
 
-  <li class.chosen={session.selected == id} data-bag={@contents.name}>
-    <button class="plain about" aria-pressed={session.selected == id} on.click={session.select(id)}>
+  <li class.chosen={session.selection.bag == id} data-bag={@contents.name}>
+    <button
+      class="plain about"
+      aria-pressed={session.selection.bag == id}
+      on.click={session.selection.select(id)}
+    >
       <SackIcon contents={@contents}/>
       <span>
         <span class="errand"><b>{@contents.label}</b>" {words.errand(@bag.mail)}"</span>
@@ -92,7 +101,7 @@ view BagRow(id: Int) {
 
 view NextStep(id: Int, journey: Journey) {
   live now = session.game.board.now
-  live next_job = if session.is_movers(id) { journey.job_now(@now) } else { none }
+  live next_job = if session.game.is_movers(id) { journey.job_now(@now) } else { none }
   live is_last = is_last_chance(session.game.board, id)
 
   <div class="next">
@@ -139,9 +148,9 @@ pub view Tray(label: Str, ids: [Int]) {
         class="plain"
         class.lost={session.game.is_lost(id)}
         aria-label={bag.mail.contents.label}
-        aria-pressed={session.selected == id}
+        aria-pressed={session.selection.bag == id}
         data-tip="{bag.mail.contents.label} {words.errand(bag.mail)}"
-        on.click={session.select(id)}
+        on.click={session.selection.select(id)}
       >
         <SackIcon contents={bag.mail.contents}/>
       </button>

@@ -21,7 +21,7 @@ pub view Diagram(scale: Scale, ids: [Int]) {
   var hovered: Int? = none
 
   // The selected bag is drawn last, so that it's on top.
-  live layers = ids.sorted_by(id => session.selected == id)
+  live layers = ids.sorted_by(id => session.selection.bag == id)
 
   <svg
     class="diagram"
@@ -30,8 +30,8 @@ pub view Diagram(scale: Scale, ids: [Int]) {
     aria-label="The trains and bags, by station and time"
   >
     <Grid scale={scale} trains={session.game.board.trains}/>
-    if session.shown_time < F64(session.game.board.now) or not session.game.is_over() {
-      <path class="now" d="M{grid.x_of(session.shown_time)} 20V{scale.height() - 6.0}"/>
+    if session.playback.shown_time < F64(session.game.board.now) or not session.game.is_over() {
+      <path class="now" d="M{grid.x_of(session.playback.shown_time)} 20V{scale.height() - 6.0}"/>
     }
     for id in @layers {
       <Trace scale={scale} id={id} is_hovered={@hovered == id}/>
@@ -53,18 +53,18 @@ view Trace(scale: Scale, id: Int, is_hovered: Bool) {
   live bag = session.game.board.bags[id]
   live contents = @bag.mail.contents
   live calls = @courses[id]
-  live is_selected = session.selected == id
+  live is_selected = session.selection.bag == id
 
   <g
     class="trace of-{@contents.owner.name}"
     class.chosen={@is_selected}
     class.hovered={is_hovered}
     class.finished={not session.game.is_open(id)}
-    class.faded={session.selected is not none and not @is_selected}
+    class.faded={session.selection.bag is not none and not @is_selected}
     role="presentation"
     transform="translate(0 {nudge(@contents.owner)})"
     data-bag={@contents.name}
-    on.click={session.select(id)}
+    on.click={session.selection.select(id)}
   >
     if @is_selected { <Plan scale={scale} id={id}/> }
     if @calls.last() is some(end) {
@@ -88,11 +88,11 @@ view Marks(scale: Scale, id: Int, on.hover: Int?) {
   <g
     class="marks of-{@mail.contents.owner.name}"
     class.finished={not session.game.is_open(id) and not session.game.is_over()}
-    class.faded={session.selected is not none and session.selected != id}
+    class.faded={session.selection.bag is not none and session.selection.bag != id}
     role="presentation"
     transform="translate(0 {nudge(@mail.contents.owner)})"
     data-bag={@mail.contents.name}
-    on.click={session.select(id)}
+    on.click={session.selection.select(id)}
     on.pointerenter={on.hover(id)}
     on.pointerleave={on.hover(none)}
   >

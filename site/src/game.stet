@@ -46,6 +46,8 @@ pub fn Game.mover(self) -> Side {
   if @moves.size % 2 == 0 { :red } else { :blue }
 }
 
+pub fn Game.is_movers(self, id: Int) -> Bool { @board.bags[id].owner() == @mover() }
+
 pub fn Game.is_open(self, id: Int) -> Bool {
   @board.bags[id].place is not :shelf(_, _) and not @is_lost(id)
 }
@@ -69,7 +71,7 @@ pub fn Game.is_over(self) -> Bool {
 
 // What the side whose turn it is may do with the bag.
 pub fn Game.jobs_for(self, id: Int) -> List<Job> {
-  if @is_over() or @board.bags[id].owner() != @mover() { [] } else { @board.jobs_for(id) }
+  if @is_over() or not @is_movers(id) { [] } else { @board.jobs_for(id) }
 }
 
 pub fn Game.leader(self) -> Side? {

@@ -5,6 +5,7 @@ import ./clock
 import ./game { Game }
 import ./sack { SackIcon }
 import ./session
+import ./sides
 import ./words
 
 data Entry {
@@ -25,7 +26,7 @@ fn entry_for(game: Game, id: Int) -> Entry {
   Entry {
     id,
     bag: bag.mail.contents.label,
-    owner: session.name(bag.owner()),
+    owner: sides.name(bag.owner()),
     journey: "{bag.mail.from.label} to {bag.mail.to.label}",
     due: bag.mail.due,
     outcome: if game.loss_of(id) is some(loss) {
@@ -58,8 +59,8 @@ pub view Ledger(ids: [Int]) {
         "bag" => <button
           class="plain"
           aria-label={entry.bag}
-          aria-pressed={session.selected == entry.id}
-          on.click={session.select(entry.id)}
+          aria-pressed={session.selection.bag == entry.id}
+          on.click={session.selection.select(entry.id)}
         >
           <SackIcon contents={session.game.board.bags[entry.id].mail.contents}/>
           <b>{entry.bag}</b>

@@ -10,15 +10,16 @@ import ./session
 import ./words
 
 // While the trains are running, the bags are where they were when the trains set off.
-live tick = session.shown_time.floor().to_int_clamped(0, session.game.board.now)
+live tick = session.playback.shown_time.floor().to_int_clamped(0, session.game.board.now)
 live drawn = session.game.board_at(@tick)
 live places = Layout(@drawn)
 
-fn placement_of(id: Int) -> Text? { @places.placement(@drawn, id, session.shown_time) }
+fn placement_of(id: Int) -> Text? { @places.placement(@drawn, id, session.playback.shown_time) }
 
 pub view RailwayMap() {
-  live board = session.game.board_at(session.wanted_time)
-  live center = session.selected.map(id => @board.bags[id].last_seen_at(@board.now)) else :crossley
+  live board = session.game.board_at(session.playback.wanted_time)
+  live center =
+    session.selection.bag.map(id => @board.bags[id].last_seen_at(@board.now)) else :crossley
 
   <Pan id="map" focus={atlas.spot(@center).x / F64(atlas.width)}><Drawing/></Pan>
 }
@@ -33,18 +34,18 @@ view Drawing() {
     aria-label="Map of the railway"
   >
     <Scenery/>
-    if session.selected is some(id) { <Route id={id}/> }
+    if session.selection.bag is some(id) { <Route id={id}/> }
     <Ways/>
     for station in Station.all { <Halt station={station}/> }
     for train in @drawn.trains {
-      if atlas.train_placement(train, session.shown_time) is some(placement) {
+      if atlas.train_placement(train, session.playback.shown_time) is some(placement) {
         <g class="train on-{train.line.name}" transform={placement} data-train={train.number}>
           <MailTrain train={train}/>
         </g>
       }
     }
     for id in @carted { <Cart count={1} transform={placement_of(id)}/> }
-    if session.selected is some(id) and placement_of(id) is some(placement) {
+    if session.selection.bag is some(id) and placement_of(id) is some(placement) {
       <circle class="halo" transform={placement} r="17"/>
     }
 
@@ -62,7 +63,7 @@ view Drawing() {
       <Pieces ids={@drawn.aboard(train)} data-train={train.number}/>
     }
     <Pieces ids={@carted} class="cart"/>
-    if @tick == session.game.board.now and session.selected is some(id) {
+    if @tick == session.game.board.now and session.selection.bag is some(id) {
       <Targets id={id} bags={@places}/>
     }
   </svg>
@@ -175,7 +176,7 @@ view Piece(id: Int) {
     transform={placement_of(id)}
     data-bag={@bag.mail.contents.name}
     data-tip="{@bag.mail.contents.label} {words.errand(@bag.mail)}"
-    on.click={session.select(id)}
+    on.click={session.selection.select(id)}
   >
     <g class="arrival">
       <Sack contents={@bag.mail.contents} is_lost={@is_lost}/>

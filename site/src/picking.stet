@@ -23,7 +23,7 @@ live rivals_bags: List<Int> = if session.opponent == :friend {
 
 pub fn press(id: Int, journey: Journey) {
   // One side never picks for the other.
-  if not session.is_movers(id) { return session.preview(id, journey) }
+  if not session.game.is_movers(id) { return session.selection.preview(id, journey) }
 
   // A pick that binds may look full until the plan clears its train. Picking it again would end
   // that, since one that's picked when full never binds.
@@ -51,7 +51,7 @@ pub fn status(id: Int) -> Status? {
   if pick.was_full { return :steers(pick) }
 
   // The other side's pick can't lapse until their turn, since the mover may yet clear its way.
-  is_bound = if session.is_movers(id) {
+  is_bound = if session.game.is_movers(id) {
     session.plan.is_bound(id)
   } else {
     session.next_plan.is_bound(id)

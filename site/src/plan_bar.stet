@@ -1,5 +1,6 @@
 // The top of the day plan, which is always on the desk: this turn's job, the total, and any loss.
 import ./session
+import ./sides
 import ./words
 
 pub view PlanBar() {
@@ -20,7 +21,7 @@ pub view PlanBar() {
     </button>
     <p class="total">
       <b>"Total {session.plan.total()} "</b>
-      <small>"if {session.name(@mover.other())} only waits"</small>
+      <small>"if {sides.name(@mover.other())} only waits"</small>
     </p>
     <div class="foot">
       // The notice takes the summary's place, so that the buttons below don't move when it comes.

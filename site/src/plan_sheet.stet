@@ -105,8 +105,8 @@ view Turns() {
 view Line(id: Int, text: Str) {
   <button
     class="plain row-link"
-    aria-pressed={session.selected == id}
-    on.click={session.select_line(id)}
+    aria-pressed={session.selection.bag == id}
+    on.click={session.selection.move_to(id)}
   >
     <SackIcon contents={session.game.board.bags[id].mail.contents}/>
     <span>{text}</span>
