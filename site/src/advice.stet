@@ -1,6 +1,6 @@
 // Each bag's own advice: the journeys on its waybill, and the one that it's meant to take.
-import ./hope { Leg }
 import ./journey { Journey }
+import ./leg { Leg }
 import ./moves { Job }
 import ./picking
 import ./planner

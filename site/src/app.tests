@@ -117,7 +117,7 @@ test "a neglected bag is abandoned, and can still be hung to take up room" {
   expect tab.is_visible("Urgent · On a train as far as Saltby")
 }
 
-test "the telegraph reports a full train, and the rival gives up only once it has gone" {
+test "the telegraph reports a full train, and the bag is abandoned only once it has gone" {
   tab = open_game()
   follow_advice(tab, "fruitcake")
   expect tab.texts(css(".telegraph span"))

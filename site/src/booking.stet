@@ -55,7 +55,7 @@ fn scheduled(day: Rehearsal, entries: [Entry]) -> Rehearsal? {
   day.revised(turns[day.start().now..])
 }
 
-// A depth-first search, which gives up on any branch that couldn't beat `best`.
+// A depth-first search, which skips any branch that couldn't beat `best`.
 type Search { picks: Map<Int, Pick>, best: Rehearsal, tries: Int = 0 }
 
 // `day` does the entries, keeps the picks, and delivers the bags that are `booked`.

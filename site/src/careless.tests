@@ -14,9 +14,9 @@ pub fn move_for(edit rng: Rng, game: Game) -> Move {
   board = game.board
   var ids = board.bags_of(game.mover())
   rng.shuffle(edit ids)
-  (is_planned, forecast) = (rng.chance(0.5), Forecast(board))
+  (keeps_to_journey, forecast) = (rng.chance(0.5), Forecast(board))
   for id in ids[..4] {
-    jobs = if is_planned {
+    jobs = if keeps_to_journey {
       planner.journeys(board, forecast, id).filter_map(journey => journey.job_now(board.now))
     } else {
       board.jobs_for(id)

@@ -66,7 +66,7 @@ view Trace(scale: Scale, id: Int, is_hovered: Bool) {
     data-bag={@contents.name}
     on.click={session.selection.select(id)}
   >
-    if @is_selected { <Plan scale={scale} id={id}/> }
+    if @is_selected { <WayAhead scale={scale} id={id}/> }
     if @calls.last() is some(end) {
       <path class="travelled" d={scale.path(@calls)}/>
       <circle
@@ -111,11 +111,12 @@ view Marks(scale: Scale, id: Int, on.hover: Int?) {
   </g>
 }
 
-view Plan(scale: Scale, id: Int) {
+// The selected bag's route, and its deadline.
+view WayAhead(scale: Scale, id: Int) {
   live bag = session.game.board.bags[id]
 
   if advice.route_for(id) is some(legs) {
-    course = scale.path(traces.planned(@bag, legs, session.game.board.now))
+    course = scale.path(traces.ahead(@bag, legs, session.game.board.now))
     <path class="glow" d={course}/>
     <path class="planned" d={course}/>
   }

@@ -14,7 +14,7 @@ test "a train is drawn through its passing times" {
     == ["Highfell 6:00", "Ravenscar 6:20", "Tarn 6:40", "Kestrel 7:00"]
 }
 
-test "the diagram draws a bag's plan and deadline, and then the way that it really went" {
+test "the diagram draws a bag's route and deadline, and then the way that it really went" {
   tab = open_game()
   way: List<Text> = ["Marram 6:00", "Crossley 6:10", "Crossley 6:40", "Denholm 6:50", "Tarn 7:00"]
   expect read_off(tab, ".planned", "d") == way

@@ -85,7 +85,7 @@ fn openings(day: Rehearsal, request: Request) -> List<(Rehearsal, List<Journey>)
   start = day.start()
   mine = start.bags_of(day.side)
 
-  // A cheaper bag can give up its jobs, and so can this one, if it has any.
+  // A cheaper bag can do without its jobs, and so can this one, if it has any.
   for id in mine {
     turns = day.turns_without(id)
     gives_way = id == request.bag or start.bags[id].mail.contents.rate.points < request.points

@@ -1,19 +1,12 @@
 // Decides when a delivery has become impossible. It looks only at the timetable. Room and spare
 // turns are left out, since a train that's full now may yet be emptied.
 import ./board { Board, follows }
+import ./leg { Leg }
 import ./mail { Bag, Mail, Place, Side }
 import ./moves { Job, place_after }
 import ./railway { Station, Train, across_from }
 
 part proofs/hope
-
-// One ride on a train, or on a cart if `train` is none. The bag has to be hung or carted by the
-// turn `begins`, which for a ride is the tick before the train passes.
-pub data Leg { from: Station, to: Station, begins: Int, arrives: Int, train: Train? }
-
-pub fn Leg.departs(self) -> Int {
-  if @train is none { @begins } else { @begins + 1 }
-}
 
 spec fn is_in_timetable(trains: [Train], leg: Leg) -> Bool {
   train = leg.train else return across_from(leg.from) == leg.to and leg.arrives == leg.begins + 1
@@ -71,8 +64,8 @@ pub fn is_hopeless(trains: [Train], bag: Bag, now: Int) -> Bool {
   last_calls(trains, bag.mail).has_missed_all(bag, now)
 }
 
-// Giving up never costs a point. A hopeless bag hasn't scored, and it's still hopeless after any
-// job and after any tick, so no way of playing on could make it score.
+// Abandoning a bag never costs a point. A hopeless bag hasn't scored, and it's still hopeless after
+// any job and after any tick, so no way of playing on could make it score.
 pub proof fn hopeless_for_good(trains: [Train], bag: Bag, now: Int, job: Job, next: Place) {
   require is_hopeless(trains, bag, now)
   claim not bag.is_delivered()

@@ -13,7 +13,7 @@ test "last calls run backward from the deadline" {
   expect calls.at(:gullwick) is none
 }
 
-test "a bag is given up in the tick that its last connection goes, and no sooner" {
+test "a bag is abandoned in the tick that its last connection goes, and no sooner" {
   var board = Board(trains, [mail(:serum, :ashby, :kestrel, due: 9)])
   board.advance()
   expect open_bags(board, :blue) == [0] and open_bags(board, :red) == []
@@ -28,7 +28,7 @@ test "a bag that's going the wrong way has hope while it could be netted and sen
   expect is_hopeless([away, back], bag, 3)
 }
 
-test "a full train is no reason to give up" {
+test "a full train is no reason to abandon a bag" {
   var board = Board(
     [train(:main, :east, 1)],
     [mail(:serum, :denholm, :elmstead), mail(:hatbox, :ashby, :elmstead)],

@@ -1,7 +1,7 @@
 // A way to deliver a bag, and the turns that it asks of its postmaster.
 import ./forecast { Forecast }
 import ./board { Board }
-import ./hope { Leg }
+import ./leg { Leg }
 import ./mail { Bag }
 import ./moves { Job, can_do }
 import ./railway { Station, Train, across_from, terminus }

@@ -63,7 +63,7 @@ test "in the replay, a bag looks abandoned from the time when it was, and still 
   expect letters(tab, "[data-bag=banknotes] .of-red.lost") == "B"
 }
 
-test "at every time in a replay, the bags that look abandoned are those that the game had given up" {
+test "at every time in a replay, the bags that look abandoned are those that had been by then" {
   set_time_limit(300s)
   day = each(1, 2, 3)
   tab = open_game()
@@ -71,9 +71,9 @@ test "at every time in a replay, the bags that look abandoned are those that the
   for game in careless.positions(day, 0) + [careless.finished(day, 0)] {
     if game.mover() == :blue { continue }
     tab.type("Time", "{game.board.now}")
-    given_up = game.abandoned.map(id => game.board.bags[id].mail.contents.initial())
-    expect tab.texts(css(".map .lost text")).sorted() == given_up.sorted()
-    expect tab.count(css(".map .cross")) == given_up.size
+    abandoned = game.abandoned.map(id => game.board.bags[id].mail.contents.initial())
+    expect tab.texts(css(".map .lost text")).sorted() == abandoned.sorted()
+    expect tab.count(css(".map .cross")) == abandoned.size
   }
 }
 

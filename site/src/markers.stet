@@ -1,8 +1,8 @@
 // What the map shows of the selected bag: its route, its destination and the jobs that it allows.
 import ./advice
 import ./atlas
-import ./hope { Leg }
 import ./layout { Layout, marker_height, marker_width }
+import ./leg { Leg }
 import ./moves { Job }
 import ./session
 import ./words

@@ -1,8 +1,8 @@
 // A pick is a journey that the player has asked for a bag to take.
 import ./board { Board }
 import ./forecast { Forecast }
-import ./hope { Leg }
 import ./journey { Journey, ready_time, sets_out, stands_at }
+import ./leg { Leg }
 import ./mail { Bag }
 import ./railway { Station, across_from }
 import ./rehearsal { Rehearsal }

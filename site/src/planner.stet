@@ -2,8 +2,8 @@
 import ./board { Board }
 import ./forecast { Forecast }
 import ./game { Game }
-import ./hope { Leg }
 import ./journey { Journey, is_set_for, ready_time, can_take, sets_out, stands_at }
+import ./leg { Leg }
 import ./railway { Heading, Station, Train, across_from }
 
 // The best comes first. One is left out if another is as good in every way.

@@ -8,12 +8,12 @@ import ./journey { Chore }
 import ./railway { Line }
 import ./moves { Move }
 
-fn plan(board: Board) -> List<Journey> { journeys(board, Forecast(board), 0) }
+fn journeys_on(board: Board) -> List<Journey> { journeys(board, Forecast(board), 0) }
 
 test "a connection is planned turn by turn" {
   board =
     Board([train(:main, :east, 2), train(:moor, :east, 6)], [mail(:serum, :crossley, :kestrel)])
-  [journey] = plan(board) else panic("there's just one way")
+  [journey] = journeys_on(board) else panic("there's just one way")
   expect journey.arrives == 12
   expect journey.chores == [
     Chore { job: :hang(:east), at: :crossley, earliest: 0, latest: 3 },
@@ -26,7 +26,7 @@ test "a connection is planned turn by turn" {
 test "a later train is offered, but its bag can't be hung until the earlier one has gone" {
   board =
     Board([train(:main, :east, 2), train(:main, :east, 8)], [mail(:serum, :barrow, :elmstead)])
-  expect plan(board).map(journey => (journey.arrives, journey.chores[0].earliest))
+  expect journeys_on(board).map(journey => (journey.arrives, journey.chores[0].earliest))
     == [(6, 0), (12, 3)]
 }
 
@@ -36,7 +36,7 @@ test "a journey on a full train is marked, and comes last" {
     [mail(:serum, :barrow, :elmstead), mail(:hatbox, :ashby, :elmstead)],
   )
   expect board.apply(:red, :work(1, :hang(:east)))
-  expect plan(board).map(journey => (journey.arrives, journey.full is none))
+  expect journeys_on(board).map(journey => (journey.arrives, journey.full is none))
     == [(12, true), (6, false)]
 }
 
@@ -46,7 +46,7 @@ test "a bag is sent up the line, to board its train before a parcel fills it" {
     [mail(:serum, :crossley, :elmstead), mail(:hatbox, :barrow, :elmstead)],
   )
   expect board.apply(:red, :work(1, :hang(:east)))
-  expect plan(board).map(journey => (journey.legs.map(leg => leg.to), journey.full is none))
+  expect journeys_on(board).map(journey => (journey.legs.map(leg => leg.to), journey.full is none))
     == [([:ashby, :elmstead], true), ([:elmstead], false)]
 }
 
@@ -55,14 +55,14 @@ test "a bag that's going the wrong way is sent back along the same line" {
     Board([train(:main, :east, 0), train(:main, :west, 5)], [mail(:serum, :denholm, :ashby)])
   expect board.apply(:blue, :work(0, :hang(:east)))
   for _ in 0..3 { board.advance() }
-  expect plan(board).map(journey => journey.legs.map(leg => leg.to)) == [[:elmstead, :ashby]]
+  expect journeys_on(board).map(journey => journey.legs.map(leg => leg.to)) == [[:elmstead, :ashby]]
 }
 
 test "a bag on the wrong hook has to be moved before a train takes it" {
   var board =
     Board([train(:main, :east, 0), train(:main, :west, 9)], [mail(:serum, :denholm, :ashby)])
   expect board.apply(:blue, :work(0, :hang(:east)))
-  expect plan(board).map(journey => journey.start_by()) == [2]
+  expect journeys_on(board).map(journey => journey.start_by()) == [2]
 }
 
 test "as the train comes, a bag on the wrong hook can also be left to ride away and be sent back" {
@@ -72,7 +72,8 @@ test "as the train comes, a bag on the wrong hook can also be left to ride away 
   )
   expect board.apply(:blue, :work(0, :hang(:east)))
   for _ in 0..2 { board.advance() }
-  expect plan(board).map(journey => (journey.start_by(), journey.arrives)) == [(2, 7), (8, 13)]
+  expect journeys_on(board).map(journey => (journey.start_by(), journey.arrives))
+    == [(2, 7), (8, 13)]
 }
 
 test "once red's turn has gone, a cart that it could have sent is shown a tick later" {
@@ -120,7 +121,7 @@ test "there's a journey unless the bag is hopeless" (
   turns: List<u8>,
 ) {
   board = muddle(runs, from, to, due, turns)
-  expect plan(board).is_empty() == hope.open_bags(board, :blue).is_empty()
+  expect journeys_on(board).is_empty() == hope.open_bags(board, :blue).is_empty()
 }
 
 // A day's trains, and six bags that are posted on one line and then handled at random.
@@ -227,7 +228,7 @@ test "every journey arrives when it says, if its chores are done" (
 ) {
   if from == to { return }
   board = muddle(runs, from, to, 30, turns)
-  for pace in Pace.all { expect_to_hold(plan(board), board, 0, pace) }
+  for pace in Pace.all { expect_to_hold(journeys_on(board), board, 0, pace) }
 }
 
 test "among sixteen bags, a journey with room arrives when it says, and a full one is left hanging" (
@@ -255,8 +256,8 @@ test "a turn can be let go unless it's the last chance for every journey" (
   turns: List<u8>,
 ) {
   var board = muddle(runs, from, to, due, turns)
-  if from == to or plan(board).is_empty() { return }
-  is_last_chance = plan(board).all(journey => journey.start_by() == board.now)
+  if from == to or journeys_on(board).is_empty() { return }
+  is_last_chance = journeys_on(board).all(journey => journey.start_by() == board.now)
   expect hope.is_last_chance(board, 0) == is_last_chance
   board.advance()
   expect hope.is_hopeless(board.trains, board.bags[0], board.now) == is_last_chance

@@ -95,8 +95,6 @@ pub spec fn are_spaced(trains: [Train]) -> Bool {
   }
 }
 
-pub fn Train.ends(self) -> Int { Int(@starts) + Int(@line.length) }
-
 pub fn Train.last_passed(self, now: Int) -> Station? {
   // Each station after this one is still to come.
   claim if result is some(last) {

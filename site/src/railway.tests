@@ -3,7 +3,6 @@ test "a train passes its own line's stations in order, and no others" {
   expect Line.moor.stations(:west) == [:kestrel, :tarn, :ravenscar, :highfell]
   expect Line.moor.stations(:west).filter_map(station => train.passes(station)) == [3, 5, 7, 9]
   expect train.passes(:barrow) is none
-  expect train.ends() == 9
 }
 
 test "every run ends at its terminus" (line: Line, heading: Heading) {

@@ -1,7 +1,7 @@
 // The rest of the day, played out by the real rules, with one side at work and the other waiting.
 import ./board { Board }
 import ./clock
-import ./hope { Leg }
+import ./leg { Leg }
 import ./mail { Side }
 import ./moves { Move }
 import ./railway { Station }

@@ -134,7 +134,7 @@ fn turn_at(day: days.Day, rival: Rival, time: Str) -> Turn {
   }
 }
 
-test "Mr Pennifold gives up his tea to net a bag that would be lost" {
+test "Mr Pennifold goes without his tea to net a bag that would be lost" {
   expect turn_at(26, :pennifold, "6:40") == Turn { work: (:serum, :net(:crossley)) }
 }
 

@@ -9,33 +9,33 @@ import ./pan { Pan }
 import ./railway { Heading, Station }
 import ./session
 
-table Layout | label: Str {
+table Format | label: Str {
   graph      | "Train graph"
   printed    | "Timetable"
 }
 
 pub view Timetable() {
-  var layout = Layout.graph
+  var format = Format.graph
 
   <section class="sheet timetable">
     <header class="sheet-top">
       <tabs.Tabs
         id="layout"
         aria-label="How to show the trains"
-        items={Layout.all}
-        selected={@layout}
-        on.select={@layout = value}
+        items={Format.all}
+        selected={@format}
+        on.select={@format = value}
       >
         view label(choice) { {choice.label} }
       </tabs.Tabs>
-      if @layout == :graph {
+      if @format == :graph {
         <Legend/>
       } else {
         <small>"A train in bold holds two bags. The others hold one."</small>
       }
     </header>
     <tabs.Panel id="layout">
-      match @layout {
+      match @format {
         :graph => <Graph/>
         :printed => <div class="printed"><PassingTimes/></div>
       }

@@ -1,8 +1,8 @@
 // A bag's course through place and time, as a line to draw.
 import ./clock
 import ./game { Game }
-import ./hope { Leg }
 import ./journey { ready_time }
+import ./leg { Leg }
 import ./mail { Bag }
 import ./railway { Station }
 
@@ -29,7 +29,7 @@ pub fn travelled(game: Game, id: Int) -> List<Call> {
 }
 
 // Where the legs would take it, going on from the end of `travelled`.
-pub fn planned(bag: Bag, legs: [Leg], now: Int) -> List<Call> {
+pub fn ahead(bag: Bag, legs: [Leg], now: Int) -> List<Call> {
   var calls: List<Call> = [latest_call(bag, now)]
   for leg in legs {
     if leg.begins >= now { extend(edit calls, leg.from, leg.departs()) }

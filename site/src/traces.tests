@@ -49,9 +49,9 @@ test "in any game, every delivery and missed connection is logged, and lies on i
     expect marks.all(((_, call)) => calls.has(call))
     expect calls == calls.sorted_by(call => call.time)
 
-    given_up = game.story_of(id).filter(event => event.what is :abandoned)
-    expect given_up.size == if bag.is_delivered() { 0 } else { 1 }
-    expect given_up.all(event => calls.has(Call { at: event.at, time: event.time }))
+    abandonings = game.story_of(id).filter(event => event.what is :abandoned)
+    expect abandonings.size == if bag.is_delivered() { 0 } else { 1 }
+    expect abandonings.all(event => calls.has(Call { at: event.at, time: event.time }))
   }
 }
 

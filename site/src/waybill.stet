@@ -2,8 +2,8 @@
 import ./advice
 import ./clock
 import ./forecast { crowded_out_by }
-import ./hope { Leg }
 import ./journey { Journey }
+import ./leg { Leg }
 import ./moves { Job }
 import ./picking
 import ./sack { SackIcon }
@@ -27,8 +27,8 @@ pub view Waybill(id: Int) {
         {words.points(@contents.rate.points)}
       </span>
     </header>
-    if advice.shown_for(id) is some(plan) {
-      <Journeys id={id} plan={plan}/>
+    if advice.shown_for(id) is some(shown) {
+      <Journeys id={id} shown={shown}/>
     } else if session.game.is_open(id) {
       <p>"It can't get there in time from here."</p>
     }
@@ -62,10 +62,10 @@ view Story(id: Int) {
   </ol>
 }
 
-view Journeys(id: Int, plan: Journey) {
+view Journeys(id: Int, shown: Journey) {
   <div class="journeys" role="group" aria-label="Journeys">
     for index, journey in advice.by_bag[id].journeys key index {
-      <button class="plain" aria-pressed={journey == plan} on.click={picking.press(id, journey)}>
+      <button class="plain" aria-pressed={journey == shown} on.click={picking.press(id, journey)}>
         <b>"Arrive {clock.label(journey.arrives)} "</b>
         <small>
           {words.turns(journey.chores.size)}
@@ -75,7 +75,7 @@ view Journeys(id: Int, plan: Journey) {
     }
   </div>
   <ol class="legs">
-    for index, leg in plan.legs key index { <Ride id={id} leg={leg}/> }
+    for index, leg in shown.legs key index { <Ride id={id} leg={leg}/> }
   </ol>
 }
 

@@ -3,8 +3,8 @@ import ./board { Board }
 import ./clock
 import ./day_plan { Standing }
 import ./events { Event }
-import ./hope { Leg }
 import ./journey { Chore, Journey }
+import ./leg { Leg }
 import ./mail { Bag, Mail }
 import ./moves { Job }
 import ./railway { Station, across_from }
