@@ -1,7 +1,7 @@
 // Where things lie on the map.
 import math { pi }
+import ./measures { sack_width }
 import ./railway { Heading, Line, Station, Train }
-import ./sack { sack_width }
 
 pub const width = 1000
 pub const height = 420

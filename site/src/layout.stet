@@ -1,20 +1,9 @@
 // Where each bag and marker is drawn on the map, so that none of them hides another.
 import ./atlas { Point, facing }
 import ./board { Board }
+import ./measures { marker_height, marker_width, sack_height, sack_offset, sack_width, small_scale }
 import ./moves { Job }
 import ./railway { Station, across_from }
-import ./sack { sack_width }
-
-// A sack's origin is this far below its middle.
-const sack_offset = 1.5
-pub const sack_height = 25.0
-
-// A bag is drawn smaller on a shelf, or in a tall load.
-pub const small_scale = 15.0 / sack_width
-
-pub const net_width = 19.0
-pub const marker_width = 38.0
-pub const marker_height = 22.0
 
 // How far along its road a cart or its marker may be shown. It's the first of these that's clear.
 const cart_shares: List<F64> = [0.3, 0.35, 0.4, 0.45, 0.5, 0.55, 0.6, 0.65, 0.7, 0.75]
@@ -103,12 +92,10 @@ pub fn Layout.marker(self, job: Job) -> Point { @patches[:marker(job)].middle() 
 fn marker_spots(board: Board, at: Station, job: Job) -> List<Point> {
   match job {
     :hang(heading) => {
-      // This is where the bag would go, behind those that are already hanging.
-      ahead = board.hanging(at, heading).size
-      [atlas.spot(at).moved(facing(heading) * (54.0 + F64(ahead) * sack_width), -42.0)]
+      x = facing(heading) * measures.hang_marker_x(board.hanging(at, heading).size)
+      [atlas.spot(at).moved(x, measures.hang_marker_y)]
     }
-    // This is beside the nameboard, below the tracks, so it's clear of any train that's passing.
-    :net(station) => [atlas.spot(station).moved(-56.0, 21.0)]
+    :net(station) => [atlas.spot(station).moved(measures.net_marker_x, measures.nameboard_y)]
     :cart => {
       // The road's northern end is clear of the hooks.
       other = across_from(at) else panic("a cart needs a road")
@@ -160,14 +147,23 @@ fn nearest_free(wish: Patch, taken: [Patch]) -> Patch {
 // The stations' names, and the nets with their letters.
 fn signs(board: Board) -> List<Patch> {
   Station.all.flat_map(station => {
-    (spot, nets) = (atlas.spot(station), F64(board.awaited(station).size))
-    name = Patch.around(spot.moved(0.0, 21.0), 72.0, 20.0)
-    if nets == 0.0 {
-      [name]
-    } else {
-      [name, Patch.around(spot.moved(0.0, -44.0), nets * net_width, 28.0)]
-    }
+    (spot, nets) = (atlas.spot(station), board.awaited(station).size)
+    if nets == 0 { [name_at(spot)] } else { [name_at(spot), nets_at(spot, nets)] }
   })
+}
+
+fn name_at(spot: Point) -> Patch {
+  Patch.around(
+    spot.moved(0.0, measures.nameboard_y),
+    measures.name_width,
+    measures.nameboard_height,
+  )
+}
+
+fn nets_at(spot: Point, count: Int) -> Patch {
+  top = measures.net_rim_y - measures.net_letter_height
+  height = measures.net_letter_height + measures.net_depth
+  Patch.around(spot.moved(0.0, top + height / 2.0), F64(count) * measures.net_width, height)
 }
 
 // Where the bag belongs, best first. One that isn't posted yet has no place on the map.
@@ -181,8 +177,8 @@ fn wishes_of(board: Board, id: Int) -> List<Patch> {
       [sack(shelf_origin(at, ids.size).moved(x, 0.0), scale: small_scale)]
     }
     :hook(at, heading, _, _) => {
-      x = facing(heading) * (45.0 + F64(rank(board.hanging(at, heading), id)) * sack_width)
-      [sack(atlas.spot(at).moved(x, -43.0))]
+      x = facing(heading) * measures.hung_x(rank(board.hanging(at, heading), id))
+      [sack(atlas.spot(at).moved(x, measures.hung_y))]
     }
     :cart(at, ready) if ready <= board.now => {
       ids = board.waiting(at)
@@ -225,7 +221,10 @@ fn travelling(board: Board, id: Int, share: F64) -> Point? {
   bag = board.bags[id]
   match bag.place {
     :train(train, _) => atlas.in_van(train, rank(board.aboard(train), id), F64(board.now) + share)
-    :cart(to, _) if bag.is_on_road(board.now) => on_road_to(to, 0.3 + share * 0.7)
+    :cart(to, _) if bag.is_on_road(board.now) => {
+      start = cart_shares[0]
+      on_road_to(to, start + share * (1.0 - start))
+    }
     else => none
   }
 }

@@ -1,10 +1,11 @@
 // The railway, with every train and every bag in its place.
 import ./atlas { facing }
-import ./layout { Layout, Load, net_width, sack_height, small_scale }
+import ./layout { Layout, Load }
 import ./markers { Route, Targets }
+import ./measures { net_width, sack_height, sack_width, small_scale }
 import ./pan { Pan }
 import ./railway { Heading, Station, Train, terminus }
-import ./sack { Sack, sack_width }
+import ./sack { Sack }
 import ./scenery { Scenery, Ways }
 import ./session
 import ./words
@@ -86,8 +87,7 @@ view Halt(station: Station) {
       }
       <path class="wall" d="M-13 -4V-19H13V-4Z"/>
       <path class="roof" d="M-17 -18L-11 -27H11L17 -18ZM-3 -4V-14H3V-4Z"/>
-      <rect class="nameboard" x="-40" y="11" width="80" height="20" rx="10"/>
-      <text class="name" y="25.5">{station.label}</text>
+      <Nameboard station={station}/>
     </g>
     if @shelved > 0 { <Shelf station={station} count={@shelved}/> }
     if @waiting > 0 {
@@ -96,19 +96,41 @@ view Halt(station: Station) {
   </g>
 }
 
+view Nameboard(station: Station) {
+  (width, height) = (measures.nameboard_width, measures.nameboard_height)
+
+  <rect
+    class="nameboard"
+    x={-width / 2.0}
+    y={measures.nameboard_y - height / 2.0}
+    width={width}
+    height={height}
+    rx={height / 2.0}
+  />
+  <text class="name" y={measures.nameboard_y + 4.5}>{station.label}</text>
+}
+
+// The post bends into the arm, which reaches as far as the last bag, and has a brace below it.
 view Hook(heading: Heading, count: Int) {
+  (post, arm, bend) = (measures.hook_post_x, measures.hook_arm_y, 6.0)
+  reach = measures.hung_x(max(count, 1) - 1) - post - bend
+
   <path
     class="iron"
     transform="scale({facing(heading)} 1)"
-    d="M30 -4V-52q0 -6 6 -6h{9.0 + F64(max(count, 1) - 1) * sack_width}v5M30 -47l9 -11"
+    d="M{post} -4V{arm + bend}q0 {-bend} {bend} {-bend}h{reach}v5M{post} {arm + 11.0}l9 -11"
   />
 }
 
 view Net(id: Int, x: F64) {
   live contents = @drawn.bags[id].mail.contents
 
-  <g class="net of-{@contents.owner.name}" transform="translate({x} -46)">
-    <path d="M-9 0H9Q8 16 0 16T-9 0ZM-4 0L6 11M3 0L8 6M-9 2L3 15M4 0L-6 11M-3 0L-8 6M9 2L-3 15"/>
+  // The rim leaves a gap between two nets.
+  (end, depth) = ((net_width - 1.0) / 2.0, measures.net_depth)
+  outline = "M{-end} 0H{end}Q{end - 1.0} {depth} 0 {depth}T{-end} 0Z"
+
+  <g class="net of-{@contents.owner.name}" transform="translate({x} {measures.net_rim_y})">
+    <path d="{outline}M-4 0L6 11M3 0L8 6M-9 2L3 15M4 0L-6 11M-3 0L-8 6M9 2L-3 15"/>
     <text y="-3">{@contents.initial()}</text>
   </g>
 }

@@ -1,8 +1,9 @@
 // What the map shows of the selected bag: its route, its destination and the jobs that it allows.
 import ./advice
 import ./atlas
-import ./layout { Layout, marker_height, marker_width }
+import ./layout { Layout }
 import ./leg { Leg }
+import ./measures { marker_height, marker_width }
 import ./moves { Job }
 import ./session
 import ./words
@@ -42,7 +43,7 @@ pub view Targets(id: Int, bags: Layout) {
         y={-marker_height / 2.0}
         width={marker_width}
         height={marker_height}
-        rx="11"
+        rx={marker_height / 2.0}
       />
       <text y="4">{verb(job)}</text>
     </g>

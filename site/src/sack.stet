@@ -1,8 +1,6 @@
 // The picture of a mailbag.
 import ./mail { Contents }
 
-pub const sack_width = 21.0
-
 // It's drawn round the origin.
 pub view Sack(contents: Contents, is_lost: Bool = false) {
   <g class="sack of-{contents.owner.name} rate-{contents.rate.name}" class.lost={is_lost}>
