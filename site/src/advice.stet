@@ -4,14 +4,7 @@ import ./leg { Leg }
 import ./moves { Job }
 import ./picking
 import ./planner
-import ./rehearsal { Rehearsal }
 import ./session
-
-// The rest of the day, if nobody does another job.
-live unaided = Rehearsal(session.game.board, session.game.mover(), [])
-
-// Whether the bag would be delivered just when the journey says, with no job by anyone.
-pub fn is_all_set(id: Int, journey: Journey) -> Bool { @unaided.arrival(id) == journey.arrives }
 
 // `journeys` has the best first, and that's the chosen one unless the bag has a pick.
 pub data Advice { journeys: List<Journey>, chosen: Journey? }

@@ -1,16 +1,15 @@
 // The postmaster's desk, which lists the bags and offers the next job for each.
 import widgets/tabs
 import ./advice
-import ./clock
-import ./hope { is_last_chance }
 import ./journey { Journey }
 import ./mail { Side }
 import ./plan_bar { PlanBar }
 import ./plan_sheet { PlanSheet }
+import ./rows { Row }
 import ./sack { SackIcon }
 import ./session
 import ./sides
-import ./waybill { JobButton, Waybill, crowding_note }
+import ./waybill { JobButton, Waybill }
 import ./words
 
 type Drawer = bags(Side) | plan
@@ -100,42 +99,23 @@ view BagRow(id: Int) {
 }
 
 view NextStep(id: Int, journey: Journey) {
-  live now = session.game.board.now
-  live next_job = if session.game.is_movers(id) { journey.job_now(@now) } else { none }
-  live is_last = is_last_chance(session.game.board, id)
+  live row = Row(session.game, session.outlook, id, journey, () => session.unaided.arrival(id))
 
   <div class="next">
-    if journey.chores.first() is some(chore) {
-      if @next_job is some(job) {
-        <JobButton id={id} job={job} class="advised"/>
-      } else {
-        <span>{words.order(chore.job, chore.at)}</span>
-      }
-      <small class.pressing={journey.start_by() == @now}>
-        {words.timing(journey, chore, @now, @is_last)}
-      </small>
-    } else if advice.is_all_set(id, journey) {
-      <span>"All set"</span>
-      <small>"due in at {clock.label(journey.arrives)}"</small>
-    } else {
-      <span>
-        if journey.full is none { "Not set yet" } else { "Train full" }
-      </span>
-      if @is_last { <small class="pressing">"last chance"</small> }
+    match @row.step {
+      :offer(job) => <JobButton id={id} job={job} class="advised"/>
+      :upcoming(chore) => <span>{words.order(chore.job, chore.at)}</span>
+      :all_set => <span>"All set"</span>
+      :train_full => <span>"Train full"</span>
+      :not_set_yet => <span>"Not set yet"</span>
+    }
+    if @row.timing is some(timing) {
+      <small class.pressing={@row.is_pressing}>{words.timing(timing)}</small>
     }
   </div>
-  if session.outlook.left_hanging.first_where(event => event.bag == id) is some(miss) {
-    <p class="note">{words.full_train(miss.time, miss.at)}</p>
-  } else if journey.full is some(leg) {
-    <p class="note">{words.full_train(leg.departs(), leg.from)}</p>
+  for index, note in @row.notes key index {
+    <p class="note">{words.note(session.game.board, note)}</p>
   }
-  if journey.chores.is_empty()
-      and journey.legs.first() is some(leg)
-      and session.outlook.boarding_time(id) is some(time)
-      and time < leg.departs() {
-    <p class="note">{words.early_train(time, leg.from)}</p>
-  }
-  if @next_job is some(job) and crowding_note(id, job) is some(note) { <p class="note">{note}</p> }
 }
 
 pub view Tray(label: Str, ids: [Int]) {

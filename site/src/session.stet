@@ -8,6 +8,7 @@ import ./last_post
 import ./moves { Job, Move }
 import ./picking
 import ./playback
+import ./rehearsal { Rehearsal }
 import ./rival { Rival }
 import ./save { Saved }
 import ./selection
@@ -21,7 +22,9 @@ pub var game = @saved.value.resume()
 pub live selection = selection.new(@game)
 pub live playback = playback.new(@game.board.now)
 
+// What the trains will do, and how the day will end, if nobody does another job.
 pub live outlook = Forecast(@game.board)
+pub live unaided = Rehearsal(@game.board, @game.mover(), [])
 
 // It comes from the save alone, so a reload or a turn that's taken back shows the same one.
 pub live plan = plan_in(@game)

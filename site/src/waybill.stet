@@ -98,7 +98,7 @@ view Ride(id: Int, leg: Leg) {
   </li>
 }
 
-pub fn crowding_note(id: Int, job: Job) -> Text? {
+fn crowding_note(id: Int, job: Job) -> Text? {
   misses = crowded_out_by(session.game.board, session.game.mover(), :work(id, job))
   if misses.is_empty() { none } else { words.crowding(session.game.board, misses) }
 }

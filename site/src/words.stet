@@ -3,11 +3,11 @@ import ./board { Board }
 import ./clock
 import ./day_plan { Standing }
 import ./events { Event }
-import ./journey { Chore, Journey }
 import ./leg { Leg }
 import ./mail { Bag, Mail }
 import ./moves { Job }
 import ./railway { Station, across_from }
+import ./rows { Note, Timing }
 
 pub fn errand(mail: Mail) -> Text { "to {mail.to.label} by {clock.label(mail.due)}" }
 
@@ -49,16 +49,24 @@ pub fn whereabouts(bag: Bag, now: Int) -> Text {
   }
 }
 
-// When `chore`, the journey's first job, has to be done.
-pub fn timing(journey: Journey, chore: Chore, now: Int, is_last_chance: Bool) -> Text {
-  if chore.earliest > now { return "from {clock.label(chore.earliest)}" }
-  if chore.latest <= now {
-    return if is_last_chance { "last chance" } else { "this turn" }
+pub fn timing(when: Timing) -> Text {
+  match when {
+    :from(turn) => "from {clock.label(turn)}"
+    :by(turn) => "by {clock.label(turn)}"
+    :by_and_in(turn, arrives) => "by {clock.label(turn)}, in by {clock.label(arrives)}"
+    :this_turn => "this turn"
+    :last_chance => "last chance"
+    :due_in(time) => "due in at {clock.label(time)}"
   }
+}
 
-  limit = "by {clock.label(chore.latest)}"
-  delays_arrival = journey.chores.size == 1 and journey.latest_arrival() > journey.arrives
-  if delays_arrival { "{limit}, in by {clock.label(journey.latest_arrival())}" } else { limit }
+pub fn note(board: Board, warning: Note) -> Text {
+  match warning {
+    :full_train(time, at) => "As things stand, the {clock.label(time)} at {at.label} is full"
+    :early_train(time, at) =>
+      "As things stand, the {clock.label(time)} at {at.label} takes it first"
+    :crowds_out(misses) => crowding(board, misses)
+  }
 }
 
 pub fn standing(bag: Standing) -> Text {
@@ -76,14 +84,6 @@ pub fn ride(leg: Leg) -> Text {
 
 pub fn crowding(board: Board, misses: [Event]) -> Text {
   "Crowds out {bag_names(board, Set.of(misses.map(event => event.bag)).keys())}"
-}
-
-pub fn full_train(time: Int, at: Station) -> Text {
-  "As things stand, the {clock.label(time)} at {at.label} is full"
-}
-
-pub fn early_train(time: Int, at: Station) -> Text {
-  "As things stand, the {clock.label(time)} at {at.label} takes it first"
 }
 
 // This follows the bag's name, or the time.
