@@ -1,10 +1,34 @@
 import test_tabs { css, wait }
 import ./playing {
-  deliver_antitoxin, follow_advice, open_game, press_job, select_bag, start_game, time_shown,
-  wait_turns,
+  deliver_antitoxin, follow_advice, follow_plan, follow_to_end, next_step, open_game, plan_bar,
+  press_job, result, select_bag, start_game, time_shown, wait_turns,
 }
 
 with test_tabs
+
+test "the example in README.md runs as shown" {
+  set_time_limit(120s)
+  tab = open_game()
+  expect tab.is_visible("Antitoxin to Tarn by 7:30") and tab.is_visible("Mr Pennifold's bags")
+  for (time, job) in [
+    ("6:00", "Cart to Crossley"), ("6:10", "Hang eastbound"), ("6:20", "Net at Denholm"),
+  ] {
+    expect time_shown(tab) == time and next_step(tab, "antitoxin")[0] == job
+    follow_advice(tab, "antitoxin")
+  }
+
+  for (time, news) in [("6:40", "snatched at Crossley"), ("6:50", "netted at Denholm")] {
+    expect plan_bar(tab).0.contains("Contracts") or plan_bar(tab).0.contains("Fruitcake")
+    follow_plan(tab)
+    expect time_shown(tab) == time and tab.is_visible("Antitoxin {news}")
+  }
+
+  expect next_step(tab, "antitoxin")[0] == "Cart to Tarn"
+  follow_advice(tab, "antitoxin")
+  expect time_shown(tab) == "7:00" and tab.texts(css(".score.of-red")) == ["You 6"]
+  follow_to_end(tab)
+  expect result(tab).1 == "You win, 24 to 16"
+}
 
 test "waiting moves the clock on, and the trains with it" {
   tab = open_game()
